@@ -1,11 +1,18 @@
-// Signing up and logging in.
-import server/http { Anyone, NoLimit, Request, Response, SignedIn }
+// Signing up, logging in, and giving people their roles.
+import error
+import json { Json }
+import server/account
+import server/http { Anyone, NoLimit, Request, Response, SignedIn, Staff }
 import server/members
 import server/verbs { Verbs }
+import ./access { Role }
+import ./pages { Page, PageQuery }
 import ./state { database }
 
 pub fn add_routes(edit router: http.Router<Text>) {
   router.write("POST /logout", log_out)
+  router.read("GET /people", list_people)
+  router.write("PUT /people/:name/role", set_role)
 
   // These hash a password, so they get a longer time limit.
   router.with(members.slow, group => {
@@ -17,6 +24,12 @@ pub fn add_routes(edit router: http.Router<Text>) {
 // server/members limits these two itself. Give any other route that lets anyone write a rate limit
 // (`stet doc http.Limit`).
 fn join(_: Anyone<NoLimit>, request: Request) -> Response {
+  // No mail is sent, so an admin could be fooled by an address that isn't the person's own.
+  error.check(
+    not account.text_in(request, "name").contains("@"),
+    "A name can't be an email address.",
+    code: "bad_name",
+  )
   members.sign_up_by_name(request, database)
 }
 
@@ -26,4 +39,22 @@ fn log_in(_: Anyone<NoLimit>, request: Request) -> Response {
 
 fn log_out(caller: SignedIn<Text>, request: Request) -> Response {
   members.log_out(request, caller, database)
+}
+
+data Person is Json { name: Text, role: Role }
+data NewRole is Json { role: Role }
+
+fn list_people(_: Staff<Text>, query: PageQuery) -> Page<Person> {
+  page = database.members().list(query.from, query.limit)
+  items =
+    page.items.map(member => Person { name: member.name, role: access.role_with_rank(member.role) })
+  Page { items, next: page.next }
+}
+
+fn set_role(admin: Staff<Text>, request: Request, name: Str, new: NewRole) -> Response {
+  database.write(request, admin, (_, tx) => {
+    member = error.found(tx.members.by_name(name))
+    members.set_role(edit tx, member.id, new.role.rank, members.as_staff(admin), database)
+    http.json_of(200, Person { name: member.name, role: new.role })
+  })
 }

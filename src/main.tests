@@ -1,17 +1,59 @@
 // These tests run the real server on a simulated network, disk and clock.
 import json
+import server/access_test { Customer }
+import server/request_search
 import server/scenarios { TestClient, anonymous, as_user, kill, start }
 import ./samples { wifi }
 
-fn with_server(scenario: fn()) { scenarios.run(main, scenario) }
+fn with_server(scenario: fn()) {
+  scenarios.run(main, settings: ["ADMIN_NAME=ada", "ADMIN_PASSWORD=ada password"], scenario)
+}
 
 fn sign_up(name: Str) -> TestClient {
   as_user(name).with_login(anonymous().post("/join", "name={name}&password={name}+password", :form))
 }
 
+fn log_in(name: Str) -> TestClient {
+  as_user(name)
+    .with_login(anonymous().post("/login", "name={name}&password={name}+password", :form))
+}
+
+fn role_body(role: Role) -> Text { json.object().put("role", role.name).finish() }
+
+fn hire(name: Str, role: Role) -> TestClient {
+  person = sign_up(name)
+  expect log_in("ada").put("/people/{name}/role", role_body(role)).status() == 200
+  person
+}
+
+test "someone sees nothing until an admin gives them a role, or once it's taken away"
+    with scenarios {
+  with_server(() => {
+    (admin, lead, nick) = (log_in("ada"), hire("lena", :lead), sign_up("nick"))
+    expect lead.put("/tasks/wifi", json.encode(wifi())).status() == 201
+    expect anonymous().get("/tasks/wifi").status() == 401
+    expect nick.get("/tasks/wifi").status() == 403
+    expect lead.put("/people/nick/role", role_body(:engineer)).status() == 403
+
+    expect admin.put("/people/nick/role", role_body(:engineer)).status() == 200
+    expect admin.get("/people").json_at("items.2") == `{"name":"nick","role":"engineer"}`
+    expect nick.get("/tasks/wifi").status() == 200
+
+    expect admin.put("/people/nick/role", role_body(:newcomer)).status() == 200
+    expect nick.get("/tasks/wifi").status() == 403
+  })
+}
+
+test "an email address can't be a name, since nothing here could confirm it" with scenarios {
+  with_server(() => {
+    expect anonymous().post("/join", "name=nick@example.com&password=a+long+one", :form).status()
+      == 400
+  })
+}
+
 test "a task is checked, saved, and survives a crash" with scenarios {
   with_server(() => {
-    lead = sign_up("lena")
+    lead = hire("lena", :lead)
     expect lead.put("/tasks/wifi", `{"title":"Wi-Fi","methods":["reader"],"routes":[]}`).status()
       == 400
     expect lead.get("/tasks/wifi").status() == 404
@@ -22,4 +64,34 @@ test "a task is checked, saved, and survives a crash" with scenarios {
     start([])
     expect lead.get("/tasks/wifi").body == json.encode(wifi())
   })
+}
+
+// One person in each role. The next two tests find each route by themselves. If they can't make a
+// request work, send that route one here.
+fn set_up_team(name: Str) -> Customer {
+  admin = log_in("ada")
+  (lead, tester) = (hire("{name}-lead", :lead), hire("{name}-tester", :tester))
+  (engineer, newcomer) = (hire("{name}-engineer", :engineer), sign_up("{name}-newcomer"))
+  expect lead.put("/tasks/wifi-{name}", json.encode(wifi())).status() == 201
+
+  Customer {
+    people: [lead, tester, engineer, newcomer],
+    staff: [admin],
+    staff_only: ["/people/*"],
+    refused: [
+      (newcomer, "/* except /join /login /logout /healthz"),
+      (engineer, "PUT /tasks/:id"),
+      (tester, "PUT /tasks/:id"),
+    ],
+  }
+}
+
+test "each route refuses the roles that it isn't for" with scenarios {
+  set_time_limit(5m)
+  access_test.run(with_server, set_up_team, [:shared("/*")])
+}
+
+test "no sequence of requests breaks a rule" (seed: request_search.Seed) with scenarios {
+  set_time_limit(5m)
+  request_search.run(with_server, seed, set_up_team)
 }

@@ -3,6 +3,7 @@
 import error
 import server/saved_state { Tx }
 import server/store
+import ./access { Role }
 import ./essential { Task }
 import ./names { Name }
 
@@ -33,5 +34,11 @@ pub State is saved_state.Stored {
 
     tasks_stay = tasks.all_changes(before.tasks, (_, _, task) => task is not none)
     tx.guard_rule("a task is never removed", tasks_stay)
+
+    is_lead = tx.role >= Role.lead.rank
+    tx.guard_rule(
+      "only a lead describes a task",
+      is_lead or tasks.all_changes(before.tasks, (_, _, _) => false),
+    )
   }
 }

@@ -2,6 +2,7 @@
 import error
 import server/http { Request, Response, SignedIn }
 import server/verbs { Verbs }
+import ./access { Engineer, Lead }
 import ./essential { Task }
 import ./names { Name }
 import ./state { database }
@@ -12,12 +13,12 @@ pub fn add_routes(edit router: http.Router<Text>) {
   router.read("GET /tasks/:id", show)
 }
 
-fn describe(caller: SignedIn<Text>, request: Request, id: Name, task: Task) -> Response {
-  database.write(request, caller, (state, _) => {
+fn describe(lead: Lead, request: Request, id: Name, task: Task) -> Response {
+  database.write(request, lead.caller, (state, _) => {
     is_new = not state.tasks.has(id)
     state.describe_task(id, task)
     http.json_of(if is_new { 201 } else { 200 }, task)
   })
 }
 
-fn show(_: SignedIn<Text>, id: Name) -> Task { error.found(database.state().tasks.get(id)) }
+fn show(_: Engineer, id: Name) -> Task { error.found(database.state().tasks.get(id)) }
