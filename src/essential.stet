@@ -21,8 +21,50 @@ pub data Task is Json { title: Title, methods: List<Name>, routes: List<Route> }
   where 1 <= methods.size <= max_methods, "must have 1 to 16 methods",
     1 <= routes.size <= max_routes, "must have 1 to 16 routes"
 
+// How a task stands for one access method.
+pub table Status | severity: Int {
+  open           | 0
+  detour         | 1
+  blocked        | 2
+}
+
+pub Status is Json
+
 pub fn Route.serves(self, method: Name) -> Bool {
+  claim result == (@only_for is none or (@only_for is some(listed) and listed.has(method)))
+
   if @only_for is some(methods) { methods.has(method) } else { true }
+}
+
+spec fn can_finish(route: Route, method: Name, blocked_steps: Set<Name>) -> Bool {
+  route.serves(method) and every step in route.steps { not blocked_steps.has(step) }
+}
+
+pub fn Task.status(self, method: Name, blocked_steps: Set<Name>) -> Status {
+  claim (result is :blocked)
+    == every route in @routes { not can_finish(route, method, blocked_steps) }
+  claim (result is :open) == any route in @routes {
+    not route.detour and can_finish(route, method, blocked_steps)
+  }
+
+  if @routes.any(route => not route.detour and route.is_usable(method, blocked_steps)) {
+    :open
+  } else if @routes.any(route => route.detour and route.is_usable(method, blocked_steps)) {
+    :detour
+  } else {
+    :blocked
+  }
+}
+
+fn Route.is_usable(self, method: Name, blocked_steps: Set<Name>) -> Bool {
+  @serves(method) and not @steps.any(step => blocked_steps.has(step))
+}
+
+// Reporting a bug can't make a task look better than it did.
+pub proof fn more_bugs_never_help(task: Task, method: Name, fewer: Set<Name>, more: Set<Name>) {
+  require every step in fewer { more.has(step) }
+
+  claim task.status(method, more).severity >= task.status(method, fewer).severity
 }
 
 pub fn Task.steps(self) -> Set<Name> {

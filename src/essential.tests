@@ -28,3 +28,23 @@ test "a task has at most 64 different steps" {
 
   expect code == if last_step == "a0" { none } else { "too_many_steps" }
 }
+
+fn status_without(method: Name, steps: [Name]) -> Status { wifi().status(method, Set.of(steps)) }
+
+test "two minor bugs together block a task" {
+  expect status_without("reader", []) == :open
+  expect status_without("reader", ["settings"]) == :open
+  expect status_without("reader", ["menu"]) == :detour
+  expect status_without("reader", ["menu", "settings"]) == :blocked
+}
+
+test "a route for another method is no help" {
+  expect status_without("reader", ["password"]) == :blocked
+  expect status_without("voice", ["password"]) == :detour
+}
+
+test "the working halves of two routes don't make a whole one" {
+  var task = wifi()
+  task.routes[1].steps = ["settings", "scan-code"]
+  expect task.status("reader", Set.of<Name>(["password", "settings"])) == :blocked
+}
