@@ -16,8 +16,19 @@ pub data Route {
   only_for: List<Name>? = none,  // If it's none, the route is for all of the task's methods.
 } where 1 <= steps.size <= max_steps_in_route, "must have 1 to 32 steps"
 
+type Days = Int where 1 <= it <= 3_650
+
+// How long a task may be left with no route, and how long with no main route.
+pub data Allowance { blocked_days: Days = 7, detour_days: Days = 30 }
+  where blocked_days < detour_days, "must have fewer blocked_days than detour_days"
+
 // `methods` are the access methods, or ways of using the computer, that the task has to work with.
-pub data Task is Json { title: Title, methods: List<Name>, routes: List<Route> }
+pub data Task is Json {
+  title: Title,
+  methods: List<Name>,
+  routes: List<Route>,
+  allowance: Allowance = Allowance {},
+}
   where 1 <= methods.size <= max_methods, "must have 1 to 16 methods",
     1 <= routes.size <= max_routes, "must have 1 to 16 routes"
 

@@ -1,4 +1,4 @@
-// The task that most tests use.
+// The values that most tests use.
 import ./essential { Route, Task }
 
 // Joining a wireless network has one main route, a detour, and a second detour for voice alone.
@@ -13,3 +13,5 @@ pub fn wifi() -> Task {
     ],
   }
 }
+
+pub fn on_day(number: Int) -> Moment { Moment.epoch() + 24h * number }

@@ -1,0 +1,112 @@
+// The repair clock of one task, for one access method.
+import server/store
+import ./essential { Allowance, Status }
+
+const day = 24h
+
+type Elapsed = Duration where it >= 0s
+
+// An unbroken stretch of time with no main route. It may go back and forth between a detour and
+// being blocked, and it keeps the allowance that it began with.
+data Outage {
+  started_at: Moment,
+  allowance: Allowance,
+  blocked_since: Moment? = none,  // It's none while there's a detour.
+  blocked_earlier: Elapsed = 0s,
+}
+
+// It runs while there's an outage.
+pub type RepairClock { outage: Outage? = none, blocked_in_past_outages: Elapsed = 0s }
+pub RepairClock is store.Row
+
+pub fn RepairClock.new() -> RepairClock { RepairClock {} }
+
+fn Outage.time_blocked(self, now: Moment) -> Elapsed {
+  since = @blocked_since else return @blocked_earlier
+
+  // If the machine's clock has been set back, that mustn't take away what was already counted.
+  @blocked_earlier + max(now - since, 0s)
+}
+
+pub fn RepairClock.status(self) -> Status {
+  outage = @outage else return :open
+  if outage.blocked_since is none { :detour } else { :blocked }
+}
+
+pub fn RepairClock.started_at(self) -> Moment? { @outage?.started_at }
+
+// All the time for which no route remained, in this outage and every earlier one.
+pub fn RepairClock.time_blocked(self, now: Moment) -> Duration {
+  outage = @outage else return @blocked_in_past_outages
+  @blocked_in_past_outages + outage.time_blocked(now)
+}
+
+pub fn RepairClock.days_blocked(self, now: Moment) -> Int { @time_blocked(now) / day }
+
+pub fn RepairClock.deadline(self) -> Moment? {
+  claim (result is none) == (@status() is :open)
+
+  outage = try @outage
+  long = outage.started_at + day * outage.allowance.detour_days
+  since = outage.blocked_since else return long
+  min(long, since + (day * outage.allowance.blocked_days - outage.blocked_earlier))
+}
+
+pub fn RepairClock.is_overdue(self, now: Moment) -> Bool {
+  claim if now >= Moment.epoch() {
+    if @outage is some(outage) and now >= (outage.blocked_since else now) {
+      result
+        == (now - outage.started_at > 24h * outage.allowance.detour_days
+          or (@status() is :blocked
+            and outage.time_blocked(now) > 24h * outage.allowance.blocked_days))
+    }
+  }
+
+  claim if @status() is :open { not result }
+
+  @deadline() is some(deadline) and deadline < now
+}
+
+// Returns the clock as it is once the task has `status`. `allowance` is used if that starts it.
+pub fn RepairClock.with_status(
+  self,
+  status: Status,
+  allowance: Allowance,
+  now: Moment,
+) -> RepairClock {
+  claim result.status() == status
+  claim if status == @status() { result == self }
+  claim if @status() is :open and status is :blocked {
+    result.deadline() == now + 24h * allowance.blocked_days
+  }
+
+  claim if @status() is :open and status is :detour {
+    result.deadline() == now + 24h * allowance.detour_days
+  }
+
+  // Going between a detour and being blocked starts nothing afresh.
+  claim if @outage is some(earlier) and result.outage is some(later) {
+    later.started_at == earlier.started_at
+      and later.allowance == earlier.allowance
+      and later.time_blocked(now) == earlier.time_blocked(now)
+  }
+
+  // No blocked time is made up or lost, whatever the machine's clock says afterward.
+  claim result.time_blocked(now) == @time_blocked(now)
+  claim every then: Moment { result.time_blocked(then) >= @time_blocked(now) }
+
+  // Making things worse never buys time.
+  claim if status.severity >= @status().severity and @deadline() is some(earlier) {
+    result.deadline() is some(later) and later <= earlier
+  }
+
+  if status == @status() { return self }
+  if status is :open {
+    return RepairClock { blocked_in_past_outages: @time_blocked(now) }
+  }
+
+  var outage = @outage else Outage { started_at: now, allowance }
+  outage.blocked_earlier = outage.time_blocked(now)
+  outage.blocked_since = if status is :blocked { now } else { none }
+  RepairClock { ..self, outage }
+}
