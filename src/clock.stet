@@ -91,9 +91,12 @@ pub fn RepairClock.with_status(
       and later.time_blocked(now) == earlier.time_blocked(now)
   }
 
-  // No blocked time is made up or lost, whatever the machine's clock says afterward.
+  // No blocked time is made up or lost. A change of status saves the time so far, which then
+  // holds even if the machine's clock is set back.
   claim result.time_blocked(now) == @time_blocked(now)
-  claim every then: Moment { result.time_blocked(then) >= @time_blocked(now) }
+  claim every then: Moment {
+    if then >= now or status != @status() { result.time_blocked(then) >= @time_blocked(now) }
+  }
 
   // Making things worse never buys time.
   claim if status.severity >= @status().severity and @deadline() is some(earlier) {
