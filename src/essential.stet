@@ -78,9 +78,14 @@ pub proof fn more_bugs_never_help(task: Task, method: Name, fewer: Set<Name>, mo
   claim task.status(method, more).severity >= task.status(method, fewer).severity
 }
 
-pub fn Task.steps(self) -> Set<Name> {
+pub fn Task.steps_for(self, method: Name) -> Set<Name> { @steps_of(route => route.serves(method)) }
+
+fn Task.steps_of(self, is_wanted: fn(Route) -> Bool) -> Set<Name> {
   var steps = Set<Name>()
-  for route in @routes { steps.extend(route.steps) }
+  for route in @routes {
+    if is_wanted(route) { steps.extend(route.steps) }
+  }
+
   steps
 }
 
@@ -93,7 +98,7 @@ pub fn Task.validate(self) {
     code: "repeated_route",
   )
   error.check(
-    @steps().size <= max_steps_in_task,
+    @steps_of(_ => true).size <= max_steps_in_task,
     "A task has at most {max_steps_in_task} different steps.",
     code: "too_many_steps",
   )

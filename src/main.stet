@@ -11,12 +11,14 @@ import server/members
 import server/saved_state
 import ./access { Role }
 import ./accounts
+import ./bug_api
 import ./task_api
 import ./state { database }
 
 fn add_routes(edit router: http.Router<Text>) {
   accounts.add_routes(edit router)
   task_api.add_routes(edit router)
+  bug_api.add_routes(edit router)
   router.health("/healthz", () => true)
 }
 

@@ -2,7 +2,9 @@
 import json
 import server/access_test { Customer }
 import server/request_search
-import server/scenarios { TestClient, anonymous, as_user, kill, start }
+import server/scenarios { Reply, TestClient, anonymous, as_user, kill, start }
+import ./bugs { Block }
+import ./names { Name }
 import ./samples { wifi }
 
 fn with_server(scenario: fn()) {
@@ -26,11 +28,25 @@ fn hire(name: Str, role: Role) -> TestClient {
   person
 }
 
+// Returns a lead, who has described the sample task as "wifi".
+fn lead_with_wifi() -> TestClient {
+  lead = hire("lena", :lead)
+  expect lead.put("/tasks/wifi", json.encode(wifi())).status() == 201
+  lead
+}
+
+fn report(client: TestClient, id: Str, step: Name, method: Name = "reader") -> Reply {
+  blocks: List<Block> = [Block { step, method }]
+  client.post(
+    "/bugs",
+    json.object().put("id", id).put("title", "A bug").put("blocks", blocks).finish(),
+  )
+}
+
 test "someone sees nothing until an admin gives them a role, or once it's taken away"
     with scenarios {
   with_server(() => {
-    (admin, lead, nick) = (log_in("ada"), hire("lena", :lead), sign_up("nick"))
-    expect lead.put("/tasks/wifi", json.encode(wifi())).status() == 201
+    (admin, lead, nick) = (log_in("ada"), lead_with_wifi(), sign_up("nick"))
     expect anonymous().get("/tasks/wifi").status() == 401
     expect nick.get("/tasks/wifi").status() == 403
     expect lead.put("/people/nick/role", role_body(:engineer)).status() == 403
@@ -66,6 +82,16 @@ test "a task is checked, saved, and survives a crash" with scenarios {
   })
 }
 
+test "a tester reports a bug, and an engineer reads it" with scenarios {
+  with_server(() => {
+    (_, tester, engineer) = (lead_with_wifi(), hire("tess", :tester), hire("eli", :engineer))
+    expect report(engineer, "a", "menu").status() == 403
+    expect report(tester, "a", "menu", "raeder").text_at("error") == "unknown_step"
+    expect report(tester, "a", "menu").status() == 201
+    expect engineer.get("/bugs/a").json_at("blocks") == `[{"step":"menu","method":"reader"}]`
+  })
+}
+
 // One person in each role. The next two tests find each route by themselves. If they can't make a
 // request work, send that route one here.
 fn set_up_team(name: Str) -> Customer {
@@ -73,6 +99,7 @@ fn set_up_team(name: Str) -> Customer {
   (lead, tester) = (hire("{name}-lead", :lead), hire("{name}-tester", :tester))
   (engineer, newcomer) = (hire("{name}-engineer", :engineer), sign_up("{name}-newcomer"))
   expect lead.put("/tasks/wifi-{name}", json.encode(wifi())).status() == 201
+  expect report(tester, "a-{name}", "menu").status() == 201
 
   Customer {
     people: [lead, tester, engineer, newcomer],
@@ -81,6 +108,7 @@ fn set_up_team(name: Str) -> Customer {
     refused: [
       (newcomer, "/* except /join /login /logout /healthz"),
       (engineer, "PUT /tasks/:id"),
+      (engineer, "POST /bugs"),
       (tester, "PUT /tasks/:id"),
     ],
   }

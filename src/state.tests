@@ -1,9 +1,14 @@
-import ./samples { wifi }
+import ./samples { on_day, wifi }
 
 fn with_wifi() -> State {
   var state = State {}
   state.describe_task("wifi", wifi())
   state
+}
+
+// Reports a bug that blocks these steps for a screen reader.
+fn State.report(edit self, id: Name, steps: [Name], day: Int = 0) {
+  @report_bug(id, "A bug", steps.map(step => Block { step, method: "reader" }), on_day(day))
 }
 
 // Returns the first rule that this edit breaks. The routes never break one, so nothing but these
@@ -31,4 +36,25 @@ test "at 500 tasks, one can be edited but not added" {
   for i in 1..500 { state.describe_task("t{i}", wifi()) }
   state.describe_task("wifi", wifi())
   expect state.describe_task("more", wifi()) fails error.Error { code: "too_many_tasks", .. }
+}
+
+test "only a tester or a lead reports a bug" {
+  expect broken_rule(with_wifi(), :tester, state => state.report("a", ["menu"])) is none
+  expect broken_rule(with_wifi(), :engineer, state => state.report("a", ["menu"]))
+    == "only a tester or a lead reports a bug"
+}
+
+test "a report needs a new id, and steps that its method really takes" {
+  var state = with_wifi()
+  state.report("a", ["menu", "menu"])
+  expect state.bugs.get("a")?.blocks.size == 1
+  expect state.report("a", ["settings"]) fails error.Error { code: "taken", .. }
+  expect state.report("b", ["mneu"]) fails error.Error { code: "unknown_step", .. }
+  expect state.report("b", ["command"]) fails error.Error { code: "unknown_step", .. }
+}
+
+test "at most 100 bugs block one step" {
+  var state = with_wifi()
+  for i in 0..100 { state.report("b{i}", ["menu"]) }
+  expect state.report("more", ["menu"]) fails error.Error { code: "too_many_bugs", .. }
 }

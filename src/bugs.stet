@@ -1,0 +1,21 @@
+// A bug report, and the steps that it blocks.
+import error
+import json { Json }
+import ./names { Name, Title }
+
+const max_blocks = 200
+
+// One step that can't be done by one access method.
+pub data Block is Json { step: Name, method: Name }
+
+pub type Blocks = List<Block> where 1 <= it.size <= max_blocks, "must have 1 to 200 blocks"
+
+pub data Bug { title: Title, blocks: Blocks, reported_at: Moment }
+
+// Returns each of the blocks once, and fails if that's too many for one report.
+pub fn distinct_blocks(blocks: [Block]) -> Blocks {
+  require not blocks.is_empty()
+
+  Blocks.of(Set.of(blocks).keys())
+    else fail error.conflict("A bug has at most {max_blocks} blocks.", code: "too_many_blocks")
+}
