@@ -12,6 +12,7 @@ import server/saved_state
 import ./access { Role }
 import ./accounts
 import ./bug_api
+import ./clock_api
 import ./task_api
 import ./state { database }
 
@@ -19,6 +20,7 @@ fn add_routes(edit router: http.Router<Text>) {
   accounts.add_routes(edit router)
   task_api.add_routes(edit router)
   bug_api.add_routes(edit router)
+  clock_api.add_routes(edit router)
   router.health("/healthz", () => true)
 }
 

@@ -2,7 +2,7 @@
 import json
 import server/access_test { Customer }
 import server/request_search
-import server/scenarios { Reply, TestClient, anonymous, as_user, kill, start }
+import server/scenarios { Reply, TestClient, anonymous, as_user, day, kill, start, wait }
 import ./bugs { Block }
 import ./names { Name }
 import ./samples { wifi }
@@ -89,6 +89,25 @@ test "a tester reports a bug, and an engineer reads it" with scenarios {
     expect report(tester, "a", "menu", "raeder").text_at("error") == "unknown_step"
     expect report(tester, "a", "menu").status() == 201
     expect engineer.get("/bugs/a").json_at("blocks") == `[{"step":"menu","method":"reader"}]`
+  })
+}
+
+test "two minor bugs together start the short deadline, for just their method" with scenarios {
+  with_server(() => {
+    lead = lead_with_wifi()
+    expect report(lead, "a", "menu").status() == 201
+    expect lead.get("/tasks/wifi/clocks").text_at("items.0.status") == "detour"
+    expect lead.get("/tasks/wifi/clocks").text_at("items.0.deadline").starts_with("2027-03-31")
+
+    wait(day)
+    expect report(lead, "b", "settings").status() == 201
+    wait(day * 2)
+    clocks = lead.get("/tasks/wifi/clocks")
+    expect clocks.text_at("items.0.status") == "blocked"
+    expect clocks.text_at("items.0.deadline").starts_with("2027-03-09")
+    expect clocks.int_at("items.0.days_blocked") == 2
+    expect clocks.text_at("items.1.status") == "open"
+      and clocks.json_at("items.1.deadline") == "null"
   })
 }
 

@@ -1,4 +1,4 @@
-// Every list is sent in pages. A page's `next` is the `from` of the one after it.
+// A list that can grow long is sent in pages. A page's `next` is the `from` of the one after it.
 import json { Json }
 import server/http
 

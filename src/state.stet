@@ -5,7 +5,8 @@ import server/saved_state { Tx }
 import server/store
 import ./access { Role }
 import ./bugs { Block, Blocks, Bug, distinct_blocks }
-import ./essential { Task }
+import ./clock { RepairClock }
+import ./essential { Status, Task }
 import ./names { Name, Title }
 
 const max_tasks = 500
@@ -35,20 +36,78 @@ BugIndexes is store.Indexes<Name, Bug> {
 pub type State {
   pub readonly tasks: store.Table<Name, Task, store.InMemory, TaskIndexes> = store.Table(),
   pub readonly bugs: store.Table<Name, Bug, store.InMemory, BugIndexes> = store.Table(),
+
+  // The key is a task and a method. A clock has no row until it first starts.
+  pub readonly clocks: store.Table<(Name, Name), RepairClock> = store.Table(),
 }
 
 pub State is store.Tables
 
 pub const database = saved_state.Database<State>.new()
 
+// For an id that came from a clock or an index.
+pub fn State.known_task(self, id: Name) -> Task { @tasks.get(id) else panic("a task was removed") }
+
+pub fn State.clock(self, task_id: Name, method: Name) -> RepairClock {
+  @clocks.get((task_id, method)) else RepairClock()
+}
+
+fn State.status_of(self, task: Task, method: Name) -> Status {
+  var blocked_steps = task.steps_for(method)
+  blocked_steps.retain(step => @bugs.count_by(it => it.blocking, (step, method)) > 0)
+  task.status(method, blocked_steps)
+}
+
+fn State.update_clocks_of(edit self, id: Name, methods: [Name], now: Moment) {
+  task = @known_task(id)
+  for method in methods {
+    (clock, status) = (@clock(id, method), @status_of(task, method))
+    if status != clock.status() {
+      @clocks.put((id, method), clock.with_status(status, task.allowance, now))
+    }
+  }
+}
+
+// Call this once these blocks have been added or lifted.
+fn State.update_clocks(edit self, blocks: [Block], now: Moment) {
+  for id, methods in @methods_affected_by(blocks) { @update_clocks_of(id, methods, now) }
+}
+
+// Returns each task that has a route through one of these blocks, with the methods that take it.
+fn State.methods_affected_by(self, blocks: [Block]) -> Map<Name, List<Name>> {
+  var affected = Map<Name, List<Name>>()
+  for block in blocks {
+    for id in @tasks.all_with_key(it => it.needing, (block.step, block.method)).keys() {
+      _ = affected.get_or_insert(id, []).push_unique(block.method)
+    }
+  }
+
+  affected
+}
+
 // Adds a task, or replaces its description.
-pub fn State.describe_task(edit self, id: Name, task: Task) {
+pub fn State.describe_task(edit self, id: Name, task: Task, now: Moment) {
   task.validate()
   if not @tasks.has(id) and @tasks.size() >= max_tasks {
     fail error.conflict("There are already {max_tasks} tasks.", code: "too_many_tasks")
   }
 
+  if @would_ease_a_clock(id, task) {
+    fail error.conflict(
+      "That would reopen a route or drop a running clock, which only a release can do.",
+      code: "clock_running",
+    )
+  }
+
   @tasks.put(id, task)
+  @update_clocks_of(id, task.methods, now)
+}
+
+fn State.would_ease_a_clock(self, id: Name, task: Task) -> Bool {
+  @clocks.all().under(id).to_list().any((((_, method), clock)) => {
+    status = if task.methods.has(method) { @status_of(task, method) } else { Status.open }
+    status.severity < clock.status().severity
+  })
 }
 
 pub fn State.report_bug(edit self, id: Name, title: Title, blocks: Blocks, now: Moment) {
@@ -73,6 +132,7 @@ pub fn State.report_bug(edit self, id: Name, title: Title, blocks: Blocks, now: 
   }
 
   @bugs.insert(id, Bug { title, blocks: distinct_blocks(blocks), reported_at: now })
+  @update_clocks(blocks, now)
 }
 
 pub State is saved_state.Stored {
@@ -80,7 +140,7 @@ pub State is saved_state.Stored {
 
   // This runs after every change, whichever route made it. If a rule is broken, nothing is saved.
   fn rules(before: State, after: State, edit tx: Tx) {
-    State { tasks, bugs } = after  // A new table won't compile until it's listed here.
+    State { tasks, bugs, clocks } = after  // A new table won't compile until it's listed here.
 
     tasks_stay = tasks.all_changes(before.tasks, (_, _, task) => task is not none)
     tx.guard_rule("a task is never removed", tasks_stay)
@@ -96,5 +156,28 @@ pub State is saved_state.Stored {
       "only a tester or a lead reports a bug",
       none_reported or tx.role >= Role.tester.rank,
     )
+
+    time_is_kept = clocks.all_changes(
+      before.clocks,
+      (_, earlier, later) => keeps_time_blocked(earlier, later, tx.now),
+    )
+    tx.guard_rule("time already blocked is never reduced", time_is_kept)
+
+    none_eased =
+      clocks.all_changes(before.clocks, (_, earlier, later) => not is_eased(earlier, later))
+    tx.guard_rule("only a shipped fix eases a clock", none_eased)
   }
+}
+
+fn keeps_time_blocked(before: RepairClock?, after: RepairClock?, now: Moment) -> Bool {
+  earlier = before else return true
+  after is some(later) and later.time_blocked(now) >= earlier.time_blocked(now)
+}
+
+// Whether a running clock has stopped, or got a milder status or a later deadline.
+fn is_eased(before: RepairClock?, after: RepairClock?) -> Bool {
+  (earlier, later) = (before else RepairClock(), after else RepairClock())
+  old_deadline = earlier.deadline() else return false
+  new_deadline = later.deadline() else return true
+  new_deadline > old_deadline or later.status().severity < earlier.status().severity
 }

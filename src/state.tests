@@ -1,8 +1,9 @@
+import ./essential { Allowance, Route }
 import ./samples { on_day, wifi }
 
 fn with_wifi() -> State {
   var state = State {}
-  state.describe_task("wifi", wifi())
+  state.describe_task("wifi", wifi(), on_day(0))
   state
 }
 
@@ -11,10 +12,10 @@ fn State.report(edit self, id: Name, steps: [Name], day: Int = 0) {
   @report_bug(id, "A bug", steps.map(step => Block { step, method: "reader" }), on_day(day))
 }
 
-// Returns the first rule that this edit breaks. The routes never break one, so nothing but these
-// tests would notice if a rule were weakened.
+// Returns the first rule that this edit breaks on day 3. The routes never break one, so nothing but
+// these tests would notice if a rule were weakened.
 fn broken_rule(before: State, role: Role, change: fn(edit State)) -> Text? {
-  var after = copy before, tx = saved_state.fake_tx("ann", Moment.epoch(), role.rank)
+  var after = copy before, tx = saved_state.fake_tx("ann", on_day(3), role.rank)
   change(edit after)
   saved_state.run_rules(before, after, edit tx)
   tx.broken_rule.map(e => "{e.text()}")
@@ -26,16 +27,20 @@ test "a task is never removed" {
 }
 
 test "only a lead describes a task" {
-  expect broken_rule(State {}, :lead, state => state.describe_task("wifi", wifi())) is none
-  expect broken_rule(State {}, :tester, state => state.describe_task("wifi", wifi()))
+  expect broken_rule(State {}, :lead, state => state.describe_task("wifi", wifi(), on_day(0)))
+    is none
+  expect broken_rule(State {}, :tester, state => state.describe_task("wifi", wifi(), on_day(0)))
     == "only a lead describes a task"
 }
 
 test "at 500 tasks, one can be edited but not added" {
   var state = with_wifi()
-  for i in 1..500 { state.describe_task("t{i}", wifi()) }
-  state.describe_task("wifi", wifi())
-  expect state.describe_task("more", wifi()) fails error.Error { code: "too_many_tasks", .. }
+  for i in 1..500 { state.describe_task("t{i}", wifi(), on_day(0)) }
+  state.describe_task("wifi", wifi(), on_day(0))
+  expect state.describe_task("more", wifi(), on_day(0)) fails error.Error {
+    code: "too_many_tasks",
+    ..,
+  }
 }
 
 test "only a tester or a lead reports a bug" {
@@ -57,4 +62,70 @@ test "at most 100 bugs block one step" {
   var state = with_wifi()
   for i in 0..100 { state.report("b{i}", ["menu"]) }
   expect state.report("more", ["menu"]) fails error.Error { code: "too_many_bugs", .. }
+}
+
+// The sample task, which a screen reader has had no route through since day 0.
+fn blocked_by_two_bugs() -> State {
+  var state = with_wifi()
+  state.report("a", ["menu"])
+  state.report("b", ["settings"])
+  state
+}
+
+fn State.reader_clock(self) -> RepairClock { @clock("wifi", "reader") }
+
+fn State.force_status(edit self, status: Status, day: Int) {
+  @clocks.put(("wifi", "reader"), @reader_clock().with_status(status, Allowance {}, on_day(day)))
+}
+
+test "time already blocked is never reduced" {
+  expect broken_rule(blocked_by_two_bugs(), :admin, state => {
+    state.clocks.remove(("wifi", "reader"))
+    if each(false, true) { state.force_status(:blocked, 1) }
+  }) == "time already blocked is never reduced"
+}
+
+test "only a shipped fix eases a clock" {
+  statuses: List<Status> = each([:open], [:detour], [:open, :blocked])
+  expect broken_rule(blocked_by_two_bugs(), :admin, state => {
+    for status in statuses { state.force_status(status, 3) }
+  }) == "only a shipped fix eases a clock"
+}
+
+test "a bug blocks every task that shares its step, even one that's described later" {
+  var state = with_wifi()
+  state.describe_task("vpn", wifi(), on_day(0))
+  state.report("a", ["password"], day: 1)
+  state.describe_task("hotspot", wifi(), on_day(2))
+  expect state.clock(each("wifi", "vpn"), "reader").deadline() == on_day(8)
+  expect state.clock("hotspot", "reader").deadline() == on_day(9)
+}
+
+test "a lead can't describe a running clock away" {
+  var state = blocked_by_two_bugs(), task = wifi()
+  match each(0..3) {
+    0 => task.methods = ["voice"]
+    1 => task.routes[0].steps = ["renamed-menu", "password"]
+    else => task.routes.push(Route { name: "by-shell", steps: ["shell"], detour: true })
+  }
+
+  expect state.describe_task("wifi", task, on_day(1)) fails error.Error {
+    code: "clock_running",
+    ..,
+  }
+}
+
+test "a new allowance doesn't move a running clock's deadline" {
+  var state = blocked_by_two_bugs()
+  allowance = Allowance { blocked_days: 90, detour_days: 365 }
+  state.describe_task("wifi", Task { ..wifi(), allowance }, on_day(1))
+  expect state.reader_clock().deadline() == on_day(7)
+}
+
+test "taking away the last route starts the short deadline" {
+  var state = with_wifi(), task = wifi()
+  state.report("a", ["menu"])
+  task.routes.truncate(1)
+  state.describe_task("wifi", task, on_day(2))
+  expect state.reader_clock().deadline() == on_day(9)
 }

@@ -14,9 +14,9 @@ pub fn add_routes(edit router: http.Router<Text>) {
 }
 
 fn describe(lead: Lead, request: Request, id: Name, task: Task) -> Response {
-  database.write(request, lead.caller, (state, _) => {
+  database.write(request, lead.caller, (state, tx) => {
     is_new = not state.tasks.has(id)
-    state.describe_task(id, task)
+    state.describe_task(id, task, tx.now)
     http.json_of(if is_new { 201 } else { 200 }, task)
   })
 }

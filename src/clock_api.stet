@@ -1,0 +1,51 @@
+// The HTTP routes that show how each task stands.
+import error
+import json { Json }
+import server/http { Request }
+import server/verbs { Verbs }
+import ./access { Engineer }
+import ./essential { Status, Task }
+import ./names { Name, Title }
+import ./state { database, State }
+
+pub fn add_routes(edit router: http.Router<Text>) {
+  router.read("GET /tasks/:id/clocks", list_for_task)
+}
+
+data ClockView {
+  task: Name,
+  title: Title,
+  method: Name,
+  status: Status,
+  started_at: Moment?,
+  deadline: Moment?,
+  overdue: Bool,
+  days_blocked: Int,
+}
+
+ClockView is Json { writes_null = true }
+
+data Listing<T> { items: List<T> }
+Listing<T: Json> is Json
+
+fn view(state: State, id: Name, method: Name, now: Moment) -> ClockView {
+  clock = state.clock(id, method)
+  ClockView {
+    task: id,
+    title: state.known_task(id).title,
+    method,
+    status: clock.status(),
+    started_at: clock.started_at(),
+    deadline: clock.deadline(),
+    overdue: clock.is_overdue(now),
+    days_blocked: clock.days_blocked(now),
+  }
+}
+
+fn list_for_task(_: Engineer, request: Request, id: Name) -> Listing<ClockView> {
+  now = Clock.now()
+  database.read(request, state => {
+    task = error.found(state.tasks.get(id))
+    Listing { items: task.methods.map(method => view(state, id, method, now)) }
+  })
+}
