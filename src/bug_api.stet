@@ -1,25 +1,35 @@
-// The HTTP routes for bug reports.
+// The HTTP routes for bug reports, and for the releases that fix them.
 import error
 import json { Json }
 import server/http { Request, Response }
 import server/verbs { Verbs }
-import ./access { Engineer, Tester }
-import ./bugs { Blocks }
+import ./access { Engineer, Lead, Tester }
+import ./bugs { Blocks, Stage }
 import ./names { Name, Title }
 import ./state { database, State }
 
 pub fn add_routes(edit router: http.Router<Text>) {
   router.write("POST /bugs", report)
   router.read("GET /bugs/:id", show)
+  router.write("POST /releases/:id/fixes", ship)
 }
 
 data NewBug is Json { id: Name, title: Title, blocks: Blocks }
 
-data BugView is Json { id: Name, title: Title, blocks: Blocks, reported_at: Moment }
+type BugIds = List<Name> where 1 <= it.size <= 100, "must list 1 to 100 bugs"
+data ShippedFixes is Json { bugs: BugIds }
+
+data BugView is Json { id: Name, title: Title, blocks: Blocks, reported_at: Moment, stage: Stage }
 
 fn view(state: State, id: Name) -> BugView {
   bug = error.found(state.bugs.get(id))
-  BugView { id, title: bug.title, blocks: bug.blocks, reported_at: bug.reported_at }
+  BugView {
+    id,
+    title: bug.title,
+    blocks: bug.blocks,
+    reported_at: bug.reported_at,
+    stage: bug.stage,
+  }
 }
 
 fn report(tester: Tester, request: Request, new: NewBug) -> Response {
@@ -31,4 +41,11 @@ fn report(tester: Tester, request: Request, new: NewBug) -> Response {
 
 fn show(_: Engineer, request: Request, id: Name) -> BugView {
   database.read(request, state => view(state, id))
+}
+
+fn ship(lead: Lead, request: Request, id: Name, fixes: ShippedFixes) -> Response {
+  database.write(request, lead.caller, (state, tx) => {
+    state.ship(id, fixes.bugs, tx.now)
+    http.empty(204)
+  })
 }

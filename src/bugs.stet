@@ -10,7 +10,14 @@ pub data Block is Json { step: Name, method: Name }
 
 pub type Blocks = List<Block> where 1 <= it.size <= max_blocks, "must have 1 to 200 blocks"
 
-pub data Bug { title: Title, blocks: Blocks, reported_at: Moment }
+pub data Shipment { release: Name, at: Moment }
+
+pub type Stage = open | shipped(Shipment)
+pub Stage is Json { tag = :member("type") }
+
+pub data Bug { title: Title, blocks: Blocks, reported_at: Moment, stage: Stage = :open }
+
+pub fn Bug.is_blocking(self) -> Bool { @stage is :open }
 
 // Returns each of the blocks once, and fails if that's too many for one report.
 pub fn distinct_blocks(blocks: [Block]) -> Blocks {

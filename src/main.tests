@@ -43,6 +43,16 @@ fn report(client: TestClient, id: Str, step: Name, method: Name = "reader") -> R
   )
 }
 
+fn ship(client: TestClient, bugs: List<Text>) -> Reply {
+  client.post("/releases/27.1/fixes", json.object().put("bugs", bugs).finish())
+}
+
+// The sample task's status for a screen reader, and its days blocked.
+fn standing(client: TestClient) -> (Text, Int) {
+  clocks = client.get("/tasks/wifi/clocks")
+  (clocks.text_at("items.0.status"), clocks.int_at("items.0.days_blocked"))
+}
+
 test "someone sees nothing until an admin gives them a role, or once it's taken away"
     with scenarios {
   with_server(() => {
@@ -111,6 +121,26 @@ test "two minor bugs together start the short deadline, for just their method" w
   })
 }
 
+test "a release stops the clock, and is saved whole or not at all" with scenarios {
+  with_server(() => {
+    lead = lead_with_wifi()
+    expect report(lead, "a", "menu").status() == 201
+    expect report(lead, "b", "settings").status() == 201
+    wait(day * 3)
+    expect ship(lead, ["a", "unknown"]).status() == 404
+    expect standing(lead) == ("blocked", 3)
+
+    expect ship(lead, ["b"]).status() == 204
+    expect lead.get("/bugs/b").text_at("stage.release") == "27.1"
+    wait(day)
+    expect ship(lead, ["a", "b"]).text_at("error") == "already_shipped"
+    expect standing(lead) == ("detour", 3)
+
+    expect ship(lead, ["a"]).status() == 204
+    expect standing(lead) == ("open", 3)
+  })
+}
+
 // One person in each role. The next two tests find each route by themselves. If they can't make a
 // request work, send that route one here.
 fn set_up_team(name: Str) -> Customer {
@@ -119,6 +149,8 @@ fn set_up_team(name: Str) -> Customer {
   (engineer, newcomer) = (hire("{name}-engineer", :engineer), sign_up("{name}-newcomer"))
   expect lead.put("/tasks/wifi-{name}", json.encode(wifi())).status() == 201
   expect report(tester, "a-{name}", "menu").status() == 201
+  expect report(tester, "b-{name}", "password").status() == 201
+  expect ship(lead, ["b-{name}"]).status() == 204
 
   Customer {
     people: [lead, tester, engineer, newcomer],
@@ -128,6 +160,8 @@ fn set_up_team(name: Str) -> Customer {
       (newcomer, "/* except /join /login /logout /healthz"),
       (engineer, "PUT /tasks/:id"),
       (engineer, "POST /bugs"),
+      (engineer, "/releases/*"),
+      (tester, "/releases/*"),
       (tester, "PUT /tasks/:id"),
     ],
   }

@@ -4,7 +4,7 @@ import error
 import server/saved_state { Tx }
 import server/store
 import ./access { Role }
-import ./bugs { Block, Blocks, Bug, distinct_blocks }
+import ./bugs { Block, Blocks, Bug, Stage, distinct_blocks, Shipment }
 import ./clock { RepairClock }
 import ./essential { Status, Task }
 import ./names { Name, Title }
@@ -28,6 +28,7 @@ data BugIndexes { blocking: store.Index<(Name, Name)> }
 
 BugIndexes is store.Indexes<Name, Bug> {
   fn add_keys(edit self, _id: Name, bug: Bug) {
+    if not bug.is_blocking() { return }
     for block in bug.blocks { @blocking.add((block.step, block.method)) }
   }
 }
@@ -135,6 +136,28 @@ pub fn State.report_bug(edit self, id: Name, title: Title, blocks: Blocks, now: 
   @update_clocks(blocks, now)
 }
 
+// Records that a release has shipped with fixes for these bugs.
+pub fn State.ship(edit self, release: Name, bug_ids: [Name], now: Moment) {
+  var lifted = Set<Block>()
+  for id in bug_ids { lifted.extend(@unfixed_bug(id).blocks) }
+  for id in bug_ids { @set_stage(id, :shipped(Shipment { release, at: now })) }
+  @update_clocks(lifted.keys(), now)
+}
+
+// Fails unless there's such a bug, and it's still waiting for its fix.
+fn State.unfixed_bug(self, id: Name) -> Bug {
+  bug = @bugs.get(id) else fail error.not_found("There's no such bug.")
+  match bug.stage {
+    :open => bug
+    :shipped(_) =>
+      fail error.conflict("That bug's fix has already shipped.", code: "already_shipped")
+  }
+}
+
+fn State.set_stage(edit self, id: Name, stage: Stage) {
+  if not @bugs.update(id, bug => { bug.stage = stage }) { panic("a bug was removed") }
+}
+
 pub State is saved_state.Stored {
   keeps_members = true
 
@@ -157,6 +180,12 @@ pub State is saved_state.Stored {
       none_reported or tx.role >= Role.tester.rank,
     )
 
+    none_shipped = bugs.all_changes(
+      before.bugs,
+      (_, earlier, later) => is_shipped(earlier) or not is_shipped(later),
+    )
+    tx.guard_rule("only a lead records a release", none_shipped or is_lead)
+
     time_is_kept = clocks.all_changes(
       before.clocks,
       (_, earlier, later) => keeps_time_blocked(earlier, later, tx.now),
@@ -165,9 +194,11 @@ pub State is saved_state.Stored {
 
     none_eased =
       clocks.all_changes(before.clocks, (_, earlier, later) => not is_eased(earlier, later))
-    tx.guard_rule("only a shipped fix eases a clock", none_eased)
+    tx.guard_rule("only a shipped fix eases a clock", none_eased or not none_shipped)
   }
 }
+
+fn is_shipped(bug: Bug?) -> Bool { bug?.stage is some(:shipped(_)) }
 
 fn keeps_time_blocked(before: RepairClock?, after: RepairClock?, now: Moment) -> Bool {
   earlier = before else return true

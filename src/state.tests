@@ -129,3 +129,21 @@ test "taking away the last route starts the short deadline" {
   state.describe_task("wifi", task, on_day(2))
   expect state.reader_clock().deadline() == on_day(9)
 }
+
+test "only a lead records a release" {
+  before = blocked_by_two_bugs()
+  expect broken_rule(before, :lead, state => state.ship("1.0", ["a"], on_day(3))) is none
+  expect broken_rule(before, :tester, state => state.ship("1.0", ["a"], on_day(3)))
+    == "only a lead records a release"
+}
+
+test "a step stays blocked until every bug on it is fixed" {
+  var state = with_wifi()
+  state.report("a", ["password"])
+  state.report("b", ["password"])
+  state.ship("1.0", ["a"], on_day(2))
+  expect state.reader_clock().deadline() == on_day(7)
+  state.ship("1.1", ["b"], on_day(4))
+  expect state.reader_clock().deadline() is none
+  expect state.reader_clock().days_blocked(on_day(99)) == 4
+}
