@@ -4,17 +4,22 @@ import json { Json }
 import server/http { Request, Response }
 import server/verbs { Verbs }
 import ./access { Engineer, Lead, Tester }
-import ./bugs { Blocks, Stage }
+import ./bugs { Blocks, Reason, Stage }
 import ./names { Name, Title }
 import ./state { database, State }
 
 pub fn add_routes(edit router: http.Router<Text>) {
   router.write("POST /bugs", report)
   router.read("GET /bugs/:id", show)
+  router.write("POST /bugs/:id/close", close)
+  router.write("POST /bugs/:id/reopen", reopen)
+  router.write("POST /bugs/:id/merge", merge)
   router.write("POST /releases/:id/fixes", ship)
 }
 
 data NewBug is Json { id: Name, title: Title, blocks: Blocks }
+data Closing is Json { reason: Reason }
+data Merging is Json { into: Name }
 
 type BugIds = List<Name> where 1 <= it.size <= 100, "must list 1 to 100 bugs"
 data ShippedFixes is Json { bugs: BugIds }
@@ -41,6 +46,28 @@ fn report(tester: Tester, request: Request, new: NewBug) -> Response {
 
 fn show(_: Engineer, request: Request, id: Name) -> BugView {
   database.read(request, state => view(state, id))
+}
+
+fn close(engineer: Engineer, request: Request, id: Name, closing: Closing) -> Response {
+  database.write(request, engineer.caller, (state, _) => {
+    state.close_bug(id, closing.reason)
+    http.json_of(200, view(state, id))
+  })
+}
+
+fn reopen(engineer: Engineer, request: Request, id: Name) -> Response {
+  database.write(request, engineer.caller, (state, _) => {
+    state.reopen_bug(id)
+    http.json_of(200, view(state, id))
+  })
+}
+
+// Responds with the report that survives.
+fn merge(engineer: Engineer, request: Request, id: Name, merging: Merging) -> Response {
+  database.write(request, engineer.caller, (state, _) => {
+    state.merge_bug(id, merging.into)
+    http.json_of(200, view(state, merging.into))
+  })
 }
 
 fn ship(lead: Lead, request: Request, id: Name, fixes: ShippedFixes) -> Response {

@@ -10,14 +10,20 @@ pub data Block is Json { step: Name, method: Name }
 
 pub type Blocks = List<Block> where 1 <= it.size <= max_blocks, "must have 1 to 200 blocks"
 
+pub type Reason = fixed | wont_fix | cannot_reproduce | invalid
+
+pub data Closure { reason: Reason }
+pub data Merger { into: Name }
 pub data Shipment { release: Name, at: Moment }
 
-pub type Stage = open | shipped(Shipment)
+pub type Stage = open | closed(Closure) | merged(Merger) | shipped(Shipment)
 pub Stage is Json { tag = :member("type") }
 
 pub data Bug { title: Title, blocks: Blocks, reported_at: Moment, stage: Stage = :open }
 
-pub fn Bug.is_blocking(self) -> Bool { @stage is :open }
+// Closing a report changes nothing on anyone's computer, so the bug still blocks. A merged report's
+// blocks belong to the one that it was merged into.
+pub fn Bug.is_blocking(self) -> Bool { @stage is :open | :closed(_) }
 
 // Returns each of the blocks once, and fails if that's too many for one report.
 pub fn distinct_blocks(blocks: [Block]) -> Blocks {

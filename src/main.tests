@@ -1,5 +1,6 @@
 // These tests run the real server on a simulated network, disk and clock.
 import json
+import tasks
 import server/access_test { Customer }
 import server/request_search
 import server/scenarios { Reply, TestClient, anonymous, as_user, day, kill, start, wait }
@@ -141,6 +142,42 @@ test "a release stops the clock, and is saved whole or not at all" with scenario
   })
 }
 
+test "closing and merging leave the clock running until the fix ships" with scenarios {
+  with_server(() => {
+    (lead, engineer) = (lead_with_wifi(), hire("eli", :engineer))
+    expect report(lead, "older", "password").status() == 201
+    wait(day * 4)
+    expect report(lead, "newer", "settings").status() == 201
+    expect engineer.post("/bugs/older/merge", `{"into":"newer"}`).int_at("blocks.size") == 2
+    expect engineer.get("/bugs/older").json_at("stage") == `{"type":"merged","into":"newer"}`
+    expect engineer.post("/bugs/newer/close", `{"reason":"invalid"}`).text_at("stage.type")
+      == "closed"
+    expect standing(engineer) == ("blocked", 4)
+
+    expect engineer.post("/bugs/newer/reopen", "").text_at("stage.type") == "open"
+    expect engineer.post("/bugs/newer/close", `{"reason":"fixed"}`).status() == 200
+    wait(day * 2)
+    expect standing(engineer) == ("blocked", 6)
+
+    expect ship(lead, ["newer"]).status() == 204
+    wait(day)
+    expect standing(engineer) == ("open", 6)
+  })
+}
+
+test "when two reports are merged into each other at once, one survives" with scenarios {
+  with_server(() => {
+    (lead, ids) = (lead_with_wifi(), ["menu", "settings"])
+    for id in ids { expect report(lead, id, step: id).status() == 201 }
+    statuses = simulate(only: [], () => tasks.map_index(2, i => {
+      lead.post("/bugs/{ids[i]}/merge", json.object().put("into", ids[1 - i]).finish()).status()
+    }))
+
+    expect statuses.sorted() == [200, 409]
+    expect standing(lead) == ("blocked", 0)
+  })
+}
+
 // One person in each role. The next two tests find each route by themselves. If they can't make a
 // request work, send that route one here.
 fn set_up_team(name: Str) -> Customer {
@@ -151,6 +188,11 @@ fn set_up_team(name: Str) -> Customer {
   expect report(tester, "a-{name}", "menu").status() == 201
   expect report(tester, "b-{name}", "password").status() == 201
   expect ship(lead, ["b-{name}"]).status() == 204
+  expect report(tester, "c-{name}", "settings").status() == 201
+  expect report(tester, "d-{name}", "password").status() == 201
+  expect engineer.post("/bugs/d-{name}/merge", json.object().put("into", "c-{name}").finish())
+      .status()
+    == 200
 
   Customer {
     people: [lead, tester, engineer, newcomer],

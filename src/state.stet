@@ -4,7 +4,7 @@ import error
 import server/saved_state { Tx }
 import server/store
 import ./access { Role }
-import ./bugs { Block, Blocks, Bug, Stage, distinct_blocks, Shipment }
+import ./bugs { Block, Blocks, Bug, Closure, Merger, Reason, Stage, distinct_blocks, Shipment }
 import ./clock { RepairClock }
 import ./essential { Status, Task }
 import ./names { Name, Title }
@@ -53,9 +53,13 @@ pub fn State.clock(self, task_id: Name, method: Name) -> RepairClock {
   @clocks.get((task_id, method)) else RepairClock()
 }
 
+fn State.is_blocked(self, step: Name, method: Name) -> Bool {
+  @bugs.count_by(it => it.blocking, (step, method)) > 0
+}
+
 fn State.status_of(self, task: Task, method: Name) -> Status {
   var blocked_steps = task.steps_for(method)
-  blocked_steps.retain(step => @bugs.count_by(it => it.blocking, (step, method)) > 0)
+  blocked_steps.retain(step => @is_blocked(step, method))
   task.status(method, blocked_steps)
 }
 
@@ -136,6 +140,32 @@ pub fn State.report_bug(edit self, id: Name, title: Title, blocks: Blocks, now: 
   @update_clocks(blocks, now)
 }
 
+pub fn State.close_bug(edit self, id: Name, reason: Reason) {
+  claim identical(@clocks, old @clocks)
+
+  _ = @unfixed_bug(id)
+  @set_stage(id, :closed(Closure { reason }))
+}
+
+pub fn State.reopen_bug(edit self, id: Name) {
+  claim identical(@clocks, old @clocks)
+
+  _ = @unfixed_bug(id)
+  @set_stage(id, :open)
+}
+
+// The surviving report takes on the duplicate's blocks, so the same steps stay blocked.
+pub fn State.merge_bug(edit self, id: Name, into: Name) {
+  claim identical(@clocks, old @clocks)
+
+  error.check(id != into, "A bug can't be merged into itself.", code: "same_bug")
+  (duplicate, survivor) = (@unfixed_bug(id), @unfixed_bug(into))
+  blocks = distinct_blocks(survivor.blocks + duplicate.blocks)
+  reported_at = min(survivor.reported_at, duplicate.reported_at)
+  @bugs.put(into, Bug { ..survivor, blocks, reported_at })
+  @set_stage(id, :merged(Merger { into }))
+}
+
 // Records that a release has shipped with fixes for these bugs.
 pub fn State.ship(edit self, release: Name, bug_ids: [Name], now: Moment) {
   var lifted = Set<Block>()
@@ -144,11 +174,13 @@ pub fn State.ship(edit self, release: Name, bug_ids: [Name], now: Moment) {
   @update_clocks(lifted.keys(), now)
 }
 
-// Fails unless there's such a bug, and it's still waiting for its fix.
+// Fails unless there's such a bug, and it's still waiting for a fix of its own.
 fn State.unfixed_bug(self, id: Name) -> Bug {
   bug = @bugs.get(id) else fail error.not_found("There's no such bug.")
   match bug.stage {
-    :open => bug
+    :open | :closed(_) => bug
+    :merged(_) =>
+      fail error.conflict("Use the bug that this one was merged into.", code: "already_merged")
     :shipped(_) =>
       fail error.conflict("That bug's fix has already shipped.", code: "already_shipped")
   }
@@ -186,6 +218,12 @@ pub State is saved_state.Stored {
     )
     tx.guard_rule("only a lead records a release", none_shipped or is_lead)
 
+    blocks_stay = bugs.all_changes(
+      before.bugs,
+      (_, earlier, later) => is_shipped(later) or after.keeps_blocks_of(earlier),
+    )
+    tx.guard_rule("only a shipped fix unblocks a step", blocks_stay)
+
     time_is_kept = clocks.all_changes(
       before.clocks,
       (_, earlier, later) => keeps_time_blocked(earlier, later, tx.now),
@@ -199,6 +237,11 @@ pub State is saved_state.Stored {
 }
 
 fn is_shipped(bug: Bug?) -> Bool { bug?.stage is some(:shipped(_)) }
+
+fn State.keeps_blocks_of(self, earlier: Bug?) -> Bool {
+  bug = earlier else return true
+  not bug.is_blocking() or bug.blocks.all(block => @is_blocked(block.step, block.method))
+}
 
 fn keeps_time_blocked(before: RepairClock?, after: RepairClock?, now: Moment) -> Bool {
   earlier = before else return true

@@ -147,3 +147,41 @@ test "a step stays blocked until every bug on it is fixed" {
   expect state.reader_clock().deadline() is none
   expect state.reader_clock().days_blocked(on_day(99)) == 4
 }
+
+test "only a shipped fix unblocks a step" {
+  expect broken_rule(blocked_by_two_bugs(), :admin, state => {
+    if each(false, true) {
+      state.bugs.remove("a")
+    } else {
+      state.set_stage("a", :merged(Merger { into: "b" }))
+    }
+  }) == "only a shipped fix unblocks a step"
+}
+
+test "merging into a newer report keeps the older one's blocks and date" {
+  var state = with_wifi()
+  state.report("older", ["password", "menu"])
+  state.report("newer", ["menu"], day: 5)
+  state.merge_bug("older", "newer")
+  survivor = state.unfixed_bug("newer")
+  expect survivor.blocks.map(block => block.step) == ["menu", "password"]
+  expect survivor.reported_at == on_day(0)
+}
+
+test "a report can't vanish into itself, a circle, or a fix that has shipped" {
+  var state = blocked_by_two_bugs()
+  state.report("fixed", ["menu"])
+  state.ship("1.0", ["fixed"], on_day(1))
+  state.merge_bug("b", "a")
+  expect state.merge_bug("a", "a") fails error.Error { code: "same_bug", .. }
+  expect state.merge_bug("a", "b") fails error.Error { code: "already_merged", .. }
+  expect state.merge_bug("a", "fixed") fails error.Error { code: "already_shipped", .. }
+}
+
+test "a report has at most 200 blocks, even after a merge" {
+  blocks = List.filled_by(201, i => Block { step: "s{i}", method: "reader" })
+  var state = State {}
+  state.bugs.insert("a", Bug { title: "A bug", blocks: copy blocks[..200], reported_at: on_day(0) })
+  state.bugs.insert("b", Bug { title: "A bug", blocks: copy blocks[200..], reported_at: on_day(0) })
+  expect state.merge_bug("a", "b") fails error.Error { code: "too_many_blocks", .. }
+}
