@@ -1,15 +1,17 @@
-// The HTTP routes that show how each task stands.
+// The HTTP routes that show how each task stands, and what to fix.
 import error
 import json { Json }
 import server/http { Request }
 import server/verbs { Verbs }
 import ./access { Engineer }
 import ./essential { Status, Task }
+import ./fixes { Fix }
 import ./names { Name, Title }
 import ./state { database, State }
 
 pub fn add_routes(edit router: http.Router<Text>) {
   router.read("GET /tasks/:id/clocks", list_for_task)
+  router.read("GET /tasks/:id/fixes/:method", list_fixes)
 }
 
 data ClockView {
@@ -47,5 +49,13 @@ fn list_for_task(_: Engineer, request: Request, id: Name) -> Listing<ClockView> 
   database.read(request, state => {
     task = error.found(state.tasks.get(id))
     Listing { items: task.methods.map(method => view(state, id, method, now)) }
+  })
+}
+
+fn list_fixes(_: Engineer, request: Request, id: Name, method: Name) -> Listing<Fix> {
+  database.read(request, state => {
+    task = error.found(state.tasks.get(id))
+    if not task.methods.has(method) { fail error.not_found("The task doesn't list that method.") }
+    Listing { items: state.fixes(task, method) }
   })
 }

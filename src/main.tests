@@ -178,6 +178,19 @@ test "when two reports are merged into each other at once, one survives" with sc
   })
 }
 
+test "an engineer sees which fixes would reopen a route" with scenarios {
+  with_server(() => {
+    (lead, engineer) = (lead_with_wifi(), hire("eli", :engineer))
+    expect report(lead, "a", "menu").status() == 201
+    expect report(lead, "b", "password").status() == 201
+    fixes = engineer.get("/tasks/wifi/fixes/reader")
+    expect fixes.json_at("items.0")
+      == `{"route":"by-settings","bugs":["b"],"status_after":"detour"}`
+    expect fixes.json_at("items.1") == `{"route":"by-menu","bugs":["a","b"],"status_after":"open"}`
+    expect engineer.get("/tasks/wifi/fixes/raeder").status() == 404
+  })
+}
+
 // One person in each role. The next two tests find each route by themselves. If they can't make a
 // request work, send that route one here.
 fn set_up_team(name: Str) -> Customer {
@@ -193,6 +206,7 @@ fn set_up_team(name: Str) -> Customer {
   expect engineer.post("/bugs/d-{name}/merge", json.object().put("into", "c-{name}").finish())
       .status()
     == 200
+  expect engineer.get("/tasks/wifi-{name}/fixes/reader").status() == 200
 
   Customer {
     people: [lead, tester, engineer, newcomer],

@@ -7,6 +7,7 @@ import ./access { Role }
 import ./bugs { Block, Blocks, Bug, Closure, Merger, Reason, Stage, distinct_blocks, Shipment }
 import ./clock { RepairClock }
 import ./essential { Status, Task }
+import ./fixes { Blocker, Fix, fixes_for }
 import ./names { Name, Title }
 
 const max_tasks = 500
@@ -61,6 +62,17 @@ fn State.status_of(self, task: Task, method: Name) -> Status {
   var blocked_steps = task.steps_for(method)
   blocked_steps.retain(step => @is_blocked(step, method))
   task.status(method, blocked_steps)
+}
+
+pub fn State.fixes(self, task: Task, method: Name) -> List<Fix> {
+  var blockers = List<Blocker>()
+  for step in task.steps_for(method) {
+    for row in @bugs.all_with_key(it => it.blocking, (step, method)) {
+      blockers.push(Blocker { step, bug: row.key() })
+    }
+  }
+
+  fixes_for(task, method, blockers)
 }
 
 fn State.update_clocks_of(edit self, id: Name, methods: [Name], now: Moment) {
