@@ -7,9 +7,12 @@ import ./access { Engineer }
 import ./essential { Status, Task }
 import ./fixes { Fix }
 import ./names { Name, Title }
+import ./pages { Page, PageQuery }
 import ./state { database, State }
 
 pub fn add_routes(edit router: http.Router<Text>) {
+  router.read("GET /clocks", list_running)
+  router.read("GET /overdue", list_overdue)
   router.read("GET /tasks/:id/clocks", list_for_task)
   router.read("GET /tasks/:id/fixes/:method", list_fixes)
 }
@@ -23,6 +26,7 @@ data ClockView {
   deadline: Moment?,
   overdue: Bool,
   days_blocked: Int,
+  best_fix: Fix?,
 }
 
 ClockView is Json { writes_null = true }
@@ -31,17 +35,36 @@ data Listing<T> { items: List<T> }
 Listing<T: Json> is Json
 
 fn view(state: State, id: Name, method: Name, now: Moment) -> ClockView {
-  clock = state.clock(id, method)
+  (task, clock) = (state.known_task(id), state.clock(id, method))
   ClockView {
     task: id,
-    title: state.known_task(id).title,
+    title: task.title,
     method,
     status: clock.status(),
     started_at: clock.started_at(),
     deadline: clock.deadline(),
     overdue: clock.is_overdue(now),
     days_blocked: clock.days_blocked(now),
+    best_fix: state.fixes(task, method).first(),
   }
+}
+
+fn list_running(_: Engineer, request: Request, query: PageQuery) -> Page<ClockView> {
+  list_by_deadline(request, query, only_overdue: false)
+}
+
+fn list_overdue(_: Engineer, request: Request, query: PageQuery) -> Page<ClockView> {
+  list_by_deadline(request, query, only_overdue: true)
+}
+
+fn list_by_deadline(request: Request, query: PageQuery, only_overdue: Bool) -> Page<ClockView> {
+  now = Clock.now()
+  database.read(request, state => {
+    running = state.clocks.all_by(it => it.deadline)
+    rows = if only_overdue { running.before(now) } else { running }
+    page = rows.page(query.from, query.limit, ((id, method), _) => view(state, id, method, now))
+    Page { items: page.items, next: page.next }
+  })
 }
 
 fn list_for_task(_: Engineer, request: Request, id: Name) -> Listing<ClockView> {

@@ -191,6 +191,33 @@ test "an engineer sees which fixes would reopen a route" with scenarios {
   })
 }
 
+test "overdue tasks are listed from the earliest deadline, each with its best fix" with scenarios {
+  with_server(() => {
+    lead = lead_with_wifi()
+    expect report(lead, "a", "menu", "voice").status() == 201
+    expect report(lead, "b", "password").status() == 201
+    wait(day * 7 - 1m)
+    expect lead.get("/clocks").int_at("items.size") == 2
+    expect lead.get("/overdue").int_at("items.size") == 0
+
+    wait(2m)
+    overdue = lead.get("/overdue")
+    expect overdue.int_at("items.size") == 1 and overdue.json_at("items.0.overdue") == "true"
+    expect overdue.json_at("items.0.best_fix.bugs") == `["b"]`
+
+    wait(day * 23)
+    later = log_in("lena")  // The first session has expired by now.
+    first = later.get("/overdue?limit=1")
+    second = later.get("/overdue?limit=1&from={first.text_at("next")}")
+    expect first.text_at("items.0.method") == "reader"
+      and first.int_at("items.0.days_blocked") == 30
+    expect second.text_at("items.0.method") == "voice" and second.json_at("next") == "null"
+
+    expect ship(later, ["a", "b"]).status() == 204
+    expect later.get("/clocks").int_at("items.size") == 0
+  })
+}
+
 // One person in each role. The next two tests find each route by themselves. If they can't make a
 // request work, send that route one here.
 fn set_up_team(name: Str) -> Customer {

@@ -34,13 +34,23 @@ BugIndexes is store.Indexes<Name, Bug> {
   }
 }
 
+// `deadline` has just the clocks that are running.
+pub data ClockIndexes { deadline: store.Index<Moment> }
+
+ClockIndexes is store.Indexes<(Name, Name), RepairClock> {
+  fn add_keys(edit self, _key: (Name, Name), clock: RepairClock) {
+    if clock.deadline() is some(deadline) { @deadline.add(deadline) }
+  }
+}
+
 // Other modules can only read the tables, so every edit goes through one of the methods below.
 pub type State {
   pub readonly tasks: store.Table<Name, Task, store.InMemory, TaskIndexes> = store.Table(),
   pub readonly bugs: store.Table<Name, Bug, store.InMemory, BugIndexes> = store.Table(),
 
   // The key is a task and a method. A clock has no row until it first starts.
-  pub readonly clocks: store.Table<(Name, Name), RepairClock> = store.Table(),
+  pub readonly clocks: store.Table<(Name, Name), RepairClock, store.InMemory, ClockIndexes> =
+    store.Table(),
 }
 
 pub State is store.Tables
