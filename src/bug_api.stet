@@ -6,10 +6,12 @@ import server/verbs { Verbs }
 import ./access { Engineer, Lead, Tester }
 import ./bugs { Blocks, Reason, Stage }
 import ./names { Name, Title }
+import ./pages { Page, PageQuery }
 import ./state { database, State }
 
 pub fn add_routes(edit router: http.Router<Text>) {
   router.write("POST /bugs", report)
+  router.read("GET /bugs", list)
   router.read("GET /bugs/:id", show)
   router.write("POST /bugs/:id/close", close)
   router.write("POST /bugs/:id/reopen", reopen)
@@ -24,7 +26,16 @@ data Merging is Json { into: Name }
 type BugIds = List<Name> where 1 <= it.size <= 100, "must list 1 to 100 bugs"
 data ShippedFixes is Json { bugs: BugIds }
 
-data BugView is Json { id: Name, title: Title, blocks: Blocks, reported_at: Moment, stage: Stage }
+data BugView {
+  id: Name,
+  title: Title,
+  blocks: Blocks,
+  reported_at: Moment,
+  stage: Stage,
+  deadline: Moment?,
+}
+
+BugView is Json { writes_null = true }
 
 fn view(state: State, id: Name) -> BugView {
   bug = error.found(state.bugs.get(id))
@@ -34,6 +45,7 @@ fn view(state: State, id: Name) -> BugView {
     blocks: bug.blocks,
     reported_at: bug.reported_at,
     stage: bug.stage,
+    deadline: state.deadline_of(bug),
   }
 }
 
@@ -41,6 +53,13 @@ fn report(tester: Tester, request: Request, new: NewBug) -> Response {
   database.write(request, tester.caller, (state, tx) => {
     state.report_bug(new.id, new.title, new.blocks, tx.now)
     http.json_of(201, view(state, new.id))
+  })
+}
+
+fn list(_: Engineer, request: Request, query: PageQuery) -> Page<BugView> {
+  database.read(request, state => {
+    page = state.bugs.all().page(query.from, query.limit, (id, _) => view(state, id))
+    Page { items: page.items, next: page.next }
   })
 }
 

@@ -1,6 +1,7 @@
 // A bug report, and the steps that it blocks.
 import error
 import json { Json }
+import ./essential { Task }
 import ./names { Name, Title }
 
 const max_blocks = 200
@@ -24,6 +25,11 @@ pub data Bug { title: Title, blocks: Blocks, reported_at: Moment, stage: Stage =
 // Closing a report changes nothing on anyone's computer, so the bug still blocks. A merged report's
 // blocks belong to the one that it was merged into.
 pub fn Bug.is_blocking(self) -> Bool { @stage is :open | :closed(_) }
+
+pub fn Bug.blocks_a_main_route(self, task: Task, method: Name) -> Bool {
+  steps = task.main_steps_for(method)
+  @blocks.any(block => block.method == method and steps.has(block.step))
+}
 
 // Returns each of the blocks once, and fails if that's too many for one report.
 pub fn distinct_blocks(blocks: [Block]) -> Blocks {

@@ -80,6 +80,10 @@ pub proof fn more_bugs_never_help(task: Task, method: Name, fewer: Set<Name>, mo
 
 pub fn Task.steps_for(self, method: Name) -> Set<Name> { @steps_of(route => route.serves(method)) }
 
+pub fn Task.main_steps_for(self, method: Name) -> Set<Name> {
+  @steps_of(route => route.serves(method) and not route.detour)
+}
+
 fn Task.steps_of(self, is_wanted: fn(Route) -> Bool) -> Set<Name> {
   var steps = Set<Name>()
   for route in @routes {

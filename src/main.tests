@@ -90,6 +90,8 @@ test "a task is checked, saved, and survives a crash" with scenarios {
     kill()
     start([])
     expect lead.get("/tasks/wifi").body == json.encode(wifi())
+    expect lead.get("/tasks").json_at("items")
+      == `[{"id":"wifi","title":"Join a wireless network"}]`
   })
 }
 
@@ -100,6 +102,7 @@ test "a tester reports a bug, and an engineer reads it" with scenarios {
     expect report(tester, "a", "menu", "raeder").text_at("error") == "unknown_step"
     expect report(tester, "a", "menu").status() == 201
     expect engineer.get("/bugs/a").json_at("blocks") == `[{"step":"menu","method":"reader"}]`
+    expect engineer.get("/bugs").text_at("items.0.deadline").starts_with("2027-03-31")
   })
 }
 

@@ -85,6 +85,27 @@ pub fn State.fixes(self, task: Task, method: Name) -> List<Fix> {
   fixes_for(task, method, blockers)
 }
 
+// Returns the earliest deadline of the clocks that this bug helps to keep running.
+pub fn State.deadline_of(self, bug: Bug) -> Moment? {
+  if not bug.is_blocking() { return none }
+
+  var earliest: Moment? = none
+  for id, methods in @methods_affected_by(bug.blocks) {
+    for method in methods {
+      clock = @clock(id, method)
+      deadline = clock.deadline() else continue
+      if earliest is some(found) and found <= deadline { continue }
+
+      // While one detour works, reopening another wouldn't help.
+      if clock.status() is :blocked or bug.blocks_a_main_route(@known_task(id), method) {
+        earliest = deadline
+      }
+    }
+  }
+
+  earliest
+}
+
 fn State.update_clocks_of(edit self, id: Name, methods: [Name], now: Moment) {
   task = @known_task(id)
   for method in methods {

@@ -185,3 +185,29 @@ test "a report has at most 200 blocks, even after a merge" {
   state.bugs.insert("b", Bug { title: "A bug", blocks: copy blocks[200..], reported_at: on_day(0) })
   expect state.merge_bug("a", "b") fails error.Error { code: "too_many_blocks", .. }
 }
+
+test "a bug has a deadline only while it helps to keep a clock running" {
+  var state = with_wifi()
+  state.report("minor", ["settings"])
+  expect state.deadline_of(state.unfixed_bug("minor")) is none
+
+  state.report("other", ["menu"], day: 2)
+  expect state.deadline_of(state.unfixed_bug("minor")) == on_day(9)
+
+  allowance = Allowance { blocked_days: 1, detour_days: 5 }
+  state.describe_task("urgent", Task { ..wifi(), allowance }, on_day(3))
+  expect state.deadline_of(state.unfixed_bug("minor")) == on_day(4)
+
+  state.ship("1.0", ["other"], on_day(4))
+  expect state.deadline_of(state.unfixed_bug("minor")) is none
+}
+
+test "a bug on a spare detour doesn't get the main route's deadline" {
+  var state = with_wifi()
+  for step in ["menu", "settings"] {
+    state.report_bug(step, "A bug", [Block { step, method: "voice" }], on_day(0))
+  }
+
+  expect state.deadline_of(state.unfixed_bug("menu")) == on_day(30)
+  expect state.deadline_of(state.unfixed_bug("settings")) is none
+}

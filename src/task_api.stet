@@ -1,15 +1,18 @@
 // The HTTP routes for essential tasks.
 import error
+import json { Json }
 import server/http { Request, Response, SignedIn }
 import server/verbs { Verbs }
 import ./access { Engineer, Lead }
 import ./essential { Task }
-import ./names { Name }
+import ./names { Name, Title }
+import ./pages { Page, PageQuery }
 import ./state { database }
 
 pub fn add_routes(edit router: http.Router<Text>) {
   // allow(mass-assignment): a Task is only what its lead wrote.
   router.write("PUT /tasks/:id", describe)
+  router.read("GET /tasks", list)
   router.read("GET /tasks/:id", show)
 }
 
@@ -18,6 +21,16 @@ fn describe(lead: Lead, request: Request, id: Name, task: Task) -> Response {
     is_new = not state.tasks.has(id)
     state.describe_task(id, task, tx.now)
     http.json_of(if is_new { 201 } else { 200 }, task)
+  })
+}
+
+data TaskSummary is Json { id: Name, title: Title }
+
+fn list(_: Engineer, request: Request, query: PageQuery) -> Page<TaskSummary> {
+  database.read(request, state => {
+    page = state.tasks.all()
+      .page(query.from, query.limit, (id, task) => TaskSummary { id, title: task.title })
+    Page { items: page.items, next: page.next }
   })
 }
 
