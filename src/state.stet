@@ -57,6 +57,8 @@ pub State is store.Tables
 
 pub const database = saved_state.Database<State>.new()
 
+pub fn State.new() -> State { State {} }
+
 // For an id that came from a clock or an index.
 pub fn State.known_task(self, id: Name) -> Task { @tasks.get(id) else panic("a task was removed") }
 

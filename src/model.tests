@@ -1,0 +1,227 @@
+// Compares the State with a slow model of the rules, which counts the days one at a time. The model
+// calls nothing of the program's.
+import error
+import ./bugs { Block }
+import ./essential { Allowance, Route, Status, Task }
+import ./samples { on_day }
+import ./state { State }
+
+// With so few of each, generated actions often name the same one.
+type Step = menu | settings | password
+type Method = reader | voice
+type TaskId = wifi | vpn
+type Flaw { step: Step, method: Method }
+type Way { steps: [Step; 2], is_detour: Bool, only_for: Method? }
+type Days = Int where 1 <= it <= 4
+
+// A u8 picks one of the bugs that are unfixed.
+type Action =
+  | describe(TaskId, [Step; 2], List<Way>, Days)
+  | report(Flaw, Flaw)
+  | close(u8)
+  | reopen(u8)
+  | merge(u8, u8)
+  | ship(u8)
+  | pass(Days)
+
+// `age` and `blocked` count the days of the current outage, and `short` is its short allowance.
+type Counter { age: Int = 0, blocked: Int = 0, short: Int? = none, ever_blocked: Int = 0 }
+
+type Model {
+  today: Int = 0,
+  reported: Int = 0,
+  tasks: Map<TaskId, (List<Way>, Days)> = Map(),
+  unfixed: Map<Text, List<Flaw>> = Map(),
+  counters: Map<(TaskId, Method), Counter> = Map(),
+}
+
+const extra_for_detour = 3
+
+fn Model.ways(self, id: TaskId, method: Method) -> List<Way> {
+  @tasks[id].0.filter(way => (way.only_for else method) == method)
+}
+
+fn Model.bugs_on(self, way: Way, method: Method) -> List<Text> {
+  @unfixed.keys().sorted().filter(bug => {
+    way.steps.any(step => @unfixed[bug].has(Flaw { step, method }))
+  })
+}
+
+fn Model.status(self, id: TaskId, method: Method, fixed: [Text] = []) -> Status {
+  whole = @ways(id, method).filter(way => @bugs_on(way, method).all(bug => fixed.has(bug)))
+  if whole.is_empty() {
+    :blocked
+  } else if whole.all(way => way.is_detour) {
+    :detour
+  } else {
+    :open
+  }
+}
+
+fn Model.deadline(self, id: TaskId, method: Method) -> Moment? {
+  counter = @counters[(id, method)]
+  short = try counter.short
+  var left = short + extra_for_detour - counter.age
+  if @status(id, method) is :blocked { left = min(left, short - counter.blocked) }
+  on_day(@today + left)
+}
+
+fn Model.pass(edit self, days: Int) {
+  @today += days
+  for id in @tasks.keys() {
+    for method in Method.all {
+      status = @status(id, method)
+      var counter = @counters.get((id, method)) else Counter {}
+      counter.short = counter.short else @tasks[id].1
+      for _ in 0..days {
+        counter.age += 1
+        if status is :blocked {
+          counter.blocked += 1
+          counter.ever_blocked += 1
+        }
+      }
+
+      if status is :open { counter = Counter { ever_blocked: counter.ever_blocked } }
+      @counters[(id, method)] = counter
+    }
+  }
+}
+
+fn as_task(ways: [Way], short: Days) -> Task {
+  Task {
+    title: "A task",
+    methods: ["reader", "voice"],
+    routes: List.filled_by(ways.size, i => Route {
+      name: "r{i}",
+      steps: [ways[i].steps[0].name, ways[i].steps[1].name],
+      detour: ways[i].is_detour,
+      only_for: if ways[i].only_for is some(method) { [method.name] } else { none },
+    }),
+    allowance: Allowance { blocked_days: short, detour_days: short + extra_for_detour },
+  }
+}
+
+fn describe(edit model: Model, edit state: State, id: TaskId, ways: List<Way>, short: Days) {
+  var edited = copy model
+  edited.tasks[id] = (ways, short)
+  eases = model.tasks.has(id) and Method.all.any(method => {
+    (model.status(id, method), edited.status(id, method)) is (:blocked, :detour | :open)
+      | (:detour, :open)
+  })
+
+  (task, now) = (as_task(ways, short), on_day(model.today))
+  if eases {
+    expect state.describe_task(id.name, task, now) fails error.Error { code: "clock_running", .. }
+  } else {
+    state.describe_task(id.name, task, now)
+    model = edited
+  }
+}
+
+fn report(edit model: Model, edit state: State, flaws: List<Flaw>) {
+  model.reported += 1
+  (bug, now) = ("b{model.reported}", on_day(model.today))
+  blocks = flaws.map(flaw => Block { step: flaw.step.name, method: flaw.method.name })
+  if flaws.any(flaw => model.unfixed.count((_, others) => others.has(flaw)) == 100) {
+    expect state.report_bug(bug, "A bug", blocks, now) fails error.Error {
+      code: "too_many_bugs",
+      ..,
+    }
+  } else {
+    state.report_bug(bug, "A bug", blocks, now)
+    model.unfixed[bug] = flaws
+  }
+}
+
+fn Model.pick(self, choice: u8) -> Text? {
+  if @unfixed.is_empty() { none } else { @unfixed.keys()[Int(choice) % @unfixed.size] }
+}
+
+fn act(edit model: Model, edit state: State, action: Action) {
+  now = on_day(model.today)
+  match action {
+    :describe(id, steps, others, short) => {
+      var ways: List<Way> = [Way { steps, is_detour: false, only_for: none }]
+      ways.extend(others.first_items(3))
+      describe(edit model, edit state, id, ways, short)
+    }
+    :report(first, second) => report(edit model, edit state, [first, second])
+    :close(choice) => state.close_bug(model.pick(choice) else return, :invalid)
+    :reopen(choice) => state.reopen_bug(model.pick(choice) else return)
+    :merge(first, second) => {
+      (bug, into) = (model.pick(first) else return, model.pick(second) else return)
+      if bug == into { return }
+      model.unfixed[into] = model.unfixed[into] + model.unfixed[bug]
+      _ = model.unfixed.swap_remove(bug)
+      state.merge_bug(bug, into)
+    }
+    :ship(choice) => {
+      bug = model.pick(choice) else return
+      _ = model.unfixed.swap_remove(bug)
+      state.ship("1.0", [bug], now)
+    }
+    :pass(days) => model.pass(days)
+  }
+}
+
+fn expect_agreement(model: Model, state: State) {
+  var bug_deadlines = Map<Text, Moment>()
+  for (id, method), counter in model.counters {
+    (clock, status) = (state.clock(id.name, method.name), model.status(id, method))
+    expect clock.status() == status
+    expect clock.deadline() == model.deadline(id, method)
+    expect clock.days_blocked(on_day(model.today)) == counter.ever_blocked
+
+    var wanted = List<(Text, Text)>()
+    for way in model.ways(id, method) {
+      bugs = model.bugs_on(way, method)
+      if bugs.is_empty() { continue }
+      wanted.push((bugs.join("+"), model.status(id, method, fixed: bugs).name))
+      if model.deadline(id, method) is some(deadline)
+          and (status is :blocked or not way.is_detour) {
+        for bug in bugs {
+          bug_deadlines[bug] = min(bug_deadlines.get(bug) else deadline, deadline)
+        }
+      }
+    }
+
+    fixes = state.fixes(state.known_task(id.name), method.name)
+    expect fixes.map(fix => (fix.bugs.join("+"), "{fix.status_after.name}")).sorted()
+      == wanted.sorted()
+  }
+
+  for row in state.bugs.all() {
+    expect state.deadline_of(row.value()) == bug_deadlines.get(row.key())
+  }
+}
+
+test "clocks, fixes and bugs' deadlines agree with the model" (rounds: [List<Action>; 3]) {
+  set_time_limit(5m)
+  var model = Model {}, state = State()
+
+  // This task has every step, so any report is accepted. Nothing blocks its spare route.
+  routes: List<Route> = [
+    Route { name: "all", steps: ["menu", "settings", "password"] },
+    Route { name: "spare", steps: ["spare"] },
+  ]
+
+  state.describe_task("all", Task { title: "All", methods: ["reader", "voice"], routes }, on_day(0))
+  describe(
+    edit model,
+    edit state,
+    :wifi,
+    [
+      Way { steps: [:menu, :password], is_detour: false, only_for: none },
+      Way { steps: [:settings, :password], is_detour: true, only_for: none },
+    ],
+    2,
+  )
+
+  for actions in rounds {
+    for action in actions {
+      act(edit model, edit state, action)
+      model.pass(0)
+      expect_agreement(model, state)
+    }
+  }
+}
