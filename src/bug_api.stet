@@ -10,13 +10,18 @@ import ./pages { Page, PageQuery }
 import ./state { database, State }
 
 pub fn add_routes(edit router: http.Router<Text>) {
-  router.write("POST /bugs", report)
   router.read("GET /bugs", list)
   router.read("GET /bugs/:id", show)
-  router.write("POST /bugs/:id/close", close)
-  router.write("POST /bugs/:id/reopen", reopen)
-  router.write("POST /bugs/:id/merge", merge)
-  router.write("POST /releases/:id/fixes", ship)
+
+  // One bug can touch every clock, which at the largest sizes may take longer than a change
+  // usually gets.
+  router.with(http.Options { cpu: 5s }, group => {
+    group.write("POST /bugs", report)
+    group.write("POST /bugs/:id/close", close)
+    group.write("POST /bugs/:id/reopen", reopen)
+    group.write("POST /bugs/:id/merge", merge)
+    group.write("POST /releases/:id/fixes", ship)
+  })
 }
 
 data NewBug is Json { id: Name, title: Title, blocks: Blocks }

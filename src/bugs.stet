@@ -1,7 +1,7 @@
 // A bug report, and the steps that it blocks.
 import error
 import json { Json }
-import ./essential { Task }
+import ./essential { Status, Task }
 import ./names { Name, Title }
 
 const max_blocks = 200
@@ -26,15 +26,30 @@ pub data Bug { title: Title, blocks: Blocks, reported_at: Moment, stage: Stage =
 // blocks belong to the one that it was merged into.
 pub fn Bug.is_blocking(self) -> Bool { @stage is :open | :closed(_) }
 
-pub fn Bug.blocks_a_main_route(self, task: Task, method: Name) -> Bool {
-  steps = task.main_steps_for(method)
-  @blocks.any(block => block.method == method and steps.has(block.step))
-}
-
 // Returns each of the blocks once, and fails if that's too many for one report.
 pub fn distinct_blocks(blocks: [Block]) -> Blocks {
   require not blocks.is_empty()
 
   Blocks.of(Set.of(blocks).keys())
     else fail error.conflict("A bug has at most {max_blocks} blocks.", code: "too_many_blocks")
+}
+
+// Some bugs' blocks, arranged for asking what they do to a task.
+pub type BlockedSteps { by_method: Map<Name, Set<Name>> = Map() }
+
+pub fn BlockedSteps.new() -> BlockedSteps { BlockedSteps {} }
+
+pub fn BlockedSteps.add(edit self, blocks: [Block]) {
+  for block in blocks {
+    _ = @by_method.get_or_insert(block.method, Set()).add(block.step)
+  }
+}
+
+pub fn BlockedSteps.status_of(self, task: Task, method: Name) -> Status {
+  steps = @by_method.get(method) else return task.status(method, Set())
+  task.status(method, steps)
+}
+
+pub fn BlockedSteps.close_a_route(self, task: Task, method: Name, with_detours: Bool) -> Bool {
+  @by_method.get(method) is some(steps) and task.uses_any(steps, method, with_detours)
 }

@@ -78,19 +78,19 @@ pub proof fn more_bugs_never_help(task: Task, method: Name, fewer: Set<Name>, mo
   claim task.status(method, more).severity >= task.status(method, fewer).severity
 }
 
-pub fn Task.steps_for(self, method: Name) -> Set<Name> { @steps_of(route => route.serves(method)) }
-
-pub fn Task.main_steps_for(self, method: Name) -> Set<Name> {
-  @steps_of(route => route.serves(method) and not route.detour)
+pub fn Task.steps(self) -> Set<Name> {
+  var steps = Set<Name>()
+  for route in @routes { steps.extend(route.steps) }
+  steps
 }
 
-fn Task.steps_of(self, is_wanted: fn(Route) -> Bool) -> Set<Name> {
-  var steps = Set<Name>()
-  for route in @routes {
-    if is_wanted(route) { steps.extend(route.steps) }
-  }
-
-  steps
+// Whether this method has a route through one of these steps.
+pub fn Task.uses_any(self, steps: Set<Name>, method: Name, with_detours: Bool) -> Bool {
+  @methods.has(method) and @routes.any(route => {
+    (with_detours or not route.detour)
+      and route.serves(method)
+      and route.steps.any(step => steps.has(step))
+  })
 }
 
 // Fails with 400 if the task's parts don't fit together.
@@ -102,7 +102,7 @@ pub fn Task.validate(self) {
     code: "repeated_route",
   )
   error.check(
-    @steps_of(_ => true).size <= max_steps_in_task,
+    @steps().size <= max_steps_in_task,
     "A task has at most {max_steps_in_task} different steps.",
     code: "too_many_steps",
   )

@@ -4,7 +4,9 @@ import error
 import server/saved_state { Tx }
 import server/store
 import ./access { Role }
-import ./bugs { Block, Blocks, Bug, Closure, Merger, Reason, Stage, distinct_blocks, Shipment }
+import ./bugs {
+  Block, BlockedSteps, Blocks, Bug, Closure, distinct_blocks, Merger, Reason, Shipment, Stage,
+}
 import ./clock { RepairClock }
 import ./essential { Status, Task }
 import ./fixes { Blocker, Fix, fixes_for }
@@ -13,14 +15,11 @@ import ./names { Name, Title }
 const max_tasks = 500
 const max_bugs_on_step = 100
 
-// `needing` finds the tasks in which a method has a route through a step.
-data TaskIndexes { needing: store.Index<(Name, Name)> }
+data TaskIndexes { step: store.Index<Name> }
 
 TaskIndexes is store.Indexes<Name, Task> {
   fn add_keys(edit self, _id: Name, task: Task) {
-    for method in task.methods {
-      for step in task.steps_for(method) { @needing.add((step, method)) }
-    }
+    for step in task.steps() { @step.add(step) }
   }
 }
 
@@ -70,15 +69,39 @@ fn State.is_blocked(self, step: Name, method: Name) -> Bool {
   @bugs.count_by(it => it.blocking, (step, method)) > 0
 }
 
-fn State.status_of(self, task: Task, method: Name) -> Status {
-  var blocked_steps = task.steps_for(method)
-  blocked_steps.retain(step => @is_blocked(step, method))
-  task.status(method, blocked_steps)
+// When many clocks are to be updated, one pass over the bugs is far quicker than asking the index
+// about each step.
+fn State.blocked_steps(self) -> BlockedSteps {
+  var blocked = BlockedSteps()
+  for row in @bugs.all() {
+    bug = row.value()
+    if bug.is_blocking() { blocked.add(bug.blocks) }
+  }
+
+  blocked
+}
+
+fn State.tasks_with_steps_of(self, blocks: [Block]) -> Set<Name> {
+  var ids = Set<Name>()
+  for step in Set.of(blocks.map(block => block.step)) {
+    ids.extend(@tasks.all_with_key(it => it.step, step).keys())
+  }
+
+  ids
+}
+
+fn State.is_in_some_task(self, block: Block) -> Bool {
+  steps = Set.of([block.step])
+  for row in @tasks.all_with_key(it => it.step, block.step) {
+    if row.value().uses_any(steps, block.method, with_detours: true) { return true }
+  }
+
+  false
 }
 
 pub fn State.fixes(self, task: Task, method: Name) -> List<Fix> {
   var blockers = List<Blocker>()
-  for step in task.steps_for(method) {
+  for step in task.steps() {
     for row in @bugs.all_with_key(it => it.blocking, (step, method)) {
       blockers.push(Blocker { step, bug: row.key() })
     }
@@ -91,27 +114,30 @@ pub fn State.fixes(self, task: Task, method: Name) -> List<Fix> {
 pub fn State.deadline_of(self, bug: Bug) -> Moment? {
   if not bug.is_blocking() { return none }
 
+  var own_blocks = BlockedSteps()
+  own_blocks.add(bug.blocks)
+
   var earliest: Moment? = none
-  for id, methods in @methods_affected_by(bug.blocks) {
-    for method in methods {
-      clock = @clock(id, method)
+  for id in @tasks_with_steps_of(bug.blocks) {
+    task = @known_task(id)
+    for row in @clocks.all().under(id) {
+      ((_, method), clock) = (row.key(), row.value())
       deadline = clock.deadline() else continue
       if earliest is some(found) and found <= deadline { continue }
 
       // While one detour works, reopening another wouldn't help.
-      if clock.status() is :blocked or bug.blocks_a_main_route(@known_task(id), method) {
-        earliest = deadline
-      }
+      with_detours = clock.status() is :blocked
+      if own_blocks.close_a_route(task, method, with_detours) { earliest = deadline }
     }
   }
 
   earliest
 }
 
-fn State.update_clocks_of(edit self, id: Name, methods: [Name], now: Moment) {
+fn State.update_clocks_of(edit self, id: Name, blocked: BlockedSteps, now: Moment) {
   task = @known_task(id)
-  for method in methods {
-    (clock, status) = (@clock(id, method), @status_of(task, method))
+  for method in task.methods {
+    (clock, status) = (@clock(id, method), blocked.status_of(task, method))
     if status != clock.status() {
       @clocks.put((id, method), clock.with_status(status, task.allowance, now))
     }
@@ -120,19 +146,8 @@ fn State.update_clocks_of(edit self, id: Name, methods: [Name], now: Moment) {
 
 // Call this once these blocks have been added or lifted.
 fn State.update_clocks(edit self, blocks: [Block], now: Moment) {
-  for id, methods in @methods_affected_by(blocks) { @update_clocks_of(id, methods, now) }
-}
-
-// Returns each task that has a route through one of these blocks, with the methods that take it.
-fn State.methods_affected_by(self, blocks: [Block]) -> Map<Name, List<Name>> {
-  var affected = Map<Name, List<Name>>()
-  for block in blocks {
-    for id in @tasks.all_with_key(it => it.needing, (block.step, block.method)).keys() {
-      _ = affected.get_or_insert(id, []).push_unique(block.method)
-    }
-  }
-
-  affected
+  blocked = @blocked_steps()
+  for id in @tasks_with_steps_of(blocks) { @update_clocks_of(id, blocked, now) }
 }
 
 // Adds a task, or replaces its description.
@@ -142,7 +157,8 @@ pub fn State.describe_task(edit self, id: Name, task: Task, now: Moment) {
     fail error.conflict("There are already {max_tasks} tasks.", code: "too_many_tasks")
   }
 
-  if @would_ease_a_clock(id, task) {
+  blocked = @blocked_steps()
+  if @would_ease_a_clock(id, task, blocked) {
     fail error.conflict(
       "That would reopen a route or drop a running clock, which only a release can do.",
       code: "clock_running",
@@ -150,14 +166,17 @@ pub fn State.describe_task(edit self, id: Name, task: Task, now: Moment) {
   }
 
   @tasks.put(id, task)
-  @update_clocks_of(id, task.methods, now)
+  @update_clocks_of(id, blocked, now)
 }
 
-fn State.would_ease_a_clock(self, id: Name, task: Task) -> Bool {
-  @clocks.all().under(id).to_list().any((((_, method), clock)) => {
-    status = if task.methods.has(method) { @status_of(task, method) } else { Status.open }
-    status.severity < clock.status().severity
-  })
+fn State.would_ease_a_clock(self, id: Name, task: Task, blocked: BlockedSteps) -> Bool {
+  for row in @clocks.all().under(id) {
+    (_, method) = row.key()
+    status = if task.methods.has(method) { blocked.status_of(task, method) } else { Status.open }
+    if status.severity < row.value().status().severity { return true }
+  }
+
+  false
 }
 
 pub fn State.report_bug(edit self, id: Name, title: Title, blocks: Blocks, now: Moment) {
@@ -168,7 +187,7 @@ pub fn State.report_bug(edit self, id: Name, title: Title, blocks: Blocks, now: 
   for block in blocks {
     // A misspelled step or method would otherwise start no clock, and nobody would notice.
     error.check(
-      @tasks.count_by(it => it.needing, (block.step, block.method)) > 0,
+      @is_in_some_task(block),
       "No task has that step for that method.",
       code: "unknown_step",
     )
