@@ -1,0 +1,68 @@
+// The rules that every change has to keep, including those made by routes that are added later.
+part of state
+
+pub State is saved_state.Stored {
+  keeps_members = true
+
+  // This runs after every change, whichever route made it. If a rule is broken, nothing is saved.
+  fn rules(before: State, after: State, edit tx: Tx) {
+    State { tasks, bugs, clocks } = after  // A new table won't compile until it's listed here.
+
+    tasks_stay = tasks.all_changes(before.tasks, (_, _, task) => task is not none)
+    tx.guard_rule("a task is never removed", tasks_stay)
+
+    is_lead = tx.role >= Role.lead.rank
+    tx.guard_rule(
+      "only a lead describes a task",
+      is_lead or tasks.all_changes(before.tasks, (_, _, _) => false),
+    )
+
+    none_reported = bugs.all_changes(before.bugs, (_, earlier, _) => earlier is not none)
+    tx.guard_rule(
+      "only a tester or a lead reports a bug",
+      none_reported or tx.role >= Role.tester.rank,
+    )
+
+    none_shipped = bugs.all_changes(
+      before.bugs,
+      (_, earlier, later) => is_shipped(earlier) or not is_shipped(later),
+    )
+    tx.guard_rule("only a lead records a release", none_shipped or is_lead)
+
+    blocks_stay = bugs.all_changes(
+      before.bugs,
+      (_, earlier, later) => is_shipped(later) or after.keeps_blocks_of(earlier),
+    )
+    tx.guard_rule("only a shipped fix unblocks a step", blocks_stay)
+
+    time_is_kept = clocks.all_changes(
+      before.clocks,
+      (_, earlier, later) => keeps_time_blocked(earlier, later, tx.now),
+    )
+    tx.guard_rule("time already blocked is never reduced", time_is_kept)
+
+    none_eased =
+      clocks.all_changes(before.clocks, (_, earlier, later) => not is_eased(earlier, later))
+    tx.guard_rule("only a shipped fix eases a clock", none_eased or not none_shipped)
+  }
+}
+
+fn is_shipped(bug: Bug?) -> Bool { bug?.stage is some(:shipped(_)) }
+
+fn State.keeps_blocks_of(self, earlier: Bug?) -> Bool {
+  bug = earlier else return true
+  not bug.is_blocking() or bug.blocks.all(block => @is_blocked(block.step, block.method))
+}
+
+fn keeps_time_blocked(before: RepairClock?, after: RepairClock?, now: Moment) -> Bool {
+  earlier = before else return true
+  after is some(later) and later.time_blocked(now) >= earlier.time_blocked(now)
+}
+
+// Whether a running clock has stopped, or got a milder status or a later deadline.
+fn is_eased(before: RepairClock?, after: RepairClock?) -> Bool {
+  (earlier, later) = (before else RepairClock(), after else RepairClock())
+  old_deadline = earlier.deadline() else return false
+  new_deadline = later.deadline() else return true
+  new_deadline > old_deadline or later.status().severity < earlier.status().severity
+}
