@@ -221,6 +221,32 @@ test "overdue tasks are listed from the earliest deadline, each with its best fi
   })
 }
 
+test "whatever fails, a release and a report made at once leave the clock right" with scenarios {
+  with_server(() => {
+    lead = lead_with_wifi()
+    expect report(lead, "a", "password").status() == 201
+    wait(day * 2)
+
+    replies = simulate(() => tasks.map_index(2, i => ship_or_report(lead, i)))
+
+    // A call that was cut off may or may not have been saved, but never without its clock.
+    is_shipped = lead.get("/bugs/a").text_at("stage.type") == "shipped"
+    is_reported = lead.get("/bugs/b").status() == 200
+    if replies[0].end is :status(204) { expect is_shipped }
+    if replies[1].end is :status(201) { expect is_reported }
+    status = if not is_shipped { "blocked" } else if is_reported { "detour" } else { "open" }
+    expect standing(lead) == (status, 2)
+
+    expect tasks.map_index(2, i => ship_or_report(lead, i).status()) == [204, 201]
+    expect standing(lead) == ("detour", 2)
+  })
+}
+
+fn ship_or_report(lead: TestClient, which: Int) -> Reply {
+  client = lead.with_header("idempotency-key", "key-{which}")
+  if which == 0 { ship(client, ["a"]) } else { report(client, "b", "menu") }
+}
+
 // One person in each role. The next two tests find each route by themselves. If they can't make a
 // request work, send that route one here.
 fn set_up_team(name: Str) -> Customer {
