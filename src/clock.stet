@@ -41,6 +41,15 @@ pub fn RepairClock.time_blocked(self, now: Moment) -> Duration {
   @blocked_in_past_outages + outage.time_blocked(now)
 }
 
+// A day adds a day to the count if the task is blocked, and nothing otherwise.
+pub proof fn blocked_time_is_counted(clock: RepairClock, now: Moment, then: Moment) {
+  require (clock.outage?.blocked_since else now) <= now <= then
+  require clock.time_blocked(then) < 24h * 365 * 30_000  // A Duration can't be much longer.
+
+  claim clock.time_blocked(then) - clock.time_blocked(now)
+    == if clock.status() is :blocked { then - now } else { 0s }
+}
+
 pub fn RepairClock.days_blocked(self, now: Moment) -> Int { @time_blocked(now) / day }
 
 pub fn RepairClock.deadline(self) -> Moment? {
@@ -53,6 +62,7 @@ pub fn RepairClock.deadline(self) -> Moment? {
 }
 
 pub fn RepairClock.is_overdue(self, now: Moment) -> Bool {
+  // A task is overdue once its outage has used up either allowance.
   claim if now >= Moment.epoch() {
     if @outage is some(outage) and now >= (outage.blocked_since else now) {
       result
