@@ -253,15 +253,18 @@ fn set_up_team(name: Str) -> Customer {
   admin = log_in("ada")
   (lead, tester) = (hire("{name}-lead", :lead), hire("{name}-tester", :tester))
   (engineer, newcomer) = (hire("{name}-engineer", :engineer), sign_up("{name}-newcomer"))
-  expect lead.put("/tasks/wifi-{name}", json.encode(wifi())).status() == 201
-  expect report(tester, "a-{name}", "menu").status() == 201
-  expect report(tester, "b-{name}", "password").status() == 201
-  expect ship(lead, ["b-{name}"]).status() == 204
-  expect report(tester, "c-{name}", "settings").status() == 201
-  expect report(tester, "d-{name}", "password").status() == 201
-  expect engineer.post("/bugs/d-{name}/merge", json.object().put("into", "c-{name}").finish())
-      .status()
-    == 200
+
+  var task = wifi()
+  task.routes[0].only_for = ["reader", "voice"]
+  expect lead.put("/tasks/wifi-{name}", json.encode(task)).status() == 201
+  for bug in ["a", "b", "c", "d", "e"] {
+    expect report(tester, "{bug}-{name}", if bug == "a" { "menu" } else { "settings" }).status()
+      == 201
+  }
+
+  merging = json.object().put("into", "b-{name}").finish()
+  expect engineer.post("/bugs/c-{name}/merge", merging).status() == 200
+  expect ship(lead, ["d-{name}", "e-{name}"]).status() == 204
   expect engineer.get("/tasks/wifi-{name}/fixes/reader").status() == 200
 
   Customer {
