@@ -12,3 +12,21 @@
 4. The days that I've been blocked never go down, whoever closes or merges a report.
 5. If engineers ship a fix that they were shown, my route reopens, and it needed every bug that was listed.
 6. Only leads describe tasks and record releases, only testers and leads report bugs, and strangers see nothing.
+
+## Other rules
+- A step's name means the same step in every task, so one bug can block many tasks. The same goes for a method's name.
+- A report is refused unless some task has each of its steps for that method.
+- Reports and releases take effect when they're recorded, and can't be backdated or undone. A day is 24 hours by the machine's clock.
+- An *outage* lasts from when the last main route closes until one reopens. Time blocked within it adds up toward the short deadline, and the next outage gets new deadlines.
+- A release that opens only a detour moves the task to the longer deadline, counted from the outage's start.
+- `days_blocked` is the whole days with no route, over all of a clock's outages.
+- A task's new allowance applies from its next outage. Allowances are 1 to 3,650 days, and the short one has to be shorter.
+- Each of a task's methods needs a main route. A method can't be dropped while its clock runs, and a task is never removed.
+- A bug's deadline is the earliest among the clocks that it keeps running: any that's blocked with the bug on a route, or on a detour with the bug on a main route. Other bugs have none.
+- The best fix is the one with the fewest bugs among those that improve the status. A tie goes to the one that opens a main route.
+- A merge is final. The surviving report takes the other's blocks and the earlier date, and is the one to list in a release. A bug whose fix has shipped can't be merged either way.
+- A report isn't edited, and a release fixes all of it. For more blocks, a partial fix or a regression, report another bug.
+- An account's name can't be an email address, and an admin can't change another admin's role.
+- Ids and names of things are up to 64 lower-case letters, digits, dots, hyphens and underscores, and don't begin with a dot. Titles are up to 400 bytes.
+- There can be 500 tasks, each with 16 methods, 16 routes of 32 steps, and 64 different steps. A bug can have 200 blocks, and 100 unfixed bugs can block one step for one method.
+- A request records up to 100 fixes. For more, send another for the same release.

@@ -46,7 +46,7 @@ fn main() {
     members.add_admin_from_env("ADMIN_NAME", "ADMIN_PASSWORD", database, Role.admin.rank)
 
     // Up to four cores serve requests. They share what's provided above, and each has its own
-    // copy of anything that's created inside this call (`stet doc SERVICE.cores`).
+    // copy of anything that's created inside this call.
     cores.each(config.core_count(port), _ => {
       http.serve(
         host,
