@@ -16,7 +16,8 @@
 ## Other rules
 - A step's name means the same step in every task, so one bug can block many tasks. The same goes for a method's name.
 - A report is refused unless some task has each of its steps for that method.
-- Reports and releases take effect when they're recorded, and can't be backdated or undone. A day is 24 hours by the machine's clock.
+- Reports and releases take effect when they're recorded, and can't be backdated or undone.
+- A day is 24 hours by the machine's clock. Setting that back shortens a blocked stretch that's still running, but none that has ended.
 - An *outage* lasts from when the last main route closes until one reopens. Time blocked within it adds up toward the short deadline, and the next outage gets new deadlines.
 - A release that opens only a detour moves the task to the longer deadline, counted from the outage's start.
 - `days_blocked` is the whole days with no route, over all of a clock's outages.

@@ -226,6 +226,7 @@ test "whatever fails, a release and a report made at once leave the clock right"
     lead = lead_with_wifi()
     expect report(lead, "a", "password").status() == 201
     wait(day * 2)
+    expect standing(lead) == ("blocked", 2)
 
     replies = simulate(() => tasks.map_index(2, i => ship_or_report(lead, i)))
 
@@ -235,11 +236,23 @@ test "whatever fails, a release and a report made at once leave the clock right"
     if replies[0].end is :status(204) { expect is_shipped }
     if replies[1].end is :status(201) { expect is_reported }
     status = if not is_shipped { "blocked" } else if is_reported { "detour" } else { "open" }
-    expect standing(lead) == (status, 2)
+    expect standing(lead) == (status, days_unfixed(lead, "a"))
 
     expect tasks.map_index(2, i => ship_or_report(lead, i).status()) == [204, 201]
-    expect standing(lead) == ("detour", 2)
+    expect standing(lead) == ("detour", days_unfixed(lead, "a"))
   })
+}
+
+// The whole days from a bug's report until its fix or now, by a date that a fault may have moved.
+fn days_unfixed(client: TestClient, id: Str) -> Int {
+  bug = client.get("/bugs/{id}")
+  end = if bug.text_at("stage.type") == "shipped" {
+    json.decode<Moment>(bug.json_at("stage.at"))
+  } else {
+    Clock.now()
+  }
+
+  max(end - json.decode<Moment>(bug.json_at("reported_at")), 0s) / day
 }
 
 fn ship_or_report(lead: TestClient, which: Int) -> Reply {
