@@ -1,9 +1,11 @@
-// Compares the State with a slow model of the rules, which counts the days one at a time. The model
-// calls nothing of the program's.
+// Compares the State with a slow model of the rules, which counts time in ticks of six hours, one
+// at a time. The model calls nothing of the program's.
 import error
+import server/saved_state
+import ./access { Role }
 import ./bugs { Block }
 import ./essential { Allowance, Route, Status, Task }
-import ./samples { on_day }
+import ./names { Name }
 import ./state { State }
 
 // With so few of each, generated actions often name the same one.
@@ -13,32 +15,45 @@ type TaskId = wifi | vpn
 type Flaw { step: Step, method: Method }
 type Way { steps: [Step; 2], is_detour: Bool, only_for: Method? }
 type Days = Int where 1 <= it <= 4
+type Ticks = Int where 1 <= it <= 17
+
+// A task with no `only_for` is for both methods.
+type Description { ways: List<Way>, only_for: Method?, short: Days }
 
 // A u8 picks one of the bugs that are unfixed.
 type Action =
-  | describe(TaskId, [Step; 2], List<Way>, Days)
+  | describe(TaskId, [Step; 2], Description)
   | report(Flaw, Flaw)
   | close(u8)
   | reopen(u8)
   | merge(u8, u8)
-  | ship(u8)
-  | pass(Days)
+  | ship(u8, List<u8>)
+  | pass(Ticks)
 
-// `age` and `blocked` count the days of the current outage, and `short` is its short allowance.
+// These count ticks. `age` and `blocked` are for the current outage, and `short` is its short
+// allowance.
 type Counter { age: Int = 0, blocked: Int = 0, short: Int? = none, ever_blocked: Int = 0 }
 
 type Model {
-  today: Int = 0,
+  ticks: Int = 0,
   reported: Int = 0,
-  tasks: Map<TaskId, (List<Way>, Days)> = Map(),
+  tasks: Map<TaskId, Description> = Map(),
   unfixed: Map<Text, List<Flaw>> = Map(),
   counters: Map<(TaskId, Method), Counter> = Map(),
 }
 
-const extra_for_detour = 3
+const ticks_in_day = 4
+const extra_days_for_detour = 3
+
+fn on_tick(number: Int) -> Moment { Moment.epoch() + 6h * number }
+
+fn Description.methods(self) -> List<Method> {
+  Method.all.filter(method => (@only_for else method) == method)
+}
 
 fn Model.ways(self, id: TaskId, method: Method) -> List<Way> {
-  @tasks[id].0.filter(way => (way.only_for else method) == method)
+  if not @tasks[id].methods().has(method) { return [] }
+  @tasks[id].ways.filter(way => (way.only_for else method) == method)
 }
 
 fn Model.bugs_on(self, way: Way, method: Method) -> List<Text> {
@@ -48,6 +63,7 @@ fn Model.bugs_on(self, way: Way, method: Method) -> List<Text> {
 }
 
 fn Model.status(self, id: TaskId, method: Method, fixed: [Text] = []) -> Status {
+  if not @tasks[id].methods().has(method) { return :open }
   whole = @ways(id, method).filter(way => @bugs_on(way, method).all(bug => fixed.has(bug)))
   if whole.is_empty() {
     :blocked
@@ -61,19 +77,19 @@ fn Model.status(self, id: TaskId, method: Method, fixed: [Text] = []) -> Status 
 fn Model.deadline(self, id: TaskId, method: Method) -> Moment? {
   counter = @counters[(id, method)]
   short = try counter.short
-  var left = short + extra_for_detour - counter.age
+  var left = short + extra_days_for_detour * ticks_in_day - counter.age
   if @status(id, method) is :blocked { left = min(left, short - counter.blocked) }
-  on_day(@today + left)
+  on_tick(@ticks + left)
 }
 
-fn Model.pass(edit self, days: Int) {
-  @today += days
+fn Model.pass(edit self, ticks: Int) {
+  @ticks += ticks
   for id in @tasks.keys() {
     for method in Method.all {
       status = @status(id, method)
       var counter = @counters.get((id, method)) else Counter {}
-      counter.short = counter.short else @tasks[id].1
-      for _ in 0..days {
+      counter.short = counter.short else (@tasks[id].short * ticks_in_day)
+      for _ in 0..ticks {
         counter.age += 1
         if status is :blocked {
           counter.blocked += 1
@@ -87,30 +103,34 @@ fn Model.pass(edit self, days: Int) {
   }
 }
 
-fn as_task(ways: [Way], short: Days) -> Task {
+fn as_task(description: Description) -> Task {
+  Description { ways, short, .. } = description
   Task {
     title: "A task",
-    methods: ["reader", "voice"],
+    methods: description.methods().map(method => Name(method.name)),
     routes: List.filled_by(ways.size, i => Route {
       name: "r{i}",
       steps: [ways[i].steps[0].name, ways[i].steps[1].name],
       detour: ways[i].is_detour,
       only_for: if ways[i].only_for is some(method) { [method.name] } else { none },
     }),
-    allowance: Allowance { blocked_days: short, detour_days: short + extra_for_detour },
+    allowance: Allowance { blocked_days: short, detour_days: short + extra_days_for_detour },
   }
 }
 
-fn describe(edit model: Model, edit state: State, id: TaskId, ways: List<Way>, short: Days) {
+fn describe(edit model: Model, edit state: State, id: TaskId, description: Description) {
   var edited = copy model
-  edited.tasks[id] = (ways, short)
+  edited.tasks[id] = description
   eases = model.tasks.has(id) and Method.all.any(method => {
     (model.status(id, method), edited.status(id, method)) is (:blocked, :detour | :open)
       | (:detour, :open)
   })
 
-  (task, now) = (as_task(ways, short), on_day(model.today))
-  if eases {
+  (task, now) = (as_task(description), on_tick(model.ticks))
+  methods = description.methods()
+  if description.ways.any(way => way.only_for is some(method) and not methods.has(method)) {
+    expect state.describe_task(id.name, task, now) fails error.Error { code: "bad_only_for", .. }
+  } else if eases {
     expect state.describe_task(id.name, task, now) fails error.Error { code: "clock_running", .. }
   } else {
     state.describe_task(id.name, task, now)
@@ -120,7 +140,7 @@ fn describe(edit model: Model, edit state: State, id: TaskId, ways: List<Way>, s
 
 fn report(edit model: Model, edit state: State, flaws: List<Flaw>) {
   model.reported += 1
-  (bug, now) = ("b{model.reported}", on_day(model.today))
+  (bug, now) = ("b{model.reported}", on_tick(model.ticks))
   blocks = flaws.map(flaw => Block { step: flaw.step.name, method: flaw.method.name })
   if flaws.any(flaw => model.unfixed.count((_, others) => others.has(flaw)) == 100) {
     expect state.report_bug(bug, "A bug", blocks, now) fails error.Error {
@@ -138,12 +158,12 @@ fn Model.pick(self, choice: u8) -> Text? {
 }
 
 fn act(edit model: Model, edit state: State, action: Action) {
-  now = on_day(model.today)
+  now = on_tick(model.ticks)
   match action {
-    :describe(id, steps, others, short) => {
+    :describe(id, steps, description) => {
       var ways: List<Way> = [Way { steps, is_detour: false, only_for: none }]
-      ways.extend(others.first_items(3))
-      describe(edit model, edit state, id, ways, short)
+      ways.extend(description.ways.first_items(3))
+      describe(edit model, edit state, id, Description { ..description, ways })
     }
     :report(first, second) => report(edit model, edit state, [first, second])
     :close(choice) => state.close_bug(model.pick(choice) else return, :invalid)
@@ -155,12 +175,13 @@ fn act(edit model: Model, edit state: State, action: Action) {
       _ = model.unfixed.swap_remove(bug)
       state.merge_bug(bug, into)
     }
-    :ship(choice) => {
-      bug = model.pick(choice) else return
-      _ = model.unfixed.swap_remove(bug)
-      state.ship("1.0", [bug], now)
+    :ship(choice, others) => {
+      var bugs: List<Name> = [model.pick(choice) else return]
+      for other in others.first_items(3) { bugs.push(model.pick(other) else return) }
+      for bug in bugs { _ = model.unfixed.swap_remove(bug) }
+      state.ship("1.0", bugs, now)
     }
-    :pass(days) => model.pass(days)
+    :pass(ticks) => model.pass(ticks)
   }
 }
 
@@ -170,7 +191,8 @@ fn expect_agreement(model: Model, state: State) {
     (clock, status) = (state.clock(id.name, method.name), model.status(id, method))
     expect clock.status() == status
     expect clock.deadline() == model.deadline(id, method)
-    expect clock.days_blocked(on_day(model.today)) == counter.ever_blocked
+    expect clock.days_blocked(on_tick(model.ticks)) == counter.ever_blocked / ticks_in_day
+    if not model.tasks[id].methods().has(method) { continue }
 
     var wanted = List<(Text, Text)>()
     for way in model.ways(id, method) {
@@ -195,6 +217,13 @@ fn expect_agreement(model: Model, state: State) {
   }
 }
 
+// A rule that's too strict would turn a fair request into a 500.
+fn expect_no_rule_broken(before: State, after: State, now: Moment) {
+  var tx = saved_state.fake_tx("lena", now, Role.lead.rank)
+  saved_state.run_rules(before, after, edit tx)
+  expect tx.broken_rule is none
+}
+
 test "clocks, fixes and bugs' deadlines agree with the model" (rounds: [List<Action>; 3]) {
   set_time_limit(5m)
   var model = Model {}, state = State()
@@ -205,21 +234,23 @@ test "clocks, fixes and bugs' deadlines agree with the model" (rounds: [List<Act
     Route { name: "spare", steps: ["spare"] },
   ]
 
-  state.describe_task("all", Task { title: "All", methods: ["reader", "voice"], routes }, on_day(0))
-  describe(
-    edit model,
-    edit state,
-    :wifi,
-    [
-      Way { steps: [:menu, :password], is_detour: false, only_for: none },
-      Way { steps: [:settings, :password], is_detour: true, only_for: none },
-    ],
-    2,
+  state.describe_task(
+    "all",
+    Task { title: "All", methods: ["reader", "voice"], routes },
+    on_tick(0),
   )
+  ways: List<Way> = [
+    Way { steps: [:menu, :password], is_detour: false, only_for: none },
+    Way { steps: [:settings, :password], is_detour: true, only_for: none },
+  ]
+
+  describe(edit model, edit state, :wifi, Description { ways, only_for: none, short: 2 })
 
   for actions in rounds {
     for action in actions {
+      before = copy state
       act(edit model, edit state, action)
+      expect_no_rule_broken(before, state, on_tick(model.ticks))
       model.pass(0)
       expect_agreement(model, state)
     }
