@@ -24,7 +24,7 @@
 - A task's new allowance applies from its next outage. Allowances are 1 to 3,650 days, and the short one has to be shorter.
 - Each of a task's methods needs a main route. A method can't be dropped while its clock runs, and a task is never removed.
 - A bug's deadline is the earliest among the clocks that it keeps running: any that's blocked with the bug on a route, or on a detour with the bug on a main route. Other bugs have none.
-- The best fix is the one with the fewest bugs among those that improve the status. A tie goes to the one that opens a main route.
+- The best fix is the one with the fewest bugs among those that improve the status. A tie goes to the one that opens a main route. An open task has none.
 - A merge is final. The surviving report takes the other's blocks and the earlier date, and is the one to list in a release. A bug whose fix has shipped can't be merged either way.
 - A report isn't edited, and a release fixes all of it. For more blocks, a partial fix or a regression, report another bug.
 - An account's name can't be an email address, and an admin can't change another admin's role.

@@ -5,7 +5,7 @@ import server/http { Request }
 import server/verbs { Verbs }
 import ./access { Engineer }
 import ./essential { Status, Task }
-import ./fixes { Fix }
+import ./fixes { best_fix, Fix }
 import ./names { Name, Title }
 import ./pages { Page, PageQuery }
 import ./state { database, State }
@@ -17,7 +17,7 @@ pub fn add_routes(edit router: http.Router<Text>) {
   router.read("GET /tasks/:id/fixes/:method", list_fixes)
 }
 
-data ClockView {
+pub data ClockView {
   task: Name,
   title: Title,
   method: Name,
@@ -29,12 +29,12 @@ data ClockView {
   best_fix: Fix?,
 }
 
-ClockView is Json { writes_null = true }
+pub ClockView is Json { writes_null = true }
 
 data Listing<T> { items: List<T> }
 Listing<T: Json> is Json
 
-fn view(state: State, id: Name, method: Name, now: Moment) -> ClockView {
+pub fn view(state: State, id: Name, method: Name, now: Moment) -> ClockView {
   (task, clock) = (state.known_task(id), state.clock(id, method))
   ClockView {
     task: id,
@@ -45,7 +45,7 @@ fn view(state: State, id: Name, method: Name, now: Moment) -> ClockView {
     deadline: clock.deadline(),
     overdue: clock.is_overdue(now),
     days_blocked: clock.days_blocked(now),
-    best_fix: state.fixes(task, method).first(),
+    best_fix: best_fix(state.fixes(task, method), clock.status()),
   }
 }
 
@@ -59,12 +59,19 @@ fn list_overdue(_: Engineer, request: Request, query: PageQuery) -> Page<ClockVi
 
 fn list_by_deadline(request: Request, query: PageQuery, only_overdue: Bool) -> Page<ClockView> {
   now = Clock.now()
-  database.read(request, state => {
-    running = state.clocks.all_by(it => it.deadline)
-    rows = if only_overdue { running.before(now) } else { running }
-    page = rows.page(query.from, query.limit, ((id, method), _) => view(state, id, method, now))
-    Page { items: page.items, next: page.next }
-  })
+  database.read(request, state => page_by_deadline(state, query, only_overdue, now))
+}
+
+pub fn page_by_deadline(
+  state: State,
+  query: PageQuery,
+  only_overdue: Bool,
+  now: Moment,
+) -> Page<ClockView> {
+  running = state.clocks.all_by(it => it.deadline)
+  rows = if only_overdue { running.before(now) } else { running }
+  page = rows.page(query.from, query.limit, ((id, method), _) => view(state, id, method, now))
+  Page { items: page.items, next: page.next }
 }
 
 fn list_for_task(_: Engineer, request: Request, id: Name) -> Listing<ClockView> {

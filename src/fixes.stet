@@ -20,6 +20,11 @@ pub fn fixes_for(task: Task, method: Name, blockers: [Blocker]) -> List<Fix> {
     .sorted_by(fix => (fix.status_after == status, fix.bugs.size, fix.status_after.severity))
 }
 
+// Picks from what `fixes_for` returned. An open task has no best fix, even if a detour is closed.
+pub fn best_fix(fixes: [Fix], status: Status) -> Fix? {
+  fixes.first_where(fix => fix.status_after.severity < status.severity)
+}
+
 fn fix_for(task: Task, route: Route, method: Name, blockers: [Blocker]) -> Fix {
   fixed = bugs_on(route, blockers)
   status_after = task.status(method, steps_still_blocked(blockers, fixed))

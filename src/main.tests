@@ -194,6 +194,15 @@ test "an engineer sees which fixes would reopen a route" with scenarios {
   })
 }
 
+test "an open task has no best fix, though its closed detour has a fix" with scenarios {
+  with_server(() => {
+    lead = lead_with_wifi()
+    expect report(lead, "a", "settings").status() == 201
+    expect lead.get("/tasks/wifi/clocks").json_at("items.0.best_fix") == "null"
+    expect lead.get("/tasks/wifi/fixes/reader").json_at("items.0.bugs") == `["a"]`
+  })
+}
+
 test "overdue tasks are listed from the earliest deadline, each with its best fix" with scenarios {
   with_server(() => {
     lead = lead_with_wifi()

@@ -4,8 +4,11 @@ import error
 import server/saved_state
 import ./access { Role }
 import ./bugs { Block }
+import ./clock_api { ClockView }
 import ./essential { Allowance, Route, Status, Task }
+import ./fixes { Fix }
 import ./names { Name }
+import ./pages { PageQuery }
 import ./state { State }
 
 // With so few of each, generated actions often name the same one.
@@ -80,6 +83,67 @@ fn Model.deadline(self, id: TaskId, method: Method) -> Moment? {
   var left = short + extra_days_for_detour * ticks_in_day - counter.age
   if @status(id, method) is :blocked { left = min(left, short - counter.blocked) }
   on_tick(@ticks + left)
+}
+
+fn Model.is_overdue(self, id: TaskId, method: Method) -> Bool {
+  counter = @counters[(id, method)]
+  short = counter.short else return false
+  counter.age > short + extra_days_for_detour * ticks_in_day
+    or (@status(id, method) is :blocked and counter.blocked > short)
+}
+
+fn Model.bug_deadline(self, bug: Str) -> Moment? {
+  var deadlines = List<Moment>()
+  for (id, method), _ in @counters {
+    deadline = @deadline(id, method) else continue
+    for way in @ways(id, method) {
+      is_needed = @status(id, method) is :blocked or not way.is_detour
+      if is_needed and @bugs_on(way, method).has(bug) { deadlines.push(deadline) }
+    }
+  }
+
+  deadlines.min()
+}
+
+// Those that improve the status come first, then the smallest, then those that open a main route.
+fn Model.fixes(self, id: TaskId, method: Method) -> List<Fix> {
+  var fixes = List<Fix>()
+  for i, way in @tasks[id].ways {
+    bugs = @bugs_on(way, method).map(bug => Name(bug))
+    if bugs.is_empty() or not @ways(id, method).has(way) { continue }
+    fixes.push(Fix {
+      route: "r{i}",
+      bugs,
+      status_after: @status(id, method, fixed: @bugs_on(way, method)),
+    })
+  }
+
+  fixes.sort_by(fix => fix.status_after is not :open)
+  fixes.sort_by(fix => fix.bugs.size)
+  fixes.sort_by(fix => fix.status_after == @status(id, method))
+  fixes
+}
+
+fn Model.view(self, id: TaskId, method: Method) -> ClockView {
+  (counter, status) = (@counters[(id, method)], @status(id, method))
+  ClockView {
+    task: id.name,
+    title: "A task",
+    method: method.name,
+    status,
+    started_at: if status is :open { none } else { on_tick(@ticks - counter.age) },
+    deadline: @deadline(id, method),
+    overdue: @is_overdue(id, method),
+    days_blocked: counter.ever_blocked / ticks_in_day,
+    best_fix: @fixes(id, method).first_where(fix => fix.status_after != status),
+  }
+}
+
+fn Model.running(self) -> List<ClockView> {
+  @counters.keys()
+    .filter(((id, method)) => @status(id, method) is not :open)
+    .sorted_by(((id, method)) => (@deadline(id, method) else on_tick(0), id.name, method.name))
+    .map(((id, method)) => @view(id, method))
 }
 
 fn Model.pass(edit self, ticks: Int) {
@@ -186,34 +250,30 @@ fn act(edit model: Model, edit state: State, action: Action) {
 }
 
 fn expect_agreement(model: Model, state: State) {
-  var bug_deadlines = Map<Text, Moment>()
-  for (id, method), counter in model.counters {
-    (clock, status) = (state.clock(id.name, method.name), model.status(id, method))
-    expect clock.status() == status
-    expect clock.deadline() == model.deadline(id, method)
-    expect clock.days_blocked(on_tick(model.ticks)) == counter.ever_blocked / ticks_in_day
-    if not model.tasks[id].methods().has(method) { continue }
-
-    var wanted = List<(Text, Text)>()
-    for way in model.ways(id, method) {
-      bugs = model.bugs_on(way, method)
-      if bugs.is_empty() { continue }
-      wanted.push((bugs.join("+"), model.status(id, method, fixed: bugs).name))
-      if model.deadline(id, method) is some(deadline)
-          and (status is :blocked or not way.is_detour) {
-        for bug in bugs {
-          bug_deadlines[bug] = min(bug_deadlines.get(bug) else deadline, deadline)
-        }
-      }
+  for id, description in model.tasks {
+    for method in description.methods() {
+      expect clock_api.view(state, id.name, method.name, on_tick(model.ticks))
+        == model.view(id, method)
+      expect state.fixes(state.known_task(id.name), method.name) == model.fixes(id, method)
     }
-
-    fixes = state.fixes(state.known_task(id.name), method.name)
-    expect fixes.map(fix => (fix.bugs.join("+"), "{fix.status_after.name}")).sorted()
-      == wanted.sorted()
   }
 
+  running = model.running()
+  expect listed(state, model.ticks, only_overdue: false) == running
+  expect listed(state, model.ticks, only_overdue: true) == running.filter(clock => clock.overdue)
+
   for row in state.bugs.all() {
-    expect state.deadline_of(row.value()) == bug_deadlines.get(row.key())
+    expect state.deadline_of(row.value()) == model.bug_deadline(row.key())
+  }
+}
+
+// Reads every page of GET /clocks or GET /overdue.
+fn listed(state: State, ticks: Int, only_overdue: Bool) -> List<ClockView> {
+  var clocks = List<ClockView>(), query = PageQuery { limit: 3 }
+  loop {
+    page = clock_api.page_by_deadline(state, query, only_overdue, on_tick(ticks))
+    clocks.extend(page.items)
+    query.from = page.next else return clocks
   }
 }
 
