@@ -50,7 +50,26 @@ pub proof fn blocked_time_is_counted(clock: RepairClock, now: Moment, then: Mome
     == if clock.status() is :blocked { then - now } else { 0s }
 }
 
-pub fn RepairClock.days_blocked(self, now: Moment) -> Int { @time_blocked(now) / day }
+pub fn RepairClock.days_blocked(self, now: Moment) -> Int {
+  claim result >= 0 and 24h * result <= @time_blocked(now)
+  claim @time_blocked(now) - 24h * result < 24h
+
+  @time_blocked(now) / day
+}
+
+// Waiting never takes a day away, and nor does a change of status.
+pub proof fn days_blocked_never_go_down(
+  clock: RepairClock,
+  status: Status,
+  allowance: Allowance,
+  now: Moment,
+  then: Moment,
+) {
+  require now <= then
+
+  claim clock.days_blocked(then) >= clock.days_blocked(now)
+  claim clock.with_status(status, allowance, now).days_blocked(then) >= clock.days_blocked(now)
+}
 
 pub fn RepairClock.deadline(self) -> Moment? {
   claim (result is none) == (@status() is :open)
@@ -92,6 +111,18 @@ pub fn RepairClock.with_status(
 
   claim if @status() is :open and status is :detour {
     result.deadline() == now + 24h * allowance.detour_days
+  }
+
+  // Losing the detour leaves what's left of the short allowance, unless the long one ends sooner.
+  claim if @outage is some(outage) and @status() is :detour and status is :blocked {
+    result.deadline() == min(
+      outage.started_at + 24h * outage.allowance.detour_days,
+      now + (24h * outage.allowance.blocked_days - outage.time_blocked(now)),
+    )
+  }
+
+  claim if @outage is some(outage) and status is :detour {
+    result.deadline() == outage.started_at + 24h * outage.allowance.detour_days
   }
 
   // Going between a detour and being blocked starts nothing afresh.
