@@ -1,7 +1,7 @@
 // A bug report, and the steps that it blocks.
 import error
 import json { Json }
-import ./essential { Status, Task }
+import ./essential { Route, Status, Task }
 import ./names { Name, Title }
 
 const max_blocks = 200
@@ -29,6 +29,9 @@ pub fn Bug.is_blocking(self) -> Bool { @stage is :open | :closed(_) }
 // Returns each of the blocks once, and fails if that's too many for one report.
 pub fn distinct_blocks(blocks: [Block]) -> Blocks {
   require not blocks.is_empty()
+  claim if succeeds {
+    every block: Block { result.has(block) == blocks.has(block) }
+  }
 
   Blocks.of(Set.of(blocks).keys())
     else fail error.conflict("A bug has at most {max_blocks} blocks.", code: "too_many_blocks")
@@ -39,13 +42,27 @@ pub type BlockedSteps { by_method: Map<Name, Set<Name>> = Map() }
 
 pub fn BlockedSteps.new() -> BlockedSteps { BlockedSteps {} }
 
+pub spec fn BlockedSteps.has(self, block: Block) -> Bool {
+  @by_method.get(block.method) is some(steps) and steps.has(block.step)
+}
+
+pub spec fn BlockedSteps.leave_complete(self, route: Route, method: Name) -> Bool {
+  route.serves(method) and every step in route.steps { not @has(Block { step, method }) }
+}
+
 pub fn BlockedSteps.add(edit self, blocks: [Block]) {
+  claim every block: Block { @has(block) == ((old self).has(block) or blocks.has(block)) }
+
   for block in blocks {
     _ = @by_method.get_or_insert(block.method, Set()).add(block.step)
   }
 }
 
 pub fn BlockedSteps.status_of(self, task: Task, method: Name) -> Status {
+  claim (result is :blocked) == every route in task.routes { not @leave_complete(route, method) }
+  claim (result is :open)
+    == any route in task.routes { not route.detour and @leave_complete(route, method) }
+
   steps = @by_method.get(method) else return task.status(method, Set())
   task.status(method, steps)
 }

@@ -6,6 +6,8 @@ const max_bugs_on_step = 100
 
 // Adds a task, or replaces its description.
 pub fn State.describe_task(edit self, id: Name, task: Task, now: Moment) {
+  claim if succeeds and (old self).clocks_are_right() { @all_updated(old @clocks, now) }
+
   task.validate()
   if not @tasks.has(id) and @tasks.size() >= max_tasks {
     fail error.conflict("There are already {max_tasks} tasks.", code: "too_many_tasks")
@@ -24,6 +26,13 @@ pub fn State.describe_task(edit self, id: Name, task: Task, now: Moment) {
 }
 
 fn State.would_ease_a_clock(self, id: Name, task: Task, blocked: BlockedSteps) -> Bool {
+  claim if not result {
+    every method: Name {
+      clock_in(@clocks, id, method).status().severity
+        <= if task.methods.has(method) { blocked.status_of(task, method).severity } else { 0 }
+    }
+  }
+
   for row in @clocks.all().under(id) {
     (_, method) = row.key()
     status = if task.methods.has(method) { blocked.status_of(task, method) } else { Status.open }
@@ -34,6 +43,8 @@ fn State.would_ease_a_clock(self, id: Name, task: Task, blocked: BlockedSteps) -
 }
 
 pub fn State.report_bug(edit self, id: Name, title: Title, blocks: Blocks, now: Moment) {
+  claim if succeeds and (old self).clocks_are_right() { @all_updated(old @clocks, now) }
+
   if @bugs.has(id) {
     fail error.conflict("A bug already has that id.", code: "taken")
   }
@@ -55,11 +66,13 @@ pub fn State.report_bug(edit self, id: Name, title: Title, blocks: Blocks, now: 
   }
 
   @bugs.insert(id, Bug { title, blocks: distinct_blocks(blocks), reported_at: now })
+  proof other_tasks_stay_right(old self, self, blocks)
   @update_clocks(blocks, now)
 }
 
 pub fn State.close_bug(edit self, id: Name, reason: Reason) {
   claim identical(@clocks, old @clocks)
+  claim same_blocks(@bugs, old @bugs)
 
   _ = @unfixed_bug(id)
   @set_stage(id, :closed(Closure { reason }))
@@ -67,6 +80,7 @@ pub fn State.close_bug(edit self, id: Name, reason: Reason) {
 
 pub fn State.reopen_bug(edit self, id: Name) {
   claim identical(@clocks, old @clocks)
+  claim same_blocks(@bugs, old @bugs)
 
   _ = @unfixed_bug(id)
   @set_stage(id, :open)
@@ -75,6 +89,7 @@ pub fn State.reopen_bug(edit self, id: Name) {
 // The surviving report takes on the duplicate's blocks, so the same steps stay blocked.
 pub fn State.merge_bug(edit self, id: Name, into: Name) {
   claim identical(@clocks, old @clocks)
+  claim same_blocks(@bugs, old @bugs)
 
   error.check(id != into, "A bug can't be merged into itself.", code: "same_bug")
   (duplicate, survivor) = (@unfixed_bug(id), @unfixed_bug(into))
@@ -86,10 +101,35 @@ pub fn State.merge_bug(edit self, id: Name, into: Name) {
 
 // Records that a release has shipped with fixes for these bugs.
 pub fn State.ship(edit self, release: Name, bug_ids: [Name], now: Moment) {
+  claim if succeeds and (old self).clocks_are_right() { @all_updated(old @clocks, now) }
+  claim if succeeds {
+    every id: Name {
+      is_after_release(@bugs, old @bugs, id, bug_ids.has(id), release, now)
+    }
+  }
+
   var lifted = Set<Block>()
-  for id in bug_ids { lifted.extend(@unfixed_bug(id).blocks) }
-  for id in bug_ids { @set_stage(id, :shipped(Shipment { release, at: now })) }
-  @update_clocks(lifted.keys(), now)
+  for at, id in bug_ids {
+    invariant every done in bug_ids[..at] {
+      @bugs.row(done) is some(bug)
+        and bug.is_blocking()
+        and every block in bug.blocks { lifted.has(block) }
+    }
+
+    lifted.extend(@unfixed_bug(id).blocks)
+  }
+
+  for at, id in bug_ids {
+    invariant every other: Name {
+      is_after_release(@bugs, old @bugs, other, bug_ids[..at].has(other), release, now)
+    }
+
+    @set_stage(id, :shipped(Shipment { release, at: now }))
+  }
+
+  blocks = lifted.keys()
+  proof other_tasks_stay_right(old self, self, blocks)
+  @update_clocks(blocks, now)
 }
 
 // Fails unless there's such a bug, and it's still waiting for a fix of its own.
@@ -109,8 +149,30 @@ fn State.set_stage(edit self, id: Name, stage: Stage) {
 }
 
 fn State.update_clocks_of(edit self, id: Name, blocked: BlockedSteps, now: Moment) {
+  proved require has_blocks_of(blocked, @bugs)
+  claim every other: Name {
+    every method: Name {
+      if other == id and @has_method(id, method) {
+        @is_updated(old @clocks, id, method, now)
+      } else {
+        @clocks.row((other, method)) == (old @clocks).row((other, method))
+      }
+    }
+  }
+
   task = @known_task(id)
-  for method in task.methods {
+  for at, method in task.methods {
+    invariant every other: Name {
+      every listed: Name {
+        if other == id and task.methods[..at].has(listed) {
+          @is_updated(old @clocks, id, listed, now)
+        } else {
+          @clocks.row((other, listed)) == (old @clocks).row((other, listed))
+        }
+      }
+    }
+
+    proof status_of_is_true(blocked, @bugs, task, method)
     (clock, status) = (@clock(id, method), blocked.status_of(task, method))
     if status != clock.status() {
       @clocks.put((id, method), clock.with_status(status, task.allowance, now))
@@ -120,6 +182,21 @@ fn State.update_clocks_of(edit self, id: Name, blocked: BlockedSteps, now: Momen
 
 // Call this once these blocks have been added or lifted.
 fn State.update_clocks(edit self, blocks: [Block], now: Moment) {
+  claim if (old self).is_right_apart_from(blocks) { @all_updated(old @clocks, now) }
+
   blocked = @blocked_steps()
-  for id in @tasks_with_steps_of(blocks) { @update_clocks_of(id, blocked, now) }
+  ids = @tasks_with_steps_of(blocks)
+  for id in ids {
+    invariant every other: Name {
+      every method: Name {
+        if ids.has(other) and not _rest.has(other) and @has_method(other, method) {
+          @is_updated(old @clocks, other, method, now)
+        } else {
+          @clocks.row((other, method)) == (old @clocks).row((other, method))
+        }
+      }
+    }
+
+    @update_clocks_of(id, blocked, now)
+  }
 }

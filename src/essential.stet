@@ -79,6 +79,10 @@ pub proof fn more_bugs_never_help(task: Task, method: Name, fewer: Set<Name>, mo
 }
 
 pub fn Task.steps(self) -> Set<Name> {
+  claim every step: Name {
+    result.has(step) == any route in @routes { route.steps.has(step) }
+  }
+
   var steps = Set<Name>()
   for route in @routes { steps.extend(route.steps) }
   steps

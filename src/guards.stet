@@ -44,6 +44,12 @@ pub State is saved_state.Stored {
     none_eased =
       clocks.all_changes(before.clocks, (_, earlier, later) => not is_eased(earlier, later))
     tx.guard_rule("only a shipped fix eases a clock", none_eased or not none_shipped)
+
+    // Checking every clock would be too slow, so these are proved of each route, and never run.
+    if not tx.skips_proof {
+      proved require if before.clocks_are_right() { after.clocks_are_right() }
+      proved require if before.clocks_are_right() { after.all_updated(before.clocks, tx.now) }
+    }
   }
 }
 

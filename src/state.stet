@@ -1,6 +1,6 @@
 // The stored data, and what can be asked of it. Rows are kept in memory, and each change is
 // synced to a log on disk before its response is sent.
-part changes, guards
+part changes, guards, validity, lemmas
 
 import error
 import server/saved_state { Tx }
@@ -10,7 +10,7 @@ import ./bugs {
   Block, BlockedSteps, Blocks, Bug, Closure, distinct_blocks, Merger, Reason, Shipment, Stage,
 }
 import ./clock { RepairClock }
-import ./essential { Status, Task }
+import ./essential { Route, Status, Task }
 import ./fixes { Blocker, Fix, fixes_for }
 import ./names { Name, Title }
 
@@ -18,6 +18,11 @@ data TaskIndexes { step: store.Index<Name> }
 
 TaskIndexes is store.Indexes<Name, Task> {
   fn add_keys(edit self, _id: Name, task: Task) {
+    claim every step: Name {
+      @step.has(step)
+        == ((old @step).has(step) or any route in task.routes { route.steps.has(step) })
+    }
+
     for step in task.steps() { @step.add(step) }
   }
 }
@@ -61,6 +66,8 @@ pub fn State.new() -> State { State {} }
 pub fn State.known_task(self, id: Name) -> Task { @tasks.get(id) else panic("a task was removed") }
 
 pub fn State.clock(self, task_id: Name, method: Name) -> RepairClock {
+  claim result == clock_in(@clocks, task_id, method)
+
   @clocks.get((task_id, method)) else RepairClock()
 }
 
@@ -71,8 +78,16 @@ fn State.is_blocked(self, step: Name, method: Name) -> Bool {
 // When many clocks are to be updated, one pass over the bugs is far quicker than asking the index
 // about each step.
 fn State.blocked_steps(self) -> BlockedSteps {
+  claim has_blocks_of(result, @bugs)
+
   var blocked = BlockedSteps()
   for row in @bugs.all() {
+    invariant every block: Block {
+      blocked.has(block) == any id: Name {
+        bug_blocks(@bugs, id, block) and _rest.rows_left().get(id) is none
+      }
+    }
+
     bug = row.value()
     if bug.is_blocking() { blocked.add(bug.blocks) }
   }
@@ -81,8 +96,23 @@ fn State.blocked_steps(self) -> BlockedSteps {
 }
 
 fn State.tasks_with_steps_of(self, blocks: [Block]) -> Set<Name> {
+  claim every id in result { @tasks.row(id) is not none }
+  claim every id: Name {
+    every block in blocks {
+      if @has_task_with(id, block.step) { result.has(id) }
+    }
+  }
+
   var ids = Set<Name>()
-  for step in Set.of(blocks.map(block => block.step)) {
+  steps = Set.of(blocks.map(block => block.step))
+  for step in steps {
+    invariant every id in ids { @tasks.row(id) is not none }
+    invariant every id: Name {
+      every done in steps {
+        if not _rest.has(done) and @has_task_with(id, done) { ids.has(id) }
+      }
+    }
+
     ids.extend(@tasks.all_with_key(it => it.step, step).keys())
   }
 

@@ -1,0 +1,39 @@
+// The terms and lemmas that only the proofs need. validity.stet says what's being proved.
+part of state
+
+spec fn has_blocks_of(blocked: BlockedSteps, bugs: BugTable) -> Bool {
+  every block: Block { blocked.has(block) == some_bug_blocks(bugs, block) }
+}
+
+proof fn status_of_is_true(blocked: BlockedSteps, bugs: BugTable, task: Task, method: Name) {
+  require has_blocks_of(blocked, bugs)
+
+  claim blocked.status_of(task, method) == status_given(bugs, task, method)
+}
+
+spec fn State.has_method(self, id: Name, method: Name) -> Bool {
+  @tasks.row(id) is some(task) and task.methods.has(method)
+}
+
+spec fn State.has_task_with(self, id: Name, step: Name) -> Bool {
+  @tasks.row(id) is some(task) and any route in task.routes { route.steps.has(step) }
+}
+
+spec fn State.is_right_apart_from(self, blocks: [Block]) -> Bool {
+  every id: Name {
+    every method: Name {
+      clock_in(@clocks, id, method).status() == @true_status(id, method)
+        or (@has_method(id, method) and any block in blocks { @has_task_with(id, block.step) })
+    }
+  }
+}
+
+// Adding or lifting some blocks makes no difference to a task that has none of their steps.
+proof fn other_tasks_stay_right(before: State, after: State, blocks: [Block]) {
+  require identical(after.tasks, before.tasks), identical(after.clocks, before.clocks)
+  require every block: Block {
+    blocks.has(block) or some_bug_blocks(after.bugs, block) == some_bug_blocks(before.bugs, block)
+  }
+
+  claim if before.clocks_are_right() { after.is_right_apart_from(blocks) }
+}

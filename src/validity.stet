@@ -1,0 +1,96 @@
+// What it means for the saved clocks to be right. It's worked out from the rows alone, with none of
+// the indexes or sets that the code uses, and it never runs.
+part of state
+
+type BugTable = store.Table<Name, Bug, store.InMemory, BugIndexes>
+type ClockTable = store.Table<(Name, Name), RepairClock, store.InMemory, ClockIndexes>
+
+// A report blocks its steps until its fix ships, or it's merged into another.
+spec fn bug_blocks(bugs: BugTable, id: Name, block: Block) -> Bool {
+  bugs.row(id) is some(bug)
+    and bug.stage is not (:shipped(_) | :merged(_))
+    and bug.blocks.has(block)
+}
+
+spec fn some_bug_blocks(bugs: BugTable, block: Block) -> Bool {
+  any id: Name { bug_blocks(bugs, id, block) }
+}
+
+spec fn is_complete(bugs: BugTable, route: Route, method: Name) -> Bool {
+  route.serves(method)
+    and every step in route.steps { not some_bug_blocks(bugs, Block { step, method }) }
+}
+
+spec fn status_given(bugs: BugTable, task: Task, method: Name) -> Status {
+  if any route in task.routes { not route.detour and is_complete(bugs, route, method) } {
+    :open
+  } else if any route in task.routes { is_complete(bugs, route, method) } {
+    :detour
+  } else {
+    :blocked
+  }
+}
+
+// No clock runs for a method that the task doesn't list.
+spec fn State.true_status(self, id: Name, method: Name) -> Status {
+  if @tasks.row(id) is some(task) and task.methods.has(method) {
+    status_given(@bugs, task, method)
+  } else {
+    :open
+  }
+}
+
+spec fn clock_in(clocks: ClockTable, id: Name, method: Name) -> RepairClock {
+  clocks.row((id, method)) else RepairClock()
+}
+
+spec fn State.clocks_are_right(self) -> Bool {
+  every id: Name {
+    every method: Name {
+      clock_in(@clocks, id, method).status() == @true_status(id, method)
+    }
+  }
+}
+
+pub proof fn clocks_start_right() { claim State {}.clocks_are_right() }
+
+// Whether this clock is what a change at `now` should make of the one in `was`. It's left alone
+// unless its status was wrong, and otherwise it's just what `with_status` returns.
+spec fn State.is_updated(self, was: ClockTable, id: Name, method: Name, now: Moment) -> Bool {
+  (earlier, status) = (clock_in(was, id, method), @true_status(id, method))
+  if status == earlier.status() {
+    @clocks.row((id, method)) == was.row((id, method))
+  } else {
+    @tasks.row(id) is some(task)
+      and @clocks.row((id, method)) == earlier.with_status(status, task.allowance, now)
+  }
+}
+
+spec fn State.all_updated(self, was: ClockTable, now: Moment) -> Bool {
+  every id: Name {
+    every method: Name { @is_updated(was, id, method, now) }
+  }
+}
+
+spec fn same_blocks(bugs: BugTable, was: BugTable) -> Bool {
+  every block: Block { some_bug_blocks(bugs, block) == some_bug_blocks(was, block) }
+}
+
+// Whether a release has marked this bug as shipped if it was listed, and left it alone if it
+// wasn't.
+spec fn is_after_release(
+  bugs: BugTable,
+  was: BugTable,
+  id: Name,
+  is_listed: Bool,
+  release: Name,
+  at: Moment,
+) -> Bool {
+  if is_listed {
+    was.row(id) is some(bug)
+      and bug.is_blocking()
+      and bugs.row(id) == Bug { ..bug, stage: :shipped(Shipment { release, at }) }
+  } else {
+    bugs.row(id) == was.row(id)
+  }
+}
