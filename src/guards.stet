@@ -44,6 +44,10 @@ pub State is saved_state.Stored {
     none_eased =
       clocks.all_changes(before.clocks, (_, earlier, later) => not is_eased(earlier, later))
     tx.guard_rule("only a shipped fix eases a clock", none_eased or not none_shipped)
+    tx.guard_rule(
+      "a clock is eased only as far as its own routes have reopened",
+      none_eased or after.eases_only_reopened(before, tx.now),
+    )
 
     // Checking every clock would be too slow, so these are proved of each route, and never run.
     if not tx.skips_proof {
@@ -58,6 +62,18 @@ fn is_shipped(bug: Bug?) -> Bool { bug?.stage is some(:shipped(_)) }
 fn State.keeps_blocks_of(self, earlier: Bug?) -> Bool {
   bug = earlier else return true
   not bug.is_blocking() or bug.blocks.all(block => @is_blocked(block.step, block.method))
+}
+
+// It goes by each task as it was described before, so that only a lifted block can reopen a route.
+fn State.eases_only_reopened(self, before: State, now: Moment) -> Bool {
+  blocked = @blocked_steps()
+  @clocks.all_changes(before.clocks, ((id, method), earlier, later) => {
+    not is_eased(earlier, later)
+      or before.tasks.read(id, task => {
+        status = blocked.status_of(task, method)
+        earlier is some(clock) and later == clock.with_status(status, task.allowance, now)
+      }) == true
+  })
 }
 
 fn keeps_time_blocked(before: RepairClock?, after: RepairClock?, now: Moment) -> Bool {

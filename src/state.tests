@@ -92,6 +92,40 @@ test "only a shipped fix eases a clock" {
   }) == "only a shipped fix eases a clock"
 }
 
+const eased_too_far = "a clock is eased only as far as its own routes have reopened"
+
+test "a fix that reopens nothing can't stop a clock, or move its deadline" {
+  var before = blocked_by_two_bugs()
+  before.report_bug("other", "A bug", [Block { step: "menu", method: "voice" }], on_day(0))
+  before.report("also-on-menu", ["menu"])
+
+  bug: Name = each("other", "also-on-menu")
+  statuses: List<Status> = each([:open], [:detour], [:open, :blocked])
+  expect broken_rule(before, :lead, state => {
+    state.ship("1.0", [bug], on_day(3))
+    for status in statuses { state.force_status(status, 3) }
+  }) == eased_too_far
+}
+
+test "a fix that opens a detour can't stop the clock, or start its outage afresh" {
+  statuses: List<Status> = each([:open], [:open, :detour], [:open, :blocked])
+  expect broken_rule(blocked_by_two_bugs(), :lead, state => {
+    state.ship("1.0", ["b"], on_day(3))
+    for status in statuses { state.force_status(status, 3) }
+  }) == eased_too_far
+}
+
+test "a release can't be used to describe a running clock away" {
+  var before = blocked_by_two_bugs(), task = wifi()
+  before.report("also-on-menu", ["menu"])
+  task.routes[0].steps = ["renamed-menu", "password"]
+  expect broken_rule(before, :lead, state => {
+    state.tasks.put("wifi", task)
+    state.ship("1.0", ["also-on-menu"], on_day(3))
+    state.force_status(:open, 3)
+  }) == eased_too_far
+}
+
 test "a bug blocks every task that shares its step, even one that's described later" {
   var state = with_wifi()
   state.describe_task("vpn", wifi(), on_day(0))
