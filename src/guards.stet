@@ -9,8 +9,11 @@ pub State is saved_state.Stored {
     State { tasks, bugs, clocks } = after  // A new table won't compile until it's listed here.
 
     tasks_stay = tasks.all_changes(before.tasks, (_, _, task) => task is not none)
-    tx.guard_rule("a task is never removed", tasks_stay)
+    kept_tasks = tx.keeps_rule("a task is never removed", tasks_stay)
+    proved require kept_tasks
 
+    // The library gives `tx` the caller's role, and a proof can't see that. So the three rules
+    // about roles are only checked.
     is_lead = tx.role >= Role.lead.rank
     tx.guard_rule(
       "only a lead describes a task",
@@ -33,13 +36,23 @@ pub State is saved_state.Stored {
       before.bugs,
       (_, earlier, later) => is_shipped(later) or after.keeps_blocks_of(earlier),
     )
-    tx.guard_rule("only a shipped fix unblocks a step", blocks_stay)
+    kept_blocks = tx.keeps_rule("only a shipped fix unblocks a step", blocks_stay)
+    proved require kept_blocks
+
+    reports_stay = bugs.all_changes(before.bugs, (_, earlier, later) => {
+      if earlier is some(bug) { bug.is_blocking() and later is not none } else { true }
+    })
+
+    kept_reports =
+      tx.keeps_rule("a report is never removed, and a merge or a release is final", reports_stay)
+    proved require kept_reports
 
     time_is_kept = clocks.all_changes(
       before.clocks,
       (_, earlier, later) => keeps_time_blocked(earlier, later, tx.now),
     )
-    tx.guard_rule("time already blocked is never reduced", time_is_kept)
+    kept_time = tx.keeps_rule("time already blocked is never reduced", time_is_kept)
+    proved require kept_time
 
     none_eased =
       clocks.all_changes(before.clocks, (_, earlier, later) => not is_eased(earlier, later))

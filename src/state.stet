@@ -32,6 +32,12 @@ data BugIndexes { blocking: store.Index<(Name, Name)> }
 
 BugIndexes is store.Indexes<Name, Bug> {
   fn add_keys(edit self, _id: Name, bug: Bug) {
+    claim every block: Block {
+      @blocking.has((block.step, block.method))
+        == ((old @blocking).has((block.step, block.method))
+          or (bug.is_blocking() and bug.blocks.has(block)))
+    }
+
     if not bug.is_blocking() { return }
     for block in bug.blocks { @blocking.add((block.step, block.method)) }
   }
@@ -72,6 +78,8 @@ pub fn State.clock(self, task_id: Name, method: Name) -> RepairClock {
 }
 
 fn State.is_blocked(self, step: Name, method: Name) -> Bool {
+  claim result == some_bug_blocks(@bugs, Block { step, method })
+
   @bugs.count_by(it => it.blocking, (step, method)) > 0
 }
 

@@ -192,6 +192,18 @@ test "only a shipped fix unblocks a step" {
   }) == "only a shipped fix unblocks a step"
 }
 
+test "a report is never removed, and a merge or a release is final" {
+  var before = blocked_by_two_bugs()
+  for id in ["merged", "shipped", "spare"] { before.report(id, ["menu"]) }
+  before.merge_bug("merged", "a")
+  before.ship("1.0", ["shipped"], on_day(1))
+  expect broken_rule(before, :admin, state => match each(0..3) {
+    0 => state.bugs.remove("spare")
+    1 => state.set_stage("merged", :open)
+    else => state.set_stage("shipped", :open)
+  }) == "a report is never removed, and a merge or a release is final"
+}
+
 test "merging into a newer report keeps the older one's blocks and date" {
   var state = with_wifi()
   state.report("older", ["password", "menu"])
