@@ -7,6 +7,7 @@ const max_bugs_on_step = 100
 // Adds a task, or replaces its description.
 pub fn State.describe_task(edit self, id: Name, task: Task, now: Moment) {
   claim if succeeds and (old self).clocks_are_right() { @all_updated(old @clocks, now) }
+  claim if succeeds and (old self).clocks_are_right() { @eases_none(old @clocks) }
 
   task.validate()
   if not @tasks.has(id) and @tasks.size() >= max_tasks {
@@ -44,6 +45,7 @@ fn State.would_ease_a_clock(self, id: Name, task: Task, blocked: BlockedSteps) -
 
 pub fn State.report_bug(edit self, id: Name, title: Title, blocks: Blocks, now: Moment) {
   claim if succeeds and (old self).clocks_are_right() { @all_updated(old @clocks, now) }
+  claim if succeeds and (old self).clocks_are_right() { @eases_none(old @clocks) }
 
   if @bugs.has(id) {
     fail error.conflict("A bug already has that id.", code: "taken")
@@ -68,6 +70,7 @@ pub fn State.report_bug(edit self, id: Name, title: Title, blocks: Blocks, now: 
   @bugs.insert(id, Bug { title, blocks: distinct_blocks(blocks), reported_at: now })
   proof other_tasks_stay_right(old self, self, blocks)
   @update_clocks(blocks, now)
+  proof more_blocks_never_help(old self, self)
 }
 
 pub fn State.close_bug(edit self, id: Name, reason: Reason) {
@@ -102,6 +105,7 @@ pub fn State.merge_bug(edit self, id: Name, into: Name) {
 // Records that a release has shipped with fixes for these bugs.
 pub fn State.ship(edit self, release: Name, bug_ids: [Name], now: Moment) {
   claim if succeeds and (old self).clocks_are_right() { @all_updated(old @clocks, now) }
+  claim if succeeds and (old self).clocks_are_right() { @eases_only_by_own_fix(old self) }
   claim if succeeds {
     every id: Name {
       is_after_release(@bugs, old @bugs, id, bug_ids.has(id), release, now)

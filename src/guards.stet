@@ -66,6 +66,7 @@ pub State is saved_state.Stored {
     if not tx.skips_proof {
       proved require if before.clocks_are_right() { after.clocks_are_right() }
       proved require if before.clocks_are_right() { after.all_updated(before.clocks, tx.now) }
+      proved require if before.clocks_are_right() { after.eases_only_by_own_fix(before) }
     }
   }
 }

@@ -37,3 +37,24 @@ proof fn other_tasks_stay_right(before: State, after: State, blocks: [Block]) {
 
   claim if before.clocks_are_right() { after.is_right_apart_from(blocks) }
 }
+
+spec fn State.eases_none(self, was: ClockTable) -> Bool {
+  every id: Name {
+    every method: Name {
+      is_no_easier(clock_in(@clocks, id, method), clock_in(was, id, method))
+    }
+  }
+}
+
+proof fn more_blocks_never_help(before: State, after: State) {
+  require identical(after.tasks, before.tasks)
+  require every block: Block {
+    if some_bug_blocks(before.bugs, block) { some_bug_blocks(after.bugs, block) }
+  }
+
+  claim every id: Name {
+    every method: Name {
+      after.true_status(id, method).severity >= before.true_status(id, method).severity
+    }
+  }
+}

@@ -94,3 +94,31 @@ spec fn is_after_release(
     bugs.row(id) == was.row(id)
   }
 }
+
+// Whether this route was closed by a bug whose fix has since shipped, and is now complete.
+spec fn is_reopened(bugs: BugTable, was: BugTable, route: Route, method: Name) -> Bool {
+  is_complete(bugs, route, method) and any step in route.steps {
+    any id: Name {
+      bug_blocks(was, id, Block { step, method }) and bugs.row(id)?.stage is some(:shipped(_))
+    }
+  }
+}
+
+// Whether a clock has kept running, with a status that's no milder and a deadline that's no later.
+spec fn is_no_easier(later: RepairClock, earlier: RepairClock) -> Bool {
+  later.status().severity >= earlier.status().severity
+    and if earlier.deadline() is some(was_due) { later.deadline() is some(due) and due <= was_due }
+}
+
+// A clock only stops or gets more time if its status improves, because a shipped fix has reopened
+// one of its own task's routes for its own method.
+spec fn State.eases_only_by_own_fix(self, before: State) -> Bool {
+  every id: Name {
+    every method: Name {
+      is_no_easier(clock_in(@clocks, id, method), clock_in(before.clocks, id, method))
+        or (@true_status(id, method).severity < before.true_status(id, method).severity
+          and before.tasks.row(id) is some(task)
+          and any route in task.routes { is_reopened(@bugs, before.bugs, route, method) })
+    }
+  }
+}
