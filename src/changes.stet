@@ -112,6 +112,19 @@ pub fn State.ship(edit self, release: Name, bug_ids: [Name], now: Moment) {
     }
   }
 
+  // It's never refused for bugs that still block, and gives the status that their fix showed.
+  claim succeeds == every id in bug_ids { (old @bugs).row(id) is some(bug) and bug.is_blocking() }
+  claim if succeeds and (old self).clocks_are_right() {
+    every id: Name {
+      every method: Name {
+        if @tasks.row(id) is some(task) and task.methods.has(method) {
+          clock_in(@clocks, id, method).status()
+            == status_once_shipped(old @bugs, bug_ids, task, method)
+        }
+      }
+    }
+  }
+
   var lifted = Set<Block>()
   for at, id in bug_ids {
     invariant every done in bug_ids[..at] {
@@ -132,6 +145,7 @@ pub fn State.ship(edit self, release: Name, bug_ids: [Name], now: Moment) {
   }
 
   blocks = lifted.keys()
+  proof shipping_gives_what_was_shown(@bugs, old @bugs, bug_ids)
   proof other_tasks_stay_right(old self, self, blocks)
   @update_clocks(blocks, now)
 }

@@ -5,7 +5,7 @@ import server/http { Request }
 import server/verbs { Verbs }
 import ./access { Engineer }
 import ./essential { Status, Task }
-import ./fixes { best_fix, Fix }
+import ./fixes { Fix }
 import ./names { Name, Title }
 import ./pages { Page, PageQuery }
 import ./state { database, State }
@@ -45,7 +45,7 @@ pub fn view(state: State, id: Name, method: Name, now: Moment) -> ClockView {
     deadline: clock.deadline(),
     overdue: clock.is_overdue(now),
     days_blocked: clock.days_blocked(now),
-    best_fix: best_fix(state.fixes(task, method), clock.status()),
+    best_fix: state.best_fix(id, task, method),
   }
 }
 

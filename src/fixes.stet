@@ -42,11 +42,6 @@ pub fn fixes_for(task: Task, method: Name, blockers: [Blocker]) -> List<Fix> {
   fixes
 }
 
-// Picks from what `fixes_for` returned. An open task has no best fix, even if a detour is closed.
-pub fn best_fix(fixes: [Fix], status: Status) -> Fix? {
-  fixes.first_where(fix => fix.status_after.severity < status.severity)
-}
-
 fn fix_for(task: Task, route: Route, method: Name, blockers: [Blocker]) -> Fix {
   claim if route.serves(method) { result.is_for(route, method, blockers) }
   claim result.status_after == status_once_fixed(result.bugs, task, method, blockers)

@@ -58,3 +58,58 @@ proof fn more_blocks_never_help(before: State, after: State) {
     }
   }
 }
+
+spec fn are_blockers_of(blockers: [Blocker], bugs: BugTable, task: Task, method: Name) -> Bool {
+  (every blocker in blockers {
+    bug_blocks(bugs, blocker.bug, Block { step: blocker.step, method })
+  })
+    and every route in task.routes {
+      every step in route.steps {
+        every bug: Name {
+          if bug_blocks(bugs, bug, Block { step, method }) { blockers.has(Blocker { step, bug }) }
+        }
+      }
+    }
+}
+
+proof fn blockers_stand_for_bugs(blockers: [Blocker], bugs: BugTable, task: Task, method: Name) {
+  require are_blockers_of(blockers, bugs, task, method)
+
+  claim every fixed: List<Name> {
+    every route in task.routes {
+      reopens(fixed, route, method, blockers)
+        == is_complete_once_shipped(bugs, fixed, route, method)
+    }
+  }
+
+  claim every route in task.routes {
+    reopens([], route, method, blockers) == is_complete(bugs, route, method)
+  }
+
+  claim every fixed: List<Name> {
+    status_once_fixed(fixed, task, method, blockers)
+      == status_once_shipped(bugs, fixed, task, method)
+  }
+
+  claim status_once_fixed([], task, method, blockers) == status_given(bugs, task, method)
+}
+
+proof fn shipping_gives_what_was_shown(bugs: BugTable, was: BugTable, fixed: [Name]) {
+  require every id: Name {
+    every block: Block {
+      bug_blocks(bugs, id, block) == (bug_blocks(was, id, block) and not fixed.has(id))
+    }
+  }
+
+  claim every task: Task {
+    every method: Name {
+      status_given(bugs, task, method) == status_once_shipped(was, fixed, task, method)
+    }
+  }
+
+  prove every route: Route {
+    every method: Name {
+      is_complete(bugs, route, method) == is_complete_once_shipped(was, fixed, route, method)
+    }
+  }
+}

@@ -11,7 +11,7 @@ import ./bugs {
 }
 import ./clock { RepairClock }
 import ./essential { Route, Status, Task }
-import ./fixes { Blocker, Fix, fixes_for }
+import ./fixes { Blocker, Fix, fixes_for, reopens, status_once_fixed }
 import ./names { Name, Title }
 
 data TaskIndexes { step: store.Index<Name> }
@@ -137,14 +137,76 @@ fn State.is_in_some_task(self, block: Block) -> Bool {
 }
 
 pub fn State.fixes(self, task: Task, method: Name) -> List<Fix> {
+  claim every fix in result {
+    fix.status_after == status_once_shipped(@bugs, fix.bugs, task, method)
+      and any route in task.routes { is_fix_for(@bugs, fix, route, method) }
+  }
+
+  claim every route in task.routes {
+    if route.serves(method) and not is_complete(@bugs, route, method) {
+      any fix in result { is_fix_for(@bugs, fix, route, method) }
+    }
+  }
+
+  claim every other: List<Name> { is_unbeaten_by(@bugs, result.first(), other, task, method) }
+
+  blockers = @blockers(task, method)
+  proof blockers_stand_for_bugs(blockers, @bugs, task, method)
+  found = fixes_for(task, method, blockers)
+  prove every fix in found {
+    every route in task.routes {
+      if fix.is_for(route, method, blockers) { is_fix_for(@bugs, fix, route, method) }
+    }
+  }
+
+  found
+}
+
+// An open task has none, even if a detour is closed.
+pub fn State.best_fix(self, id: Name, task: Task, method: Name) -> Fix? {
+  spec is_right = @clocks_are_right() and @tasks.row(id) == task and task.methods.has(method)
+  claim if is_right {
+    every other: List<Name> { is_unbeaten_by(@bugs, result, other, task, method) }
+  }
+
+  claim if is_right and result is some(best) {
+    best.status_after == status_once_shipped(@bugs, best.bugs, task, method)
+      and best.status_after.severity < @true_status(id, method).severity
+      and any route in task.routes { is_fix_for(@bugs, best, route, method) }
+  }
+
+  status = @clock(id, method).status()
+  @fixes(task, method).first_where(fix => fix.status_after.severity < status.severity)
+}
+
+fn State.blockers(self, task: Task, method: Name) -> List<Blocker> {
+  claim are_blockers_of(result, @bugs, task, method)
+
   var blockers = List<Blocker>()
-  for step in task.steps() {
+  steps = task.steps()
+  for step in steps {
+    invariant every blocker: Blocker {
+      blockers.has(blocker)
+        == (steps.has(blocker.step)
+          and not _rest.has(blocker.step)
+          and bug_blocks(@bugs, blocker.bug, Block { step: blocker.step, method }))
+    }
+
+    spec earlier = blockers
     for row in @bugs.all_with_key(it => it.blocking, (step, method)) {
+      invariant every blocker: Blocker {
+        blockers.has(blocker)
+          == (earlier.has(blocker)
+            or (blocker.step == step
+              and bug_blocks(@bugs, blocker.bug, Block { step, method })
+              and _rest.rows_left().get(blocker.bug) is none))
+      }
+
       blockers.push(Blocker { step, bug: row.key() })
     }
   }
 
-  fixes_for(task, method, blockers)
+  blockers
 }
 
 // Returns the earliest deadline of the clocks that this bug helps to keep running.

@@ -122,3 +122,56 @@ spec fn State.eases_only_by_own_fix(self, before: State) -> Bool {
     }
   }
 }
+
+// ## Fixes
+
+spec fn is_complete_once_shipped(
+  bugs: BugTable,
+  fixed: [Name],
+  route: Route,
+  method: Name,
+) -> Bool {
+  route.serves(method) and every step in route.steps {
+    every id: Name {
+      if bug_blocks(bugs, id, Block { step, method }) { fixed.has(id) }
+    }
+  }
+}
+
+spec fn status_once_shipped(bugs: BugTable, fixed: [Name], task: Task, method: Name) -> Status {
+  if any route in task.routes {
+    not route.detour and is_complete_once_shipped(bugs, fixed, route, method)
+  } {
+    :open
+  } else if any route in task.routes { is_complete_once_shipped(bugs, fixed, route, method) } {
+    :detour
+  } else {
+    :blocked
+  }
+}
+
+// Its bugs are enough to reopen the route, and each of them blocks one of its steps.
+spec fn is_fix_for(bugs: BugTable, fix: Fix, route: Route, method: Name) -> Bool {
+  fix.route == route.name
+    and not fix.bugs.is_empty()
+    and is_complete_once_shipped(bugs, fix.bugs, route, method)
+    and every id in fix.bugs {
+      any step in route.steps { bug_blocks(bugs, id, Block { step, method }) }
+    }
+}
+
+// If shipping `other` would improve the status, so does `best`, and it's at least as good.
+spec fn is_unbeaten_by(
+  bugs: BugTable,
+  best: Fix?,
+  other: [Name],
+  task: Task,
+  method: Name,
+) -> Bool {
+  (status, would_be) =
+    (status_given(bugs, task, method), status_once_shipped(bugs, other, task, method))
+  would_be.severity >= status.severity
+    or (best is some(fix)
+      and fix.status_after.severity < status.severity
+      and fix.is_as_good_as(other, would_be))
+}
