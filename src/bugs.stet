@@ -68,5 +68,12 @@ pub fn BlockedSteps.status_of(self, task: Task, method: Name) -> Status {
 }
 
 pub fn BlockedSteps.close_a_route(self, task: Task, method: Name, with_detours: Bool) -> Bool {
+  claim result
+    == (task.methods.has(method) and any route in task.routes {
+      route.serves(method)
+        and (with_detours or not route.detour)
+        and any step in route.steps { @has(Block { step, method }) }
+    })
+
   @by_method.get(method) is some(steps) and task.uses_any(steps, method, with_detours)
 }

@@ -211,15 +211,43 @@ fn State.blockers(self, task: Task, method: Name) -> List<Blocker> {
 
 // Returns the earliest deadline of the clocks that this bug helps to keep running.
 pub fn State.deadline_of(self, bug: Bug) -> Moment? {
+  claim every id: Name {
+    every method: Name { is_no_later(result, @deadline_for(bug, id, method)) }
+  }
+
+  claim result is none or any id: Name {
+    any method: Name { result == @deadline_for(bug, id, method) }
+  }
+
   if not bug.is_blocking() { return none }
 
   var own_blocks = BlockedSteps()
   own_blocks.add(bug.blocks)
 
   var earliest: Moment? = none
-  for id in @tasks_with_steps_of(bug.blocks) {
+  ids = @tasks_with_steps_of(bug.blocks)
+  for id in ids {
+    invariant every done in ids {
+      _rest.has(done)
+        or every method: Name { is_no_later(earliest, @deadline_for(bug, done, method)) }
+    }
+
+    invariant earliest is none or any other: Name {
+      any method: Name { earliest == @deadline_for(bug, other, method) }
+    }
+
     task = @known_task(id)
+    spec so_far = earliest
     for row in @clocks.all().under(id) {
+      invariant is_no_later(earliest, so_far)
+      invariant every method: Name {
+        _rest.rows_left().get((id, method)) is not none
+          or is_no_later(earliest, @deadline_for(bug, id, method))
+      }
+
+      invariant earliest == so_far
+        or any method: Name { earliest == @deadline_for(bug, id, method) }
+
       ((_, method), clock) = (row.key(), row.value())
       deadline = clock.deadline() else continue
       if earliest is some(found) and found <= deadline { continue }

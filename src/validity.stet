@@ -175,3 +175,23 @@ spec fn is_unbeaten_by(
       and fix.status_after.severity < status.severity
       and fix.is_as_good_as(other, would_be))
 }
+
+// ## Bugs' deadlines
+
+// This clock's deadline, if the bug is on a route whose reopening would improve its status.
+spec fn State.deadline_for(self, bug: Bug, id: Name, method: Name) -> Moment? {
+  (task, clock) = (try @tasks.row(id), clock_in(@clocks, id, method))
+  is_in_the_way = bug.stage is not (:shipped(_) | :merged(_))
+    and task.methods.has(method)
+    and any route in task.routes {
+      route.serves(method)
+        and (clock.status() is :blocked or not route.detour)
+        and any step in route.steps { bug.blocks.has(Block { step, method }) }
+    }
+
+  if is_in_the_way { clock.deadline() } else { none }
+}
+
+spec fn is_no_later(deadline: Moment?, other: Moment?) -> Bool {
+  if other is some(due) { deadline is some(own) and own <= due } else { true }
+}
