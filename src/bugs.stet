@@ -29,6 +29,7 @@ pub fn Bug.is_blocking(self) -> Bool { @stage is :open | :closed(_) }
 // Returns each of the blocks once, and fails if that's too many for one report.
 pub fn distinct_blocks(blocks: [Block]) -> Blocks {
   require not blocks.is_empty()
+  claim if blocks.size <= max_blocks { succeeds }
   claim if succeeds {
     every block: Block { result.has(block) == blocks.has(block) }
   }

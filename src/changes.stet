@@ -6,6 +6,10 @@ const max_bugs_on_step = 100
 
 // Adds a task, or replaces its description.
 pub fn State.describe_task(edit self, id: Name, task: Task, now: Moment) {
+  claim if succeeds {
+    @tasks.row(id) == task and @tasks.differs_only_at(old @tasks, id)
+  }
+
   claim if succeeds and (old self).clocks_are_right() { @all_updated(old @clocks, now) }
   claim if succeeds and (old self).clocks_are_right() { @eases_none(old @clocks) }
 
@@ -44,6 +48,17 @@ fn State.would_ease_a_clock(self, id: Name, task: Task, blocked: BlockedSteps) -
 }
 
 pub fn State.report_bug(edit self, id: Name, title: Title, blocks: Blocks, now: Moment) {
+  claim succeeds
+    == ((old @bugs).row(id) is none and every block in blocks {
+      (any task: Name { (old self).has_route_through(task, block) })
+        and (old @bugs).count_by(it => it.blocking, (block.step, block.method)) < 100
+    })
+
+  claim if succeeds {
+    @bugs.differs_only_at(old @bugs, id)
+      and every block: Block { bug_blocks(@bugs, id, block) == blocks.has(block) }
+  }
+
   claim if succeeds and (old self).clocks_are_right() { @all_updated(old @clocks, now) }
   claim if succeeds and (old self).clocks_are_right() { @eases_none(old @clocks) }
 
@@ -74,6 +89,7 @@ pub fn State.report_bug(edit self, id: Name, title: Title, blocks: Blocks, now: 
 }
 
 pub fn State.close_bug(edit self, id: Name, reason: Reason) {
+  claim succeeds == is_unfixed(old @bugs, id)
   claim identical(@clocks, old @clocks)
   claim same_blocks(@bugs, old @bugs)
 
@@ -82,6 +98,7 @@ pub fn State.close_bug(edit self, id: Name, reason: Reason) {
 }
 
 pub fn State.reopen_bug(edit self, id: Name) {
+  claim succeeds == is_unfixed(old @bugs, id)
   claim identical(@clocks, old @clocks)
   claim same_blocks(@bugs, old @bugs)
 
@@ -93,6 +110,12 @@ pub fn State.reopen_bug(edit self, id: Name) {
 pub fn State.merge_bug(edit self, id: Name, into: Name) {
   claim identical(@clocks, old @clocks)
   claim same_blocks(@bugs, old @bugs)
+  claim if succeeds {
+    not is_unfixed(@bugs, id) and every block: Block {
+      bug_blocks(@bugs, into, block)
+        == (bug_blocks(old @bugs, into, block) or bug_blocks(old @bugs, id, block))
+    }
+  }
 
   error.check(id != into, "A bug can't be merged into itself.", code: "same_bug")
   (duplicate, survivor) = (@unfixed_bug(id), @unfixed_bug(into))
@@ -113,7 +136,7 @@ pub fn State.ship(edit self, release: Name, bug_ids: [Name], now: Moment) {
   }
 
   // It's never refused for bugs that still block, and gives the status that their fix showed.
-  claim succeeds == every id in bug_ids { (old @bugs).row(id) is some(bug) and bug.is_blocking() }
+  claim succeeds == every id in bug_ids { is_unfixed(old @bugs, id) }
   claim if succeeds and (old self).clocks_are_right() {
     every id: Name {
       every method: Name {

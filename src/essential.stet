@@ -90,6 +90,13 @@ pub fn Task.steps(self) -> Set<Name> {
 
 // Whether this method has a route through one of these steps.
 pub fn Task.uses_any(self, steps: Set<Name>, method: Name, with_detours: Bool) -> Bool {
+  claim result
+    == (@methods.has(method) and any route in @routes {
+      (with_detours or not route.detour)
+        and route.serves(method)
+        and any step in route.steps { steps.has(step) }
+    })
+
   @methods.has(method) and @routes.any(route => {
     (with_detours or not route.detour)
       and route.serves(method)
@@ -99,6 +106,11 @@ pub fn Task.uses_any(self, steps: Set<Name>, method: Name, with_detours: Bool) -
 
 // Fails with 400 if the task's parts don't fit together.
 pub fn Task.validate(self) {
+  // With no bugs, it's open for every method, so there's no clock that a release couldn't stop.
+  claim if succeeds {
+    every method in @methods { @status(method, Set()) is :open }
+  }
+
   error.check(not has_repeats(@methods), "A method is listed twice.", code: "repeated_method")
   error.check(
     not has_repeats(@routes.map(route => route.name)),

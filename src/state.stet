@@ -128,8 +128,14 @@ fn State.tasks_with_steps_of(self, blocks: [Block]) -> Set<Name> {
 }
 
 fn State.is_in_some_task(self, block: Block) -> Bool {
+  claim result == any id: Name { @has_route_through(id, block) }
+
   steps = Set.of([block.step])
   for row in @tasks.all_with_key(it => it.step, block.step) {
+    invariant every id: Name {
+      if @has_route_through(id, block) { _rest.rows_left().get(id) is not none }
+    }
+
     if row.value().uses_any(steps, block.method, with_detours: true) { return true }
   }
 

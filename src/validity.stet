@@ -6,10 +6,12 @@ type BugTable = store.Table<Name, Bug, store.InMemory, BugIndexes>
 type ClockTable = store.Table<(Name, Name), RepairClock, store.InMemory, ClockIndexes>
 
 // A report blocks its steps until its fix ships, or it's merged into another.
+spec fn is_unfixed(bugs: BugTable, id: Name) -> Bool {
+  bugs.row(id) is some(bug) and bug.stage is not (:shipped(_) | :merged(_))
+}
+
 spec fn bug_blocks(bugs: BugTable, id: Name, block: Block) -> Bool {
-  bugs.row(id) is some(bug)
-    and bug.stage is not (:shipped(_) | :merged(_))
-    and bug.blocks.has(block)
+  is_unfixed(bugs, id) and bugs.row(id) is some(bug) and bug.blocks.has(block)
 }
 
 spec fn some_bug_blocks(bugs: BugTable, block: Block) -> Bool {
@@ -72,6 +74,12 @@ spec fn State.all_updated(self, was: ClockTable, now: Moment) -> Bool {
   }
 }
 
+spec fn State.has_route_through(self, id: Name, block: Block) -> Bool {
+  @tasks.row(id) is some(task)
+    and task.methods.has(block.method)
+    and any route in task.routes { route.serves(block.method) and route.steps.has(block.step) }
+}
+
 spec fn same_blocks(bugs: BugTable, was: BugTable) -> Bool {
   every block: Block { some_bug_blocks(bugs, block) == some_bug_blocks(was, block) }
 }
@@ -87,8 +95,8 @@ spec fn is_after_release(
   at: Moment,
 ) -> Bool {
   if is_listed {
-    was.row(id) is some(bug)
-      and bug.is_blocking()
+    is_unfixed(was, id)
+      and was.row(id) is some(bug)
       and bugs.row(id) == Bug { ..bug, stage: :shipped(Shipment { release, at }) }
   } else {
     bugs.row(id) == was.row(id)
