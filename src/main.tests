@@ -4,6 +4,7 @@ import tasks
 import server/access_test { Customer }
 import server/request_search
 import server/scenarios { Reply, TestClient, anonymous, as_user, day, kill, start, wait }
+import server/two_worlds
 import ./bugs { Block }
 import ./names { Name }
 import ./samples { wifi }
@@ -68,6 +69,20 @@ test "someone sees nothing until an admin gives them a role, or once it's taken 
 
     expect admin.put("/people/nick/role", role_body(:newcomer)).status() == 200
     expect nick.get("/tasks/wifi").status() == 403
+  })
+}
+
+test "a stranger or a newcomer can't tell that a task or a bug exists" with scenarios {
+  set_time_limit(5m)
+  two_worlds.run(with_server, worlds => {
+    (lead, nick) = (hire("lena", :lead), sign_up("nick"))
+    _ = worlds.secretly(owner: lead, outsiders: [nick, anonymous()], () => {
+      expect lead.put("/tasks/wifi", json.encode(wifi())).status() == 201
+      report(lead, "no-label", "password")
+    })
+
+    wait(day * 8)
+    worlds.also_get(["/tasks/wifi/fixes/reader"])
   })
 }
 
