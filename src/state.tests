@@ -182,6 +182,16 @@ test "a step stays blocked until every bug on it is fixed" {
   expect state.reader_clock().days_blocked(on_day(99)) == 4
 }
 
+test "a release of several fixes stops the clocks of tasks that share no step" {
+  var state = with_wifi()
+  routes: List<Route> = [Route { name: "by-dialog", steps: ["print"] }]
+  state.describe_task("print", Task { title: "Print", methods: ["reader"], routes }, on_day(0))
+  state.report("a", ["password"])
+  state.report("b", ["print"])
+  state.ship("1.0", ["a", "b"], on_day(2))
+  expect state.clock(each("wifi", "print"), "reader").status() == :open
+}
+
 test "only a shipped fix unblocks a step" {
   expect broken_rule(blocked_by_two_bugs(), :admin, state => {
     if each(false, true) {
