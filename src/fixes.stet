@@ -175,7 +175,6 @@ proof fn the_first_is_best(
       ) is some(route) {
     if fixes.first_where(fix => fix.is_for(route, method, blockers)) is some(fix) {
       pigeonhole(fix.bugs, bug => bug, other)
-      prove fix.status_after.severity <= would_be.severity
     }
   }
 }

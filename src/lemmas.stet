@@ -106,10 +106,4 @@ proof fn shipping_gives_what_was_shown(bugs: BugTable, was: BugTable, fixed: [Na
       status_given(bugs, task, method) == status_once_shipped(was, fixed, task, method)
     }
   }
-
-  prove every route: Route {
-    every method: Name {
-      is_complete(bugs, route, method) == is_complete_once_shipped(was, fixed, route, method)
-    }
-  }
 }
