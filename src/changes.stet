@@ -6,6 +6,11 @@ const max_bugs_on_step = 100
 
 // Adds a task, or replaces its description.
 pub fn State.describe_task(edit self, id: Name, task: Task, now: Moment) {
+  claim succeeds
+    == ((task.validate() succeeds)
+      and ((old @tasks).has(id) or (old @tasks).size() < 500)
+      and every method: Name { not (old self).is_milder_with(id, task, method) })
+
   claim if succeeds {
     @tasks.row(id) == task and @tasks.differs_only_at(old @tasks, id)
   }
@@ -31,15 +36,16 @@ pub fn State.describe_task(edit self, id: Name, task: Task, now: Moment) {
 }
 
 fn State.would_ease_a_clock(self, id: Name, task: Task, blocked: BlockedSteps) -> Bool {
-  claim if not result {
-    every method: Name {
-      clock_in(@clocks, id, method).status().severity
-        <= if task.methods.has(method) { blocked.status_of(task, method).severity } else { 0 }
-    }
-  }
+  proved require has_blocks_of(blocked, @bugs)
+  claim result == any method: Name { @is_milder_with(id, task, method) }
 
   for row in @clocks.all().under(id) {
+    invariant every method: Name {
+      _rest.rows_left().get((id, method)) is not none or not @is_milder_with(id, task, method)
+    }
+
     (_, method) = row.key()
+    proof status_of_is_true(blocked, @bugs, task, method)
     status = if task.methods.has(method) { blocked.status_of(task, method) } else { Status.open }
     if status.severity < row.value().status().severity { return true }
   }

@@ -80,6 +80,12 @@ spec fn State.has_route_through(self, id: Name, block: Block) -> Bool {
     and any route in task.routes { route.serves(block.method) and route.steps.has(block.step) }
 }
 
+// Whether describing the task this way would give it a milder status than its clock has.
+spec fn State.is_milder_with(self, id: Name, task: Task, method: Name) -> Bool {
+  status = if task.methods.has(method) { status_given(@bugs, task, method) } else { Status.open }
+  status.severity < clock_in(@clocks, id, method).status().severity
+}
+
 spec fn same_blocks(bugs: BugTable, was: BugTable) -> Bool {
   every block: Block { some_bug_blocks(bugs, block) == some_bug_blocks(was, block) }
 }
