@@ -8,7 +8,7 @@
 ## Rules that must always hold
 1. My task counts as blocked exactly when no complete route remains for my way of using the computer, however many bugs it takes together.
 2. If I have no route, the repair gets the short deadline, less the time that I've already been blocked. If I have only a detour, it gets the longer one.
-3. My clock stops, or my deadline moves later, only when a fix ships in a release.
+3. My clock stops, or my deadline moves later, only when a fix ships in a release and reopens one of my routes.
 4. The days that I've been blocked never go down, whoever closes or merges a report.
 5. If engineers ship a fix that they were shown, my route reopens, and it needed every bug that was listed.
 6. Only leads describe tasks and record releases, only testers and leads report bugs, and strangers see nothing.

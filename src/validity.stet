@@ -1,5 +1,5 @@
-// What it means for the saved clocks to be right. It's worked out from the rows alone, with none of
-// the indexes or sets that the code uses, and it never runs.
+// What it means for the clocks, the fixes and the bugs' deadlines to be right. It's worked out from
+// the rows alone, with none of the indexes or sets that the code uses, and it never runs.
 part of state
 
 type BugTable = store.Table<Name, Bug, store.InMemory, BugIndexes>
