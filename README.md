@@ -68,7 +68,7 @@ The first three hold of a new store, and each request keeps them. Nothing checks
 
 **Proved of the functions that the requests call:**
 - *Deadlines and days.* A clock starts with the short deadline if the task is blocked, and the long one on a detour. Going between the two restarts neither, and a change of status neither loses nor adds blocked time. `days_blocked` is the whole days of that time. As long as the machine's clock goes forward, time is counted exactly while a task is blocked, and a clock is overdue exactly when it's past the long allowance, or blocked and past the short one.
-- *Fixes.* Every closed route has a fix, which lists all the bugs on it and no others. If nothing changes first, shipping those bugs is accepted, reopens the route, and gives the `status_after` that was shown.
+- *Fixes.* Every closed route has a fix, which lists all the bugs on it and no others. If nothing changes first, shipping those bugs is accepted, reopens the route, and gives the `status_after` that was shown. A fix of over 100 bugs takes several requests, which that leaves out.
 - *The best fix.* There's one exactly when shipping some bugs would improve the status. No set of bugs that would is smaller, or is as small and leaves a better status.
 - *A bug's deadline* is the earliest among the clocks that it keeps running, and is none if there are none.
 - *Reports.* One is accepted exactly when its id is new, and each of its blocks is in some task and has fewer than 100 bugs. It then blocks just what it listed. Any unfixed report can be closed or reopened. Closing, reopening and merging leave every clock and blocked step as it was, and a merge's survivor has both reports' blocks.
