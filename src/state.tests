@@ -1,3 +1,4 @@
+import runtime
 import ./essential { Allowance, Route }
 import ./samples { on_day, wifi }
 
@@ -266,4 +267,31 @@ test "a bug on a spare detour doesn't get the main route's deadline" {
 
   expect state.deadline_of(state.unfixed_bug("menu")) == on_day(30)
   expect state.deadline_of(state.unfixed_bug("settings")) is none
+}
+
+// The steps that a change takes, which are the same on every machine. It counts just the costliest
+// rule, since outside a store the others look at every bug that the test has added.
+fn work_of(before: State, change: fn(edit State)) -> Int {
+  var after = copy before
+  start = steps_so_far()
+  change(edit after)
+  expect after.eases_only_reopened(before, on_day(3))
+  steps_so_far() - start
+}
+
+fn steps_so_far() -> Int { runtime.read(:test_steps) else panic("steps aren't counted") }
+
+// Adds reports at this stage, and leaves the clocks alone.
+fn State.add_bugs(edit self, count: Int, step: Name, stage: Stage) {
+  blocks: Blocks = [Block { step, method: "reader" }]
+  for i in 0..count {
+    @bugs.insert("other{i}", Bug { title: "A bug", blocks, reported_at: on_day(0), stage })
+  }
+}
+
+test "a task is as quick to edit after years of fixed bugs" {
+  var aged = with_wifi()
+  aged.add_bugs(1_000, "menu", :shipped(Shipment { release: "1.0", at: on_day(0) }))
+  expect work_of(aged, state => state.describe_task("wifi", wifi(), on_day(3)))
+    < 2 * work_of(with_wifi(), state => state.describe_task("wifi", wifi(), on_day(3)))
 }
