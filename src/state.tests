@@ -295,3 +295,43 @@ test "a task is as quick to edit after years of fixed bugs" {
   expect work_of(aged, state => state.describe_task("wifi", wifi(), on_day(3)))
     < 2 * work_of(with_wifi(), state => state.describe_task("wifi", wifi(), on_day(3)))
 }
+
+type Request = describe | report | close | reopen | merge | ship | best_fix | deadline
+
+// Makes a request about the sample task, which bugs "a" and "b" block.
+fn State.serve(edit self, request: Request) {
+  match request {
+    :describe => @describe_task("vpn", wifi(), on_day(3))
+    :report => @report("c", ["password"], day: 3)
+    :close => @close_bug("a", :fixed)
+    :reopen => @reopen_bug("a")
+    :merge => @merge_bug("a", "b")
+    :ship => @ship("1.1", ["a"], on_day(3))
+    :best_fix => expect @best_fix("wifi", wifi(), "reader")?.bugs == ["a"]
+    :deadline => expect @deadline_of(@unfixed_bug("a")) == on_day(7)
+  }
+}
+
+test "ten times the bugs don't slow a request, if they're fixed, merged or in other tasks" {
+  stage: Stage = each(
+    :open,
+    :closed(Closure { reason: :wont_fix }),
+    :merged(Merger { into: "a" }),
+    :shipped(Shipment { release: "1.0", at: on_day(0) }),
+  )
+  step: Name = if stage is :open | :closed(_) { "print" } else { "menu" }
+  routes: List<Route> = [
+    Route { name: "by-dialog", steps: ["print"] },
+    Route { name: "by-key", steps: ["key"] },
+  ]
+
+  var quiet = blocked_by_two_bugs()
+  quiet.describe_task("print", Task { title: "Print", methods: ["reader"], routes }, on_day(0))
+  var busy = copy quiet
+  quiet.add_bugs(100, step, stage)
+  busy.add_bugs(1_000, step, stage)
+
+  request = each(Request.all)
+  expect work_of(busy, state => state.serve(request))
+    < 2 * work_of(quiet, state => state.serve(request))
+}
