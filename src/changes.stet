@@ -23,7 +23,7 @@ pub fn State.describe_task(edit self, id: Name, task: Task, now: Moment) {
     fail error.conflict("There are already {max_tasks} tasks.", code: "too_many_tasks")
   }
 
-  blocked = @blocked_steps()
+  blocked = @blocked_among(task.steps())
   if @would_ease_a_clock(id, task, blocked) {
     fail error.conflict(
       "That would reopen a route or drop a running clock, which only a release can do.",
@@ -36,7 +36,7 @@ pub fn State.describe_task(edit self, id: Name, task: Task, now: Moment) {
 }
 
 fn State.would_ease_a_clock(self, id: Name, task: Task, blocked: BlockedSteps) -> Bool {
-  proved require has_blocks_of(blocked, @bugs)
+  proved require has_blocks_of(blocked, @bugs, task)
   claim result == any method: Name { @is_milder_with(id, task, method) }
 
   for row in @clocks.all().under(id) {
@@ -196,7 +196,7 @@ fn State.set_stage(edit self, id: Name, stage: Stage) {
 }
 
 fn State.update_clocks_of(edit self, id: Name, blocked: BlockedSteps, now: Moment) {
-  proved require has_blocks_of(blocked, @bugs)
+  proved require @tasks.row(id) is some(saved) and has_blocks_of(blocked, @bugs, saved)
   claim every other: Name {
     every method: Name {
       if other == id and @has_method(id, method) {
@@ -231,8 +231,8 @@ fn State.update_clocks_of(edit self, id: Name, blocked: BlockedSteps, now: Momen
 fn State.update_clocks(edit self, blocks: [Block], now: Moment) {
   claim if (old self).is_right_apart_from(blocks) { @all_updated(old @clocks, now) }
 
-  blocked = @blocked_steps()
   ids = @tasks_with_steps_of(blocks)
+  blocked = @blocked_among(@steps_of(ids))
   for id in ids {
     invariant every other: Name {
       every method: Name {

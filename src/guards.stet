@@ -80,7 +80,13 @@ fn State.keeps_blocks_of(self, earlier: Bug?) -> Bool {
 
 // It goes by each task as it was described before, so that only a lifted block can reopen a route.
 fn State.eases_only_reopened(self, before: State, now: Moment) -> Bool {
-  blocked = @blocked_steps()
+  var eased = Set<Name>()
+  _ = @clocks.all_changes(before.clocks, ((id, _), earlier, later) => {
+    if is_eased(earlier, later) { _ = eased.add(id) }
+    true
+  })
+
+  blocked = @blocked_among(before.steps_of(eased))
   @clocks.all_changes(before.clocks, ((id, method), earlier, later) => {
     not is_eased(earlier, later)
       or before.tasks.read(id, task => {

@@ -27,8 +27,8 @@ TaskIndexes is store.Indexes<Name, Task> {
   }
 }
 
-// `blocking` finds the bugs that block a step for a method.
-data BugIndexes { blocking: store.Index<(Name, Name)> }
+// `blocking` finds the bugs that block a step for a method, and `step` those that do for any.
+data BugIndexes { blocking: store.Index<(Name, Name)>, step: store.Index<Name> }
 
 BugIndexes is store.Indexes<Name, Bug> {
   fn add_keys(edit self, _id: Name, bug: Bug) {
@@ -38,8 +38,17 @@ BugIndexes is store.Indexes<Name, Bug> {
           or (bug.is_blocking() and bug.blocks.has(block)))
     }
 
+    claim every step: Name {
+      @step.has(step)
+        == ((old @step).has(step)
+          or (bug.is_blocking() and any block in bug.blocks { block.step == step }))
+    }
+
     if not bug.is_blocking() { return }
-    for block in bug.blocks { @blocking.add((block.step, block.method)) }
+    for block in bug.blocks {
+      @blocking.add((block.step, block.method))
+      @step.add(block.step)
+    }
   }
 }
 
@@ -83,24 +92,62 @@ fn State.is_blocked(self, step: Name, method: Name) -> Bool {
   @bugs.count_by(it => it.blocking, (step, method)) > 0
 }
 
-// When many clocks are to be updated, one pass over the bugs is far quicker than asking the index
-// about each step.
-fn State.blocked_steps(self) -> BlockedSteps {
-  claim has_blocks_of(result, @bugs)
+// It reads just the unfixed bugs on these steps, once each. For many clocks, that's far quicker
+// than asking `is_blocked` about each step and method.
+fn State.blocked_among(self, steps: Set<Name>) -> BlockedSteps {
+  claim every block: Block {
+    if steps.has(block.step) { result.has(block) == some_bug_blocks(@bugs, block) }
+  }
 
   var blocked = BlockedSteps()
-  for row in @bugs.all() {
+  ids = @bugs_on(steps)
+  for id in ids {
     invariant every block: Block {
-      blocked.has(block) == any id: Name {
-        bug_blocks(@bugs, id, block) and _rest.rows_left().get(id) is none
-      }
+      blocked.has(block)
+        == any done in ids { not _rest.has(done) and bug_blocks(@bugs, done, block) }
     }
 
-    bug = row.value()
-    if bug.is_blocking() { blocked.add(bug.blocks) }
+    bug = @bugs.get(id) else panic("a bug was removed")
+    blocked.add(bug.blocks)
   }
 
   blocked
+}
+
+fn State.bugs_on(self, steps: Set<Name>) -> Set<Name> {
+  claim every id in result { is_unfixed(@bugs, id) }
+  claim every id: Name {
+    every block: Block {
+      if steps.has(block.step) and bug_blocks(@bugs, id, block) { result.has(id) }
+    }
+  }
+
+  var ids = Set<Name>()
+  for step in steps {
+    invariant every id: Name {
+      every block: Block {
+        if steps.has(block.step) and not _rest.has(block.step) and bug_blocks(@bugs, id, block) {
+          ids.has(id)
+        }
+      }
+    }
+
+    ids.extend(@bugs.all_with_key(it => it.step, step).keys())
+  }
+
+  ids
+}
+
+fn State.steps_of(self, task_ids: Set<Name>) -> Set<Name> {
+  claim every id in task_ids {
+    every step: Name {
+      if @has_task_with(id, step) { result.has(step) }
+    }
+  }
+
+  var steps = Set<Name>()
+  for id in task_ids { steps.add_all(@known_task(id).steps()) }
+  steps
 }
 
 fn State.tasks_with_steps_of(self, blocks: [Block]) -> Set<Name> {
