@@ -335,3 +335,22 @@ test "ten times the bugs don't slow a request, if they're fixed, merged or in ot
   expect work_of(busy, state => state.serve(request))
     < 2 * work_of(quiet, state => state.serve(request))
 }
+
+fn sixteen_methods() -> List<Name> { List.filled_by(16, i => Name("m{i}")) }
+
+// All of these tasks have the step "menu", and only the last has it for the sixteen methods.
+fn with_many_menus() -> State {
+  var state = State {}
+  for i in 0..100 { state.describe_task("a{i}", wifi(), on_day(0)) }
+  routes: List<Route> = [Route { name: "by-menu", steps: ["menu"] }]
+  state.describe_task("z", Task { title: "Last", methods: sixteen_methods(), routes }, on_day(0))
+  state
+}
+
+test "a report that repeats a block doesn't search the tasks again for it" {
+  (before, block) = (with_many_menus(), Block { step: "menu", method: "m0" })
+  expect work_of(
+    before,
+    state => state.report_bug("a", "A bug", List.filled(200, block), on_day(3)),
+  ) < 2 * work_of(before, state => state.report_bug("a", "A bug", [block], on_day(3)))
+}
