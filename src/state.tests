@@ -354,3 +354,27 @@ test "a report that repeats a block doesn't search the tasks again for it" {
     state => state.report_bug("a", "A bug", List.filled(200, block), on_day(3)),
   ) < 2 * work_of(before, state => state.report_bug("a", "A bug", [block], on_day(3)))
 }
+
+// The work of each request in the life of a bug with these blocks, after one that's refused.
+fn work_for_bug(blocks: Blocks) -> List<Int> {
+  (empty, now) = (with_many_menus(), on_day(3))
+  misspelled: Blocks = blocks + [Block { step: "menu", method: "raeder" }]
+  var reported = copy empty
+  for id in ["a", "b"] { reported.report_bug(id, "A bug", blocks, now) }
+  [
+    work_of(empty, state => {
+      expect state.report_bug("a", "A bug", misspelled, now) fails _
+    }),
+    work_of(empty, state => state.report_bug("a", "A bug", blocks, now)),
+    work_of(reported, state => {
+      expect state.deadline_of(state.unfixed_bug("a")) == on_day(10)
+    }),
+    work_of(reported, state => state.ship("1.0", ["a", "b"], now)),
+  ]
+}
+
+test "no request goes through the tasks once for each of a bug's blocks" {
+  blocks = sixteen_methods().map(method => Block { step: "menu", method })
+  (for_one, for_sixteen) = (work_for_bug([blocks[0]]), work_for_bug(blocks))
+  for i, work in for_sixteen { expect work < 2 * for_one[i] }
+}
