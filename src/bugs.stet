@@ -43,9 +43,11 @@ pub type BlockedSteps { by_method: Map<Name, Set<Name>> = Map() }
 
 pub fn BlockedSteps.new() -> BlockedSteps { BlockedSteps {} }
 
-pub spec fn BlockedSteps.has(self, block: Block) -> Bool {
+pub fn BlockedSteps.has(self, block: Block) -> Bool {
   @by_method.get(block.method) is some(steps) and steps.has(block.step)
 }
+
+pub fn BlockedSteps.is_empty(self) -> Bool { @by_method.all((_, steps) => steps.is_empty()) }
 
 pub spec fn BlockedSteps.leave_complete(self, route: Route, method: Name) -> Bool {
   route.serves(method) and every step in route.steps { not @has(Block { step, method }) }
@@ -56,6 +58,22 @@ pub fn BlockedSteps.add(edit self, blocks: [Block]) {
 
   for block in blocks {
     _ = @by_method.get_or_insert(block.method, Set()).add(block.step)
+  }
+}
+
+// Removes each block that's on one of the task's routes for its method.
+pub fn BlockedSteps.remove_steps_of(edit self, task: Task) {
+  claim every block: Block {
+    @has(block)
+      == ((old self).has(block)
+        and not (task.methods.has(block.method) and any route in task.routes {
+          route.serves(block.method) and route.steps.has(block.step)
+        }))
+  }
+
+  for method in task.methods {
+    edit steps = @by_method.get(method) else continue
+    task.remove_steps_from(edit steps, method)
   }
 }
 

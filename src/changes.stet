@@ -72,10 +72,11 @@ pub fn State.report_bug(edit self, id: Name, title: Title, blocks: Blocks, now: 
     fail error.conflict("A bug already has that id.", code: "taken")
   }
 
+  unknown = @unknown_among(blocks)
   for block in blocks {
     // A misspelled step or method would otherwise start no clock, and nobody would notice.
     error.check(
-      @is_in_some_task(block),
+      not unknown.has(block),
       "No task has that step for that method.",
       code: "unknown_step",
     )

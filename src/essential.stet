@@ -104,6 +104,20 @@ pub fn Task.uses_any(self, steps: Set<Name>, method: Name, with_detours: Bool) -
   })
 }
 
+// Takes out of `steps` those that this method has a route through.
+pub fn Task.remove_steps_from(self, edit steps: Set<Name>, method: Name) {
+  claim every step: Name {
+    steps.has(step)
+      == ((old steps).has(step)
+        and not any route in @routes { route.serves(method) and route.steps.has(step) })
+  }
+
+  for route in @routes {
+    if steps.is_empty() or not route.serves(method) { continue }
+    for step in route.steps { _ = steps.swap_remove(step) }
+  }
+}
+
 // Fails with 400 if the task's parts don't fit together.
 pub fn Task.validate(self) {
   // With no bugs, it's open for every method, so there's no clock that a release couldn't stop.

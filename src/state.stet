@@ -146,7 +146,10 @@ fn State.steps_of(self, task_ids: Set<Name>) -> Set<Name> {
   }
 
   var steps = Set<Name>()
-  for id in task_ids { steps.add_all(@known_task(id).steps()) }
+  for id in task_ids {
+    steps.add_all(@tasks.read(id, task => task.steps()) else panic("a task was removed"))
+  }
+
   steps
 }
 
@@ -174,19 +177,26 @@ fn State.tasks_with_steps_of(self, blocks: [Block]) -> Set<Name> {
   ids
 }
 
-fn State.is_in_some_task(self, block: Block) -> Bool {
-  claim result == any id: Name { @has_route_through(id, block) }
-
-  steps = Set.of([block.step])
-  for row in @tasks.all_with_key(it => it.step, block.step) {
-    invariant every id: Name {
-      if @has_route_through(id, block) { _rest.rows_left().get(id) is not none }
-    }
-
-    if row.value().uses_any(steps, block.method, with_detours: true) { return true }
+// Returns those of the blocks that no task has a route through.
+fn State.unknown_among(self, blocks: [Block]) -> BlockedSteps {
+  claim every block in blocks {
+    result.has(block) == every id: Name { not @has_route_through(id, block) }
   }
 
-  false
+  var unknown = BlockedSteps()
+  unknown.add(blocks)
+  ids = @tasks_with_steps_of(blocks)
+  for id in ids {
+    invariant every block in blocks {
+      unknown.has(block)
+        == every done in ids { _rest.has(done) or not @has_route_through(done, block) }
+    }
+
+    if unknown.is_empty() { break }
+    unknown.remove_steps_of(@known_task(id))
+  }
+
+  unknown
 }
 
 pub fn State.fixes(self, task: Task, method: Name) -> List<Fix> {
