@@ -93,6 +93,15 @@ test "an email address can't be a name, since nothing here could confirm it" wit
   })
 }
 
+test "nor can an address with a full-width at sign" with scenarios {
+  with_server(() => {
+    expect anonymous()
+        .post("/join", `{"name":"nick＠example.com","password":"a long one"}`)
+        .status()
+      == 400
+  })
+}
+
 test "a task is checked, saved, and survives a crash" with scenarios {
   with_server(() => {
     lead = hire("lena", :lead)
