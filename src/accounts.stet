@@ -1,6 +1,7 @@
 // Signing up, logging in, and giving people their roles.
 import error
 import json { Json }
+import unicode
 import server/account
 import server/http { Anyone, NoLimit, Request, Response, SignedIn, Staff }
 import server/members
@@ -26,7 +27,7 @@ pub fn add_routes(edit router: http.Router<Text>) {
 fn join(_: Anyone<NoLimit>, request: Request) -> Response {
   // No mail is sent, so an admin could be fooled by an address that isn't the person's own.
   error.check(
-    not account.text_in(request, "name").contains("@"),
+    not unicode.nfkc(account.text_in(request, "name")).contains("@"),
     "A name can't be an email address.",
     code: "bad_name",
   )
