@@ -113,6 +113,13 @@ pub fn RepairClock.with_status(
     result.deadline() == now + 24h * allowance.detour_days
   }
 
+  // An outage begins now, with all of both allowances, whichever of them applies first.
+  claim if @status() is :open and result.outage is some(outage) {
+    outage.started_at == now and outage.allowance == allowance and outage.blocked_earlier == 0s
+  }
+
+  claim if status is :blocked and @status() is not :blocked { result.outage?.blocked_since == now }
+
   // Losing the detour leaves what's left of the short allowance, unless the long one ends sooner.
   claim if @outage is some(outage) and @status() is :detour and status is :blocked {
     result.deadline() == min(
