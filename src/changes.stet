@@ -99,6 +99,9 @@ pub fn State.close_bug(edit self, id: Name, reason: Reason) {
   claim succeeds == is_unfixed(old @bugs, id)
   claim identical(@clocks, old @clocks)
   claim same_blocks(@bugs, old @bugs)
+  claim if succeeds {
+    has_only_new_stage(@bugs, old @bugs, id, :closed(Closure { reason }))
+  }
 
   _ = @unfixed_bug(id)
   @set_stage(id, :closed(Closure { reason }))
@@ -108,6 +111,7 @@ pub fn State.reopen_bug(edit self, id: Name) {
   claim succeeds == is_unfixed(old @bugs, id)
   claim identical(@clocks, old @clocks)
   claim same_blocks(@bugs, old @bugs)
+  claim if succeeds { has_only_new_stage(@bugs, old @bugs, id, :open) }
 
   _ = @unfixed_bug(id)
   @set_stage(id, :open)
@@ -122,6 +126,17 @@ pub fn State.merge_bug(edit self, id: Name, into: Name) {
       bug_blocks(@bugs, into, block)
         == (bug_blocks(old @bugs, into, block) or bug_blocks(old @bugs, id, block))
     }
+  }
+
+  claim if succeeds {
+    (old @bugs).row(id) is some(gone)
+      and (old @bugs).row(into) is some(kept)
+      and @bugs.row(id) == Bug { ..gone, stage: :merged(Merger { into }) }
+      and @bugs.row(into)?.reported_at == min(gone.reported_at, kept.reported_at)
+  }
+
+  claim every other: Name {
+    if other != id and other != into { @bugs.row(other) == (old @bugs).row(other) }
   }
 
   error.check(id != into, "A bug can't be merged into itself.", code: "same_bug")

@@ -90,6 +90,12 @@ spec fn same_blocks(bugs: BugTable, was: BugTable) -> Bool {
   every block: Block { some_bug_blocks(bugs, block) == some_bug_blocks(was, block) }
 }
 
+spec fn has_only_new_stage(bugs: BugTable, was: BugTable, id: Name, stage: Stage) -> Bool {
+  bugs.differs_only_at(was, id)
+    and was.row(id) is some(bug)
+    and bugs.row(id) == Bug { ..bug, stage }
+}
+
 // Whether a release has marked this bug as shipped if it was listed, and left it alone if it
 // wasn't.
 spec fn is_after_release(
