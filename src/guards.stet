@@ -47,6 +47,13 @@ pub State is saved_state.Stored {
       tx.keeps_rule("a report is never removed, and a merge or a release is final", reports_stay)
     proved require kept_reports
 
+    // Otherwise another bug's fix could unblock a step that this one still breaks.
+    own_blocks_stay =
+      bugs.all_changes(before.bugs, (_, earlier, later) => after.carries_blocks(earlier, later))
+    kept_own_blocks =
+      tx.keeps_rule("a report keeps its blocks, and a merge's survivor gets them", own_blocks_stay)
+    proved require kept_own_blocks
+
     time_is_kept = clocks.all_changes(
       before.clocks,
       (_, earlier, later) => keeps_time_blocked(earlier, later, tx.now),
@@ -76,6 +83,20 @@ fn is_shipped(bug: Bug?) -> Bool { bug?.stage is some(:shipped(_)) }
 fn State.keeps_blocks_of(self, earlier: Bug?) -> Bool {
   bug = earlier else return true
   not bug.is_blocking() or bug.blocks.all(block => @is_blocked(block.step, block.method))
+}
+
+fn State.carries_blocks(self, earlier: Bug?, later: Bug?) -> Bool {
+  bug = earlier else return true
+  edited = later else return false
+  :merged(merger) = edited.stage else return has_blocks(edited, bug.blocks)
+  @bugs.get(merger.into) is some(survivor)
+    and survivor.is_blocking()
+    and has_blocks(survivor, bug.blocks)
+}
+
+fn has_blocks(bug: Bug, blocks: [Block]) -> Bool {
+  own = Set.of(bug.blocks)
+  blocks.all(block => own.has(block))
 }
 
 // It goes by each task as it was described before, so that only a lifted block can reopen a route.

@@ -215,6 +215,16 @@ test "a report is never removed, and a merge or a release is final" {
   }) == "a report is never removed, and a merge or a release is final"
 }
 
+test "a report can't lose a block, even one that another bug has too" {
+  var before = blocked_by_two_bugs()
+  before.report("both", ["menu", "settings"])
+  expect broken_rule(before, :admin, state => match each(0..3) {
+    0 => _ = state.bugs.update("both", bug => { bug.blocks = [bug.blocks[0]] })
+    1 => state.set_stage("both", :merged(Merger { into: "a" }))
+    else => state.set_stage("both", :merged(Merger { into: "both" }))
+  }) == "a report keeps its blocks, and a merge's survivor gets them"
+}
+
 test "merging into a newer report keeps the older one's blocks and date" {
   var state = with_wifi()
   state.report("older", ["password", "menu"])
