@@ -3,7 +3,9 @@ import json
 import tasks
 import server/access_test { Customer }
 import server/request_search
-import server/scenarios { Reply, TestClient, anonymous, as_user, day, kill, start, wait }
+import server/scenarios {
+  Reply, TestClient, anonymous, as_user, day, kill, move_clock, start, wait,
+}
 import server/two_worlds
 import ./bugs { Block }
 import ./names { Name }
@@ -189,6 +191,19 @@ test "closing and merging leave the clock running until the fix ships" with scen
     expect ship(lead, ["newer"]).status() == 204
     wait(day)
     expect standing(engineer) == ("open", 6)
+  })
+}
+
+test "closing and merging lose no days, even while the machine's clock is set back" with scenarios {
+  with_server(() => {
+    lead = lead_with_wifi()
+    for id in ["menu", "settings"] { expect report(lead, id, step: id).status() == 201 }
+    wait(day * 10)
+    move_clock(day * -8)
+    expect lead.post("/bugs/menu/merge", `{"into":"settings"}`).status() == 200
+    expect lead.post("/bugs/settings/close", `{"reason":"fixed"}`).status() == 200
+    move_clock(day * 8)
+    expect standing(lead) == ("blocked", 10)
   })
 }
 
