@@ -61,25 +61,27 @@ A list is in `items`. If its `next` isn't null, pass that as `?from=` for the fo
 - Each saved clock has the status that its task and the unshipped bugs give it: blocked exactly when no complete route remains for the method, and open exactly when a main route does.
 - A clock changes only when its status does, at the time of that request, and as "Deadlines and days" says below.
 - A clock stops, or gets a milder status or a later deadline, only if its status improves, and a fix shipped by that request has reopened one of its own task's routes for its own method.
-- Time already blocked is never reduced, and a step is unblocked only by a shipped fix.
+- The time blocked, as the machine's clock gives it at that request, is never reduced. A clock that's set back can still lose days (NOTES.md, question 7).
+- A step is unblocked only by a shipped fix. A report never loses a block, and a merge's survivor gets them all.
 - No task or report is removed, and a merged or shipped report never changes.
 
-The first three hold of a new store, and each request keeps them. Nothing checks the clocks at startup, so they don't cover data that was edited some other way.
+The first three hold of a new store, and each request keeps them. The server won't start on a damaged journal, but nothing checks the clocks then, so they don't cover data that another program saved. A "shipped fix" is a report that a lead listed in a release, with whatever was merged into it.
 
 **Proved of the functions that the requests call:**
-- *Deadlines and days.* A clock starts with the short deadline if the task is blocked, and the long one on a detour. Going between the two restarts neither, and a change of status neither loses nor adds blocked time. `days_blocked` is the whole days of that time. As long as the machine's clock goes forward, time is counted exactly while a task is blocked, and a clock is overdue exactly when it's past the long allowance, or blocked and past the short one.
+- *Deadlines and days.* A clock starts with the short deadline if the task is blocked, and the long one on a detour. It saves its start and both allowances. Going between the two restarts neither, and a change of status neither loses nor adds blocked time. `days_blocked` is the whole days of that time. As long as the machine's clock goes forward, time is counted exactly while a task is blocked, and a clock is overdue exactly when it's past the long allowance, or blocked and past the short one.
 - *Fixes.* Every closed route has a fix, which lists all the bugs on it and no others. If nothing changes first, shipping those bugs is accepted, reopens the route, and gives the `status_after` that was shown. A fix of over 100 bugs takes several requests, which that leaves out.
 - *The best fix.* There's one exactly when shipping some bugs would improve the status. No set of bugs that would is smaller, or is as small and leaves a better status.
 - *A bug's deadline* is the earliest among the clocks that it keeps running, and is none if there are none.
-- *Reports.* One is accepted exactly when its id is new, and each of its blocks is in some task and has fewer than 100 bugs. It then blocks just what it listed. Any unfixed report can be closed or reopened. Closing, reopening and merging leave every clock and blocked step as it was, and a merge's survivor has both reports' blocks.
+- *Reports.* One is accepted exactly when its id is new, and each of its blocks is in some task and has fewer than 100 bugs. It then blocks just what it listed. Any unfixed report can be closed or reopened, which changes just its stage. Closing, reopening and merging leave every clock and blocked step as it was, and a merge's survivor has both reports' blocks and the earlier date.
 - *Tasks.* A description that's well formed is saved, unless it would ease a clock or be the 501st. Each method that it lists has a main route.
 
 All of these take the store's word for what its tables and indexes hold, and say nothing of a request that panics or runs out of time.
 
-**Checked on every change, which isn't saved otherwise:** only leads describe tasks and record releases, and only testers and leads report bugs. The last three rules of the first list are checked as well as proved.
+**Checked on every change, which isn't saved otherwise:** only leads describe tasks and record releases, and only testers and leads report bugs. The last four rules of the first list are checked as well as proved.
 
 **Only tested:**
 - What `/clocks`, `/overdue` and a task's clocks show, with their order and pages, and the order of the fixes after the first. src/model.tests compares these, and every status, deadline and count of days, with a slow model that counts in steps of six hours.
 - That each handler passes on what it was sent, the JSON, which descriptions are well formed, and when a merge is refused.
 - Who may read, and that no reply to a stranger or a newcomer depends on the tasks and bugs.
+- That a request isn't slowed by bugs that are fixed, merged or in other tasks, and doesn't go through the tasks once for each block. A change still reads every unfixed bug in the tasks that it touches.
 - Races, crashes and a bad disk. test/largest.stet runs the built server with 500 tasks of the largest size.

@@ -343,6 +343,7 @@ fn set_up_team(name: Str) -> Customer {
   }
 }
 
+// Its note about two `only_for` is harmless: it lists one method twice, which is rightly refused.
 test "each route refuses the roles that it isn't for" with scenarios {
   set_time_limit(5m)
   access_test.run(with_server, set_up_team, [:shared("/*")])
