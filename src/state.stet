@@ -299,7 +299,6 @@ pub fn State.deadline_of(self, bug: Bug) -> Moment? {
       any method: Name { earliest == @deadline_for(bug, other, method) }
     }
 
-    task = @known_task(id)
     spec so_far = earliest
     for row in @clocks.all().under(id) {
       invariant is_no_later(earliest, so_far)
@@ -317,7 +316,9 @@ pub fn State.deadline_of(self, bug: Bug) -> Moment? {
 
       // While one detour works, reopening another wouldn't help.
       with_detours = clock.status() is :blocked
-      if own_blocks.close_a_route(task, method, with_detours) { earliest = deadline }
+      is_in_the_way = @tasks.read(id, task => own_blocks.close_a_route(task, method, with_detours))
+        else panic("a task was removed")
+      if is_in_the_way { earliest = deadline }
     }
   }
 
