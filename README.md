@@ -61,7 +61,7 @@ A list is in `items`. If its `next` isn't null, pass that as `?from=` for the fo
 - Each saved clock has the status that its task and the unshipped bugs give it: blocked exactly when no complete route remains for the method, and open exactly when a main route does.
 - A clock changes only when its status does, at the time of that request, and as "Deadlines and days" says below.
 - A clock stops, or gets a milder status or a later deadline, only if its status improves, and a fix shipped by that request has reopened one of its own task's routes for its own method.
-- The time blocked, as the machine's clock gives it at that request, is never reduced. A clock that's set back can still lose days (NOTES.md, question 7).
+- The time blocked, as the machine's clock gives it at that request, is never reduced. That clock is trusted, so days can still be lost if it's set back: a fix that's recorded while it's 8 days behind turns 10 blocked days into 2, for good.
 - A step is unblocked only by a shipped fix. A report never loses a block, and a merge's survivor gets them all.
 - No task or report is removed, and a merged or shipped report never changes.
 
