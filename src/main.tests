@@ -47,8 +47,17 @@ fn report(client: TestClient, id: Str, step: Name, method: Name = "reader") -> R
   )
 }
 
+fn merge(client: TestClient, id: Str, into: Str) -> Reply {
+  client.post("/bugs/{id}/merge", json.object().put("into", into).finish())
+}
+
 fn ship(client: TestClient, bugs: List<Text>) -> Reply {
   client.post("/releases/27.1/fixes", json.object().put("bugs", bugs).finish())
+}
+
+// The status and the error's code, or none if the request worked.
+fn refusal(reply: Reply) -> (Int, Text)? {
+  if reply.status() < 400 { none } else { (reply.status(), reply.text_at("error")) }
 }
 
 // The sample task's status for a screen reader, and its days blocked.
@@ -191,6 +200,26 @@ test "closing and merging leave the clock running until the fix ships" with scen
     expect ship(lead, ["newer"]).status() == 204
     wait(day)
     expect standing(engineer) == ("open", 6)
+  })
+}
+
+test "an engineer or a tester can't get a clock stopped by merging its bug into another"
+    with scenarios {
+  with_server(() => {
+    (lead, tester, engineer) = (lead_with_wifi(), hire("tess", :tester), hire("eli", :engineer))
+    expect report(tester, "big", "password").status() == 201
+    expect report(tester, "small", "settings", "voice").status() == 201
+    (reports, clock) = (lead.get("/bugs"), lead.get("/tasks/wifi/clocks").json_at("items.0"))
+    for client in [engineer, tester] {
+      expect refusal(merge(client, "big", into: "small")) == (403, "needs_lead")
+      expect lead.get("/bugs").body == reports.body
+    }
+
+    expect ship(lead, ["small"]).status() == 204
+    clocks = lead.get("/tasks/wifi/clocks")
+    expect clocks.json_at("items.0") == clock
+    expect clocks.text_at("items.0.status") == "blocked"
+    expect clocks.json_at("items.0.best_fix.bugs") == `["big"]`
   })
 }
 
