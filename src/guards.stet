@@ -12,8 +12,8 @@ pub State is saved_state.Stored {
     kept_tasks = tx.keeps_rule("a task is never removed", tasks_stay)
     proved require kept_tasks
 
-    // The library gives `tx` the caller's role, and a proof can't see that. So the three rules
-    // about roles are only checked.
+    // A proof can't see that `tx` has the role that a route's caller needed. So the next three
+    // rules are only checked.
     is_lead = tx.role >= Role.lead.rank
     tx.guard_rule(
       "only a lead describes a task",
@@ -53,6 +53,18 @@ pub State is saved_state.Stored {
     kept_own_blocks =
       tx.keeps_rule("a report keeps its blocks, and a merge's survivor gets them", own_blocks_stay)
     proved require kept_own_blocks
+
+    // A release lifts all of a report's blocks, so whoever adds one decides what counts as fixed.
+    none_gained = bugs.all_changes(before.bugs, (_, earlier, later) => {
+      if earlier is some(bug) and later is some(edited) {
+        has_blocks(bug, edited.blocks)
+      } else {
+        true
+      }
+    })
+
+    kept_scope = tx.keeps_rule("only a lead adds a block to a report", none_gained or is_lead)
+    proved require kept_scope
 
     time_is_kept = clocks.all_changes(
       before.clocks,

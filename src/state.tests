@@ -225,6 +225,15 @@ test "a report can't lose a block, even one that another bug has too" {
   }) == "a report keeps its blocks, and a merge's survivor gets them"
 }
 
+test "only a lead adds a block to a report" {
+  role = each(Role.all)
+  expect broken_rule(blocked_by_two_bugs(), role, state => {
+    blocks: Blocks = state.unfixed_bug("a").blocks + state.unfixed_bug("b").blocks
+    _ = state.bugs.update("a", bug => { bug.blocks = blocks })
+    if each(false, true) { state.set_stage("b", :merged(Merger { into: "a" })) }
+  }) == if role is :lead | :admin { none } else { "only a lead adds a block to a report" }
+}
+
 test "merging into a newer report keeps the older one's blocks and date" {
   var state = with_wifi()
   state.report("older", ["password", "menu"])
