@@ -12,6 +12,8 @@ A task has alternative *routes*, each a list of steps, and some routes are *deto
 
 Only a fix that ships in a release stops a clock. Closing or merging a report doesn't. NOTES.md has the finer rules.
 
+The service can't tell whether two reports with the same blocks are one bug. If they're merged, shipping the survivor counts as fixing both, so merge only true duplicates.
+
 ## Run it
 
     stet build
@@ -46,7 +48,7 @@ Each role can do all that the ones before it can: `newcomer`, `engineer`, `teste
 | `POST /bugs` | tester | Reports a bug, as above |
 | `GET /bugs`, `GET /bugs/:id` | engineer | Shows each bug's `stage` and `deadline` |
 | `POST /bugs/:id/close` | engineer | Takes a `reason`: `fixed`, `wont_fix`, `cannot_reproduce` or `invalid`. `POST /bugs/:id/reopen` undoes it |
-| `POST /bugs/:id/merge` | engineer | Merges it `into` another bug, and returns that one |
+| `POST /bugs/:id/merge` | engineer | Merges it `into` another bug, and returns that one. Unless that already has all of its blocks, anyone but a lead or an admin gets 403 `needs_lead` |
 | `POST /releases/:id/fixes` | lead | Records that a release has shipped fixes for these `bugs` |
 | `GET /overdue`, `GET /clocks` | engineer | Lists overdue or all running clocks, earliest deadline first, each with its `days_blocked` and `best_fix` |
 | `GET /tasks/:id/clocks` | engineer | Shows the task's clock for each method |
@@ -63,6 +65,7 @@ A list is in `items`. If its `next` isn't null, pass that as `?from=` for the fo
 - A clock stops, or gets a milder status or a later deadline, only if its status improves, and a fix shipped by that request has reopened one of its own task's routes for its own method.
 - The time blocked, as the machine's clock gives it at that request, is never reduced. That clock is trusted, so days can still be lost if it's set back: a fix that's recorded while it's 8 days behind turns 10 blocked days into 2, for good.
 - A step is unblocked only by a shipped fix. A report never loses a block, and a merge's survivor gets them all.
+- Only a lead or an admin adds a block to an existing report, by a merge or in any other way.
 - No task or report is removed, and a merged or shipped report never changes.
 
 The first three hold of a new store, and each request keeps them. The server won't start on a damaged journal, but nothing checks the clocks then, so they don't cover data that another program saved. A "shipped fix" is a report that a lead listed in a release, with whatever was merged into it.
@@ -72,16 +75,16 @@ The first three hold of a new store, and each request keeps them. The server won
 - *Fixes.* Every closed route has a fix, which lists all the bugs on it and no others. If nothing changes first, shipping those bugs is accepted, reopens the route, and gives the `status_after` that was shown. A fix of over 100 bugs takes several requests, which that leaves out.
 - *The best fix.* There's one exactly when shipping some bugs would improve the status. No set of bugs that would is smaller, or is as small and leaves a better status.
 - *A bug's deadline* is the earliest among the clocks that it keeps running, and is none if there are none.
-- *Reports.* One is accepted exactly when its id is new, and each of its blocks is in some task and has fewer than 100 bugs. It then blocks just what it listed. Any unfixed report can be closed or reopened, which changes just its stage. Closing, reopening and merging leave every clock and blocked step as it was, and a merge's survivor has both reports' blocks and the earlier date.
+- *Reports.* One is accepted exactly when its id is new, and each of its blocks is in some task and has fewer than 100 bugs. It then blocks just what it listed. Any unfixed report can be closed or reopened, which changes just its stage. Closing, reopening and merging leave every clock and blocked step as it was, and a merge's survivor has both reports' blocks and the earlier date. An engineer's or a tester's merge is accepted exactly when it's of two different unfixed reports, and the survivor already has all of the other's blocks.
 - *Tasks.* A description that's well formed is saved, unless it would ease a clock or be the 501st. Each method that it lists has a main route.
 
 All of these take the store's word for what its tables and indexes hold, and say nothing of a request that panics or runs out of time.
 
-**Checked on every change, which isn't saved otherwise:** only leads describe tasks and record releases, and only testers and leads report bugs. The last four rules of the first list are checked as well as proved.
+**Checked on every change, which isn't saved otherwise:** only leads describe tasks and record releases, and only testers and leads report bugs. The last five rules of the first list are checked as well as proved.
 
 **Only tested:**
 - What `/clocks`, `/overdue` and a task's clocks show, with their order and pages, and the order of the fixes after the first. src/model.tests compares these, and every status, deadline and count of days, with a slow model that counts in steps of six hours.
-- That each handler passes on what it was sent, the JSON, which descriptions are well formed, and when a merge is refused.
+- That each handler passes on what it was sent, the JSON, which descriptions are well formed, when a lead's merge is refused, and which refusal comes first.
 - Who may read, and that no reply to a stranger or a newcomer depends on the tasks and bugs.
 - That a request isn't slowed by bugs that are fixed, merged or in other tasks, and doesn't go through the tasks once for each block. A change still reads every unfixed bug in the tasks that it touches.
 - Races, crashes and a bad disk. test/largest.stet runs the built server with 500 tasks of the largest size.

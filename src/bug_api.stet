@@ -88,8 +88,8 @@ fn reopen(engineer: Engineer, request: Request, id: Name) -> Response {
 
 // Responds with the report that survives.
 fn merge(engineer: Engineer, request: Request, id: Name, merging: Merging) -> Response {
-  database.write(request, engineer.caller, (state, _) => {
-    state.merge_bug(id, merging.into)
+  database.write(request, engineer.caller, (state, tx) => {
+    state.merge_bug(id, merging.into, access.role_with_rank(tx.role))
     http.json_of(200, view(state, merging.into))
   })
 }

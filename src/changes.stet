@@ -117,8 +117,19 @@ pub fn State.reopen_bug(edit self, id: Name) {
   @set_stage(id, :open)
 }
 
-// The surviving report takes on the duplicate's blocks, so the same steps stay blocked.
-pub fn State.merge_bug(edit self, id: Name, into: Name) {
+// The surviving report takes on the duplicate's blocks, so the same steps stay blocked. Its fix
+// will then lift them all, so only a lead may give it one that it didn't have.
+pub fn State.merge_bug(edit self, id: Name, into: Name, role: Role) {
+  claim if role is not (:lead | :admin) {
+    succeeds
+      == (id != into
+        and is_unfixed(old @bugs, id)
+        and is_unfixed(old @bugs, into)
+        and every block: Block {
+          if bug_blocks(old @bugs, id, block) { bug_blocks(old @bugs, into, block) }
+        })
+  }
+
   claim identical(@clocks, old @clocks)
   claim same_blocks(@bugs, old @bugs)
   claim if succeeds {
@@ -141,7 +152,17 @@ pub fn State.merge_bug(edit self, id: Name, into: Name) {
 
   error.check(id != into, "A bug can't be merged into itself.", code: "same_bug")
   (duplicate, survivor) = (@unfixed_bug(id), @unfixed_bug(into))
-  blocks = distinct_blocks(survivor.blocks + duplicate.blocks)
+  blocks = if has_blocks(survivor, duplicate.blocks) {
+    survivor.blocks
+  } else if role.rank >= Role.lead.rank {
+    distinct_blocks(survivor.blocks + duplicate.blocks)
+  } else {
+    fail error.forbidden(
+      "Only a lead can merge a bug into one that lacks some of its blocks.",
+      code: "needs_lead",
+    )
+  }
+
   reported_at = min(survivor.reported_at, duplicate.reported_at)
   @bugs.put(into, Bug { ..survivor, blocks, reported_at })
   @set_stage(id, :merged(Merger { into }))

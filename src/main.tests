@@ -4,7 +4,7 @@ import tasks
 import server/access_test { Customer }
 import server/request_search
 import server/scenarios {
-  Reply, TestClient, anonymous, as_user, day, kill, move_clock, start, wait,
+  Reply, TestClient, anonymous, as_user, day, kill, move_clock, start, stored_rows, wait,
 }
 import server/two_worlds
 import ./bugs { Block }
@@ -40,7 +40,10 @@ fn lead_with_wifi() -> TestClient {
 }
 
 fn report(client: TestClient, id: Str, step: Name, method: Name = "reader") -> Reply {
-  blocks: List<Block> = [Block { step, method }]
+  report_blocks(client, id, [Block { step, method }])
+}
+
+fn report_blocks(client: TestClient, id: Str, blocks: List<Block>) -> Reply {
   client.post(
     "/bugs",
     json.object().put("id", id).put("title", "A bug").put("blocks", blocks).finish(),
@@ -186,7 +189,7 @@ test "closing and merging leave the clock running until the fix ships" with scen
     expect report(lead, "older", "password").status() == 201
     wait(day * 4)
     expect report(lead, "newer", "settings").status() == 201
-    expect engineer.post("/bugs/older/merge", `{"into":"newer"}`).int_at("blocks.size") == 2
+    expect lead.post("/bugs/older/merge", `{"into":"newer"}`).int_at("blocks.size") == 2
     expect engineer.get("/bugs/older").json_at("stage") == `{"type":"merged","into":"newer"}`
     expect engineer.post("/bugs/newer/close", `{"reason":"invalid"}`).text_at("stage.type")
       == "closed"
@@ -220,6 +223,31 @@ test "an engineer or a tester can't get a clock stopped by merging its bug into 
     expect clocks.json_at("items.0") == clock
     expect clocks.text_at("items.0.status") == "blocked"
     expect clocks.json_at("items.0.best_fix.bugs") == `["big"]`
+  })
+}
+
+test "an engineer merges a report only into one with all its blocks, and a lead into any"
+    with scenarios {
+  with_server(() => {
+    (lead, engineer) = (lead_with_wifi(), hire("eli", :engineer))
+    both: List<Block> = [
+      Block { step: "menu", method: "reader" },
+      Block { step: "menu", method: "voice" },
+    ]
+    expect report(lead, "a", "menu").status() == 201
+    expect report_blocks(lead, "b", both).status() == 201
+    expect report(lead, "c", "menu", "voice").status() == 201
+    clocks = stored_rows("clocks")
+
+    expect refusal(merge(engineer, "b", into: "a")) == (403, "needs_lead")
+    expect refusal(merge(engineer, "a", into: "c")) == (403, "needs_lead")
+    expect merge(engineer, "a", into: "unknown").status() == 404
+    expect merge(engineer, "a", into: "b").json_at("blocks") == json.encode(both)
+    expect refusal(merge(engineer, "a", into: "c")) == (409, "already_merged")
+
+    merger = log_in(each("lena", "ada"))
+    expect merge(merger, "b", into: "c").json_at("blocks") == json.encode(both.reversed())
+    expect clocks.size == 2 and stored_rows("clocks") == clocks
   })
 }
 

@@ -29,7 +29,7 @@ type Action =
   | report(Flaw, Flaw)
   | close(u8)
   | reopen(u8)
-  | merge(u8, u8)
+  | merge(u8, u8, Role)
   | ship(u8, List<u8>)
   | pass(Ticks)
 
@@ -217,6 +217,16 @@ fn report(edit model: Model, edit state: State, flaws: List<Flaw>) {
   }
 }
 
+fn merge(edit model: Model, edit state: State, bug: Name, into: Name, role: Role) {
+  if role is :lead | :admin or model.unfixed[bug].all(flaw => model.unfixed[into].has(flaw)) {
+    state.merge_bug(bug, into, role)
+    model.unfixed[into] = model.unfixed[into] + model.unfixed[bug]
+    _ = model.unfixed.swap_remove(bug)
+  } else {
+    expect state.merge_bug(bug, into, role) fails error.Error { code: "needs_lead", .. }
+  }
+}
+
 fn Model.pick(self, choice: u8) -> Text? {
   if @unfixed.is_empty() { none } else { @unfixed.keys()[Int(choice) % @unfixed.size] }
 }
@@ -232,12 +242,9 @@ fn act(edit model: Model, edit state: State, action: Action) {
     :report(first, second) => report(edit model, edit state, [first, second])
     :close(choice) => state.close_bug(model.pick(choice) else return, :invalid)
     :reopen(choice) => state.reopen_bug(model.pick(choice) else return)
-    :merge(first, second) => {
+    :merge(first, second, role) => {
       (bug, into) = (model.pick(first) else return, model.pick(second) else return)
-      if bug == into { return }
-      model.unfixed[into] = model.unfixed[into] + model.unfixed[bug]
-      _ = model.unfixed.swap_remove(bug)
-      state.merge_bug(bug, into)
+      if bug != into { merge(edit model, edit state, bug, into, role) }
     }
     :ship(choice, others) => {
       var bugs: List<Name> = [model.pick(choice) else return]
@@ -278,8 +285,9 @@ fn listed(state: State, ticks: Int, only_overdue: Bool) -> List<ClockView> {
 }
 
 // A rule that's too strict would turn a fair request into a 500.
-fn expect_no_rule_broken(before: State, after: State, now: Moment) {
-  var tx = saved_state.fake_tx("lena", now, Role.lead.rank)
+fn expect_no_rule_broken(before: State, after: State, action: Action, now: Moment) {
+  role = if action is :merge(_, _, merger) { merger } else { Role.lead }
+  var tx = saved_state.fake_tx("lena", now, role.rank)
   saved_state.run_rules(before, after, edit tx)
   expect tx.broken_rule is none
 }
@@ -310,7 +318,7 @@ test "clocks, fixes and bugs' deadlines agree with the model" (rounds: [List<Act
     for action in actions {
       before = copy state
       act(edit model, edit state, action)
-      expect_no_rule_broken(before, state, on_tick(model.ticks))
+      expect_no_rule_broken(before, state, action, on_tick(model.ticks))
       model.pass(0)
       expect_agreement(model, state)
     }

@@ -206,7 +206,7 @@ test "only a shipped fix unblocks a step" {
 test "a report is never removed, and a merge or a release is final" {
   var before = blocked_by_two_bugs()
   for id in ["merged", "shipped", "spare"] { before.report(id, ["menu"]) }
-  before.merge_bug("merged", "a")
+  before.merge_bug("merged", "a", :lead)
   before.ship("1.0", ["shipped"], on_day(1))
   expect broken_rule(before, :admin, state => match each(0..3) {
     0 => state.bugs.remove("spare")
@@ -238,7 +238,7 @@ test "merging into a newer report keeps the older one's blocks and date" {
   var state = with_wifi()
   state.report("older", ["password", "menu"])
   state.report("newer", ["menu"], day: 5)
-  state.merge_bug("older", "newer")
+  state.merge_bug("older", "newer", :lead)
   survivor = state.unfixed_bug("newer")
   expect survivor.blocks.map(block => block.step) == ["menu", "password"]
   expect survivor.reported_at == on_day(0)
@@ -248,10 +248,11 @@ test "a report can't vanish into itself, a circle, or a fix that has shipped" {
   var state = blocked_by_two_bugs()
   state.report("fixed", ["menu"])
   state.ship("1.0", ["fixed"], on_day(1))
-  state.merge_bug("b", "a")
-  expect state.merge_bug("a", "a") fails error.Error { code: "same_bug", .. }
-  expect state.merge_bug("a", "b") fails error.Error { code: "already_merged", .. }
-  expect state.merge_bug("a", "fixed") fails error.Error { code: "already_shipped", .. }
+  state.merge_bug("b", "a", :lead)
+  role = each(Role.engineer, Role.lead)
+  expect state.merge_bug("a", "a", role) fails error.Error { code: "same_bug", .. }
+  expect state.merge_bug("a", "b", role) fails error.Error { code: "already_merged", .. }
+  expect state.merge_bug("a", "fixed", role) fails error.Error { code: "already_shipped", .. }
 }
 
 test "a report has at most 200 blocks, even after a merge" {
@@ -259,7 +260,8 @@ test "a report has at most 200 blocks, even after a merge" {
   var state = State {}
   state.bugs.insert("a", Bug { title: "A bug", blocks: copy blocks[..200], reported_at: on_day(0) })
   state.bugs.insert("b", Bug { title: "A bug", blocks: copy blocks[200..], reported_at: on_day(0) })
-  expect state.merge_bug("a", "b") fails error.Error { code: "too_many_blocks", .. }
+  expect state.merge_bug("a", "b", :lead) fails error.Error { code: "too_many_blocks", .. }
+  expect state.merge_bug("a", "b", :engineer) fails error.Error { code: "needs_lead", .. }
 }
 
 test "a bug has a deadline only while it helps to keep a clock running" {
@@ -324,7 +326,7 @@ fn State.serve(edit self, request: Request) {
     :report => @report("c", ["password"], day: 3)
     :close => @close_bug("a", :fixed)
     :reopen => @reopen_bug("a")
-    :merge => @merge_bug("a", "b")
+    :merge => @merge_bug("a", "b", :lead)
     :ship => @ship("1.1", ["a"], on_day(3))
     :best_fix => expect @best_fix("wifi", wifi(), "reader")?.bugs == ["a"]
     :deadline => expect @deadline_of(@unfixed_bug("a")) == on_day(7)
