@@ -43,7 +43,7 @@ Each role can do all that the ones before it can: `newcomer`, `engineer`, `teste
 |-|-|-|
 | `POST /join`, `POST /login` | anyone | Takes `name` and `password`, and returns a `token`. `POST /logout` ends it |
 | `GET /people`, `PUT /people/:name/role` | admin | Lists people, or sets a `role` |
-| `PUT /tasks/:id` | lead | Describes a task, as above. A route may be `"only_for":[methods]`, and a task may have `"allowance":{"blocked_days":3,"detour_days":14}` |
+| `PUT /tasks/:id` | lead | Describes a task, as above. A route may be `"only_for":[methods]`, and a task may have `"allowance":{"blocked_days":3,"detour_days":14}`. An edit that would worsen the status of a method that the task already has gets 409 `would_worsen`, which names those methods. `?confirm=true` saves it, and then only a release can undo it |
 | `GET /tasks`, `GET /tasks/:id` | engineer | Lists tasks, or shows one |
 | `POST /bugs` | tester | Reports a bug, as above |
 | `GET /bugs`, `GET /bugs/:id` | engineer | Shows each bug's `stage` and `deadline` |
@@ -76,7 +76,7 @@ The first three hold of a new store, and each request keeps them. The server won
 - *The best fix.* There's one exactly when shipping some bugs would improve the status. No set of bugs that would is smaller, or is as small and leaves a better status.
 - *A bug's deadline* is the earliest among the clocks that it keeps running, and is none if there are none.
 - *Reports.* One is accepted exactly when its id is new, and each of its blocks is in some task and has fewer than 100 bugs. It then blocks just what it listed. Any unfixed report can be closed or reopened, which changes just its stage. Closing, reopening and merging leave every clock and blocked step as it was, and a merge's survivor has both reports' blocks and the earlier date. An engineer's or a tester's merge is accepted exactly when it's of two different unfixed reports, and the survivor already has all of the other's blocks.
-- *Tasks.* A description that's well formed is saved, unless it would ease a clock or be the 501st. Each method that it lists has a main route.
+- *Tasks.* A description that's well formed is saved, unless it would ease a clock, be the 501st, or worsen an existing method's status without being confirmed. An edit that isn't confirmed leaves no task with a worse status for a method that it already had. Each method that a description lists has a main route.
 
 All of these take the store's word for what its tables and indexes hold, and say nothing of a request that panics or runs out of time.
 
@@ -84,7 +84,7 @@ All of these take the store's word for what its tables and indexes hold, and say
 
 **Only tested:**
 - What `/clocks`, `/overdue` and a task's clocks show, with their order and pages, and the order of the fixes after the first. src/model.tests compares these, and every status, deadline and count of days, with a slow model that counts in steps of six hours.
-- That each handler passes on what it was sent, the JSON, which descriptions are well formed, when a lead's merge is refused, and which refusal comes first.
+- That each handler passes on what it was sent, including `confirm`, the JSON and messages, which descriptions are well formed, when a lead's merge is refused, and which refusal comes first.
 - Who may read, and that no reply to a stranger or a newcomer depends on the tasks and bugs.
 - That a request isn't slowed by bugs that are fixed, merged or in other tasks, and doesn't go through the tasks once for each block. A change still reads every unfixed bug in the tasks that it touches.
 - Races, crashes and a bad disk. test/largest.stet runs the built server with 500 tasks of the largest size.

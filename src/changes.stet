@@ -4,12 +4,31 @@ part of state
 const max_tasks = 500
 const max_bugs_on_step = 100
 
-// Adds a task, or replaces its description.
-pub fn State.describe_task(edit self, id: Name, task: Task, now: Moment) {
+// Adds a task, or replaces its description. Only a release can undo an edit that worsens a status,
+// so that has to be confirmed.
+pub fn State.describe_task(
+  edit self,
+  id: Name,
+  task: Task,
+  now: Moment,
+  is_confirmed: Bool = false,
+) {
   claim succeeds
     == ((task.validate() succeeds)
       and ((old @tasks).has(id) or (old @tasks).size() < 500)
-      and every method: Name { not (old self).is_milder_with(id, task, method) })
+      and every method: Name { not (old self).is_milder_with(id, task, method) }
+      and (is_confirmed or every method: Name { not (old self).is_worse_with(id, task, method) }))
+
+  // Nobody who relies on a task is left worse off by a slip.
+  claim if not is_confirmed and (old self).clocks_are_right() {
+    every other: Name {
+      every method: Name {
+        if (old self).has_method(other, method) {
+          @true_status(other, method).severity <= (old self).true_status(other, method).severity
+        }
+      }
+    }
+  }
 
   claim if succeeds {
     @tasks.row(id) == task and @tasks.differs_only_at(old @tasks, id)
@@ -28,6 +47,15 @@ pub fn State.describe_task(edit self, id: Name, task: Task, now: Moment) {
     fail error.conflict(
       "That would reopen a route or drop a running clock, which only a release can do.",
       code: "clock_running",
+    )
+  }
+
+  worsened = @worsened_methods(id, task, blocked)
+  if not is_confirmed and not worsened.is_empty() {
+    fail error.with_sentence(
+      error.conflict(code: "would_worsen"),
+      `That would worsen the status for {methods}. Only a release could undo it. To save it anyway, add ?confirm=true.`,
+      [("methods", worsened.join(", "))],
     )
   }
 
@@ -51,6 +79,17 @@ fn State.would_ease_a_clock(self, id: Name, task: Task, blocked: BlockedSteps) -
   }
 
   false
+}
+
+fn State.worsened_methods(self, id: Name, task: Task, blocked: BlockedSteps) -> List<Name> {
+  proved require has_blocks_of(blocked, @bugs, task)
+  claim every method: Name { result.has(method) == @is_worse_with(id, task, method) }
+
+  saved = @tasks.get(id) else return []
+  task.methods.filter(method => {
+    saved.methods.has(method)
+      and blocked.status_of(task, method).severity > @clock(id, method).status().severity
+  })
 }
 
 pub fn State.report_bug(edit self, id: Name, title: Title, blocks: Blocks, now: Moment) {

@@ -15,10 +15,6 @@ proof fn status_of_is_true(blocked: BlockedSteps, bugs: BugTable, task: Task, me
   claim blocked.status_of(task, method) == status_given(bugs, task, method)
 }
 
-spec fn State.has_method(self, id: Name, method: Name) -> Bool {
-  @tasks.row(id) is some(task) and task.methods.has(method)
-}
-
 spec fn State.has_task_with(self, id: Name, step: Name) -> Bool {
   @tasks.row(id) is some(task) and any route in task.routes { route.steps.has(step) }
 }

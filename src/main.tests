@@ -8,6 +8,7 @@ import server/scenarios {
 }
 import server/two_worlds
 import ./bugs { Block }
+import ./essential { Route, Task }
 import ./names { Name }
 import ./samples { wifi }
 
@@ -130,6 +131,79 @@ test "a task is checked, saved, and survives a crash" with scenarios {
     expect lead.get("/tasks/wifi").body == json.encode(wifi())
     expect lead.get("/tasks").json_at("items")
       == `[{"id":"wifi","title":"Join a wireless network"}]`
+  })
+}
+
+// Returns a lead, whose task "wifi" has just this description, and a screen reader on its detour.
+fn lead_with_detour(task: Task) -> TestClient {
+  lead = hire("lena", :lead)
+  expect lead.put("/tasks/wifi", json.encode(task)).status() == 201
+  expect report(lead, "a", "menu").status() == 201
+  lead
+}
+
+fn with_first_routes(count: Size) -> Task {
+  Task { ..wifi(), routes: wifi().routes.first_items(count) }
+}
+
+fn with_one_step(step: Name, methods: List<Name>) -> Task {
+  Task { title: "A task", methods, routes: [Route { name: "only", steps: [step] }] }
+}
+
+test "a lead has to confirm dropping a working route, and then can't put it back" with scenarios {
+  with_server(() => {
+    lead = lead_with_detour(with_first_routes(2))
+    (whole, cut) = (json.encode(with_first_routes(2)), json.encode(with_first_routes(1)))
+    for query in ["", "?confirm=false"] {
+      warning = lead.put("/tasks/wifi{query}", cut)
+      expect refusal(warning) == (409, "would_worsen")
+      expect warning.text_at("message").contains("reader") and not warning.contains("voice")
+    }
+
+    expect lead.put("/tasks/wifi?confirm=maybe", cut).status() == 400
+    expect lead.get("/tasks/wifi").body == whole and standing(lead) == ("detour", 0)
+
+    expect lead.put("/tasks/wifi?confirm=true", cut).status() == 200
+    expect standing(lead) == ("blocked", 0)
+    expect lead.get("/tasks/wifi/clocks").text_at("items.0.deadline").starts_with("2027-03-08")
+    expect refusal(lead.put("/tasks/wifi?confirm=true", whole)) == (409, "clock_running")
+  })
+}
+
+test "an edit that eases one method and worsens another can't be confirmed" with scenarios {
+  with_server(() => {
+    var task = with_first_routes(2)
+    lead = lead_with_detour(task)
+    expect report(lead, "b", "settings", "voice").status() == 201
+    for edit route in task.routes { route.detour = not route.detour }
+    for query in ["", "?confirm=true"] {
+      expect refusal(lead.put("/tasks/wifi{query}", json.encode(task))) == (409, "clock_running")
+    }
+  })
+}
+
+test "a new task or a newly listed method needs no confirmation" with scenarios {
+  with_server(() => {
+    lead = lead_with_detour(with_first_routes(2))
+    expect lead.put("/tasks/vpn", json.encode(with_one_step("menu", ["voice"]))).status() == 201
+    expect lead.put("/tasks/vpn", json.encode(with_one_step("menu", ["voice", "reader"]))).status()
+      == 200
+    expect lead.get("/tasks/vpn/clocks").text_at("items.1.status") == "blocked"
+    expect lead.put("/tasks/print", json.encode(with_one_step("menu", ["reader"]))).status() == 201
+    expect lead.get("/tasks/print/clocks").text_at("items.0.status") == "blocked"
+  })
+}
+
+test "the warning names every worsened method, however many and long they are" with scenarios {
+  with_server(() => {
+    (lead, methods) = (hire("lena", :lead), List.filled_by(16, i => Name("{i}".pad_start(64, 'm'))))
+    (by_menu, by_key) =
+      (json.encode(with_one_step("menu", methods)), json.encode(with_one_step("key", methods)))
+    expect lead.put("/tasks/vpn", by_menu).status() == 201
+    expect lead.put("/tasks/print", by_key).status() == 201
+    expect report_blocks(lead, "a", methods.map(method => Block { step: "menu", method })).status()
+      == 201
+    expect lead.put("/tasks/print", by_menu).text_at("message").contains(methods.join(", "))
   })
 }
 

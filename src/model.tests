@@ -23,9 +23,9 @@ type Ticks = Int where 1 <= it <= 17
 // A task with no `only_for` is for both methods.
 type Description { ways: List<Way>, only_for: Method?, short: Days }
 
-// A u8 picks one of the bugs that are unfixed.
+// A u8 picks one of the bugs that are unfixed, and the Bool says whether an edit is confirmed.
 type Action =
-  | describe(TaskId, [Step; 2], Description)
+  | describe(TaskId, [Step; 2], Description, Bool)
   | report(Flaw, Flaw)
   | close(u8)
   | reopen(u8)
@@ -182,7 +182,13 @@ fn as_task(description: Description) -> Task {
   }
 }
 
-fn describe(edit model: Model, edit state: State, id: TaskId, description: Description) {
+fn describe(
+  edit model: Model,
+  edit state: State,
+  id: TaskId,
+  description: Description,
+  is_confirmed: Bool = false,
+) {
   var edited = copy model
   edited.tasks[id] = description
   eases = model.tasks.has(id) and Method.all.any(method => {
@@ -190,14 +196,27 @@ fn describe(edit model: Model, edit state: State, id: TaskId, description: Descr
       | (:detour, :open)
   })
 
+  worsens = model.tasks.has(id) and model.tasks[id].methods().any(method => {
+    (model.status(id, method), edited.status(id, method)) is (:open, :detour | :blocked)
+      | (:detour, :blocked)
+  })
+
   (task, now) = (as_task(description), on_tick(model.ticks))
   methods = description.methods()
   if description.ways.any(way => way.only_for is some(method) and not methods.has(method)) {
-    expect state.describe_task(id.name, task, now) fails error.Error { code: "bad_only_for", .. }
+    expect state.describe_task(id.name, task, now, is_confirmed) fails error.Error {
+      code: "bad_only_for",
+      ..,
+    }
   } else if eases {
-    expect state.describe_task(id.name, task, now) fails error.Error { code: "clock_running", .. }
+    expect state.describe_task(id.name, task, now, is_confirmed) fails error.Error {
+      code: "clock_running",
+      ..,
+    }
+  } else if worsens and not is_confirmed {
+    expect state.describe_task(id.name, task, now) fails error.Error { code: "would_worsen", .. }
   } else {
-    state.describe_task(id.name, task, now)
+    state.describe_task(id.name, task, now, is_confirmed)
     model = edited
   }
 }
@@ -234,10 +253,10 @@ fn Model.pick(self, choice: u8) -> Text? {
 fn act(edit model: Model, edit state: State, action: Action) {
   now = on_tick(model.ticks)
   match action {
-    :describe(id, steps, description) => {
+    :describe(id, steps, description, is_confirmed) => {
       var ways: List<Way> = [Way { steps, is_detour: false, only_for: none }]
       ways.extend(description.ways.first_items(3))
-      describe(edit model, edit state, id, Description { ..description, ways })
+      describe(edit model, edit state, id, Description { ..description, ways }, is_confirmed)
     }
     :report(first, second) => report(edit model, edit state, [first, second])
     :close(choice) => state.close_bug(model.pick(choice) else return, :invalid)

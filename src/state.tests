@@ -144,10 +144,12 @@ test "a lead can't describe a running clock away" {
     else => task.routes.push(Route { name: "by-shell", steps: ["shell"], detour: true })
   }
 
-  expect state.describe_task("wifi", task, on_day(1)) fails error.Error {
-    code: "clock_running",
-    ..,
-  }
+  expect state.describe_task(
+    "wifi",
+    task,
+    on_day(1),
+    is_confirmed: each(false, true),
+  ) fails error.Error { code: "clock_running", .. }
 }
 
 test "a new allowance doesn't move a running clock's deadline" {
@@ -157,11 +159,12 @@ test "a new allowance doesn't move a running clock's deadline" {
   expect state.reader_clock().deadline() == on_day(7)
 }
 
-test "taking away the last route starts the short deadline" {
+test "taking away the last route starts the short deadline, once that's confirmed" {
   var state = with_wifi(), task = wifi()
   state.report("a", ["menu"])
   task.routes.truncate(1)
-  state.describe_task("wifi", task, on_day(2))
+  expect state.describe_task("wifi", task, on_day(1)) fails error.Error { code: "would_worsen", .. }
+  state.describe_task("wifi", task, on_day(2), is_confirmed: true)
   expect state.reader_clock().deadline() == on_day(9)
 }
 

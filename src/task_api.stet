@@ -10,18 +10,37 @@ import ./pages { Page, PageQuery }
 import ./state { database }
 
 pub fn add_routes(edit router: http.Router<Text>) {
-  // allow(mass-assignment): a Task is only what its lead wrote.
-  router.write("PUT /tasks/:id", describe)
+  router.with_errors(name_worsened_methods, group => {
+    // allow(mass-assignment): a Task is only what its lead wrote.
+    group.write("PUT /tasks/:id", describe)
+  })
+
   router.read("GET /tasks", list)
   router.read("GET /tasks/:id", show)
 }
 
-fn describe(lead: Lead, request: Request, id: Name, task: Task) -> Response {
+data EditQuery is http.Query { confirm: Bool = false }
+
+fn describe(lead: Lead, request: Request, id: Name, query: EditQuery, task: Task) -> Response {
   database.write(request, lead.caller, (state, tx) => {
     is_new = not state.tasks.has(id)
-    state.describe_task(id, task, tx.now)
+    state.describe_task(id, task, tx.now, is_confirmed: query.confirm)
     http.json_of(if is_new { 201 } else { 200 }, task)
   })
+}
+
+// An error's own message is logged, and so can't hold names that a caller chose. They're in its
+// sentence, which the server's usual reply leaves out.
+fn name_worsened_methods(_: Request, failure: error.Error) -> Response {
+  if failure.client_code() != "would_worsen" { fail failure }
+
+  (sentence, values) = failure.sentence() else panic("would_worsen has no sentence")
+  var message = sentence
+  for (name, value) in values { message = message.replace("\{{name}}", value) }
+  http.json(
+    failure.status,
+    json.object().put("error", failure.client_code()).put("message", message).finish(),
+  )
 }
 
 data TaskSummary is Json { id: Name, title: Title }

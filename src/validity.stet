@@ -86,6 +86,17 @@ spec fn State.is_milder_with(self, id: Name, task: Task, method: Name) -> Bool {
   status.severity < clock_in(@clocks, id, method).status().severity
 }
 
+spec fn State.has_method(self, id: Name, method: Name) -> Bool {
+  @tasks.row(id) is some(task) and task.methods.has(method)
+}
+
+// Whether it would give a method that the task already has a worse status than its clock has.
+spec fn State.is_worse_with(self, id: Name, task: Task, method: Name) -> Bool {
+  @has_method(id, method)
+    and task.methods.has(method)
+    and status_given(@bugs, task, method).severity > clock_in(@clocks, id, method).status().severity
+}
+
 spec fn same_blocks(bugs: BugTable, was: BugTable) -> Bool {
   every block: Block { some_bug_blocks(bugs, block) == some_bug_blocks(was, block) }
 }
