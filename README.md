@@ -37,12 +37,12 @@ It listens on `HOST` and `PORT` (127.0.0.1:8080), and keeps its data in the fold
 
 ## The API
 
-Each role can do all that the ones before it can: `newcomer`, `engineer`, `tester`, `lead`, `admin`. Anyone may sign up, and is a newcomer who sees nothing until an admin gives them a role.
+Each role can do all that the ones before it can: `newcomer`, `engineer`, `tester`, `lead`, `admin`. Anyone may sign up, and is a newcomer who sees nothing until an admin gives them a role. `ADMIN_NAME` makes an admin only the first time that it has that name, so a restart doesn't restore one who was lowered.
 
 | Request | Role | What it does |
 |-|-|-|
 | `POST /join`, `POST /login` | anyone | Takes `name` and `password`, and returns a `token`. `POST /logout` ends it |
-| `GET /people`, `PUT /people/:name/role` | admin | Lists people, or sets a `role` |
+| `GET /people`, `PUT /people/:name/role` | admin | Lists people, or sets a `role`, even another admin's. Setting one's own gets 403 `outranked` |
 | `PUT /tasks/:id` | lead | Describes a task, as above. A route may be `"only_for":[methods]`, and a task may have `"allowance":{"blocked_days":3,"detour_days":14}`. An edit that would worsen the status of a method that the task already has gets 409 `would_worsen`, which names those methods. `?confirm=true` saves it, and then only a release can undo it |
 | `GET /tasks`, `GET /tasks/:id` | engineer | Lists tasks, or shows one |
 | `POST /bugs` | tester | Reports a bug, as above |
@@ -80,7 +80,7 @@ The first three hold of a new store, and each request keeps them. The server won
 
 All of these take the store's word for what its tables and indexes hold, and say nothing of a request that panics or runs out of time.
 
-**Checked on every change, which isn't saved otherwise:** only leads describe tasks and record releases, and only testers and leads report bugs. The last five rules of the first list are checked as well as proved.
+**Checked on every change, which isn't saved otherwise:** only leads describe tasks and record releases, and only testers and leads report bugs. Whoever lowers a role is an admin afterward, so there's always one left. The last five rules of the first list are checked as well as proved.
 
 **Only tested:**
 - What `/clocks`, `/overdue` and a task's clocks show, with their order and pages, and the order of the fixes after the first. src/model.tests compares these, and every status, deadline and count of days, with a slow model that counts in steps of six hours.

@@ -55,7 +55,10 @@ fn list_people(_: Staff<Text>, query: PageQuery) -> Page<Person> {
 fn set_role(admin: Staff<Text>, request: Request, name: Str, new: NewRole) -> Response {
   database.write(request, admin, (_, tx) => {
     member = error.found(tx.members.by_name(name))
-    members.set_role(edit tx, member.id, new.role.rank, members.as_staff(admin), database)
+
+    // This leaves the caller an admin, since the store refuses a write by one who has been lowered.
+    if member.id == tx.user_id { fail error.forbidden(code: "outranked") }
+    members.set_role(edit tx, member.id, new.role.rank, members.allowed_by_app(), database)
     http.json_of(200, Person { name: member.name, role: new.role })
   })
 }

@@ -81,6 +81,12 @@ pub State is saved_state.Stored {
       none_eased or after.eases_only_reopened(before, tx.now),
     )
 
+    none_lowered = tx.members.new_roles().all(new => new.role == Role.admin.rank)
+    tx.guard_rule(
+      "whoever lowers a role is left an admin",
+      none_lowered or tx.members.get(tx.user_id)?.role == Role.admin.rank,
+    )
+
     // Checking every clock would be too slow, so these are proved of each route, and never run.
     if not tx.skips_proof {
       proved require if before.clocks_are_right() { after.clocks_are_right() }

@@ -87,6 +87,51 @@ test "someone sees nothing until an admin gives them a role, or once it's taken 
   })
 }
 
+test "an admin lowers another for good, but can't set their own role" with scenarios {
+  with_server(() => {
+    (ada, bob) = (log_in("ada"), hire("bob", :admin))
+    for role in Role.all {
+      for name in ["bob", "Bob"] {
+        expect refusal(bob.put("/people/{name}/role", role_body(role))) == (403, "outranked")
+      }
+    }
+
+    expect bob.put("/people/ada/role", role_body(:newcomer)).status() == 200
+    expect ada.get("/people").status() == 403 and ada.get("/clocks").status() == 403
+
+    kill()
+    start([])
+    expect bob.get("/people").json_at("items.0") == `{"name":"ada","role":"newcomer"}`
+    expect log_in("ada").get("/people").status() == 403
+  })
+}
+
+// Ada and Bob each make the other a newcomer, at the same time.
+fn lower_each_other(admins: [TestClient; 2]) -> List<Reply> {
+  tasks.map_index(2, i => admins[i].put("/people/{["bob", "ada"][i]}/role", role_body(:newcomer)))
+}
+
+test "when two admins lower each other at once, just one succeeds" with scenarios {
+  with_server(() => {
+    admins = [log_in("ada"), hire("bob", :admin)]
+    statuses = simulate(only: [], () => lower_each_other(admins)).map(reply => reply.status())
+    expect statuses.sorted() == [200, 403]
+    expect admins.map(admin => admin.get("/people").status()) == statuses
+  })
+}
+
+test "whatever fails while two admins lower each other, an admin is left" with scenarios {
+  with_server(() => {
+    admins = [log_in("ada"), hire("bob", :admin)]
+    replies = simulate(() => lower_each_other(admins))
+    statuses = admins.map(admin => admin.get("/people").status())
+    expect statuses.has(200)
+    for i, reply in replies {
+      if reply.end is :status(200) { expect statuses[1 - i] == 403 }
+    }
+  })
+}
+
 test "a stranger or a newcomer can't tell that a task or a bug exists" with scenarios {
   set_time_limit(5m)
   two_worlds.run(with_server, worlds => {

@@ -1,4 +1,5 @@
 import runtime
+import server/members
 import ./essential { Allowance, Route }
 import ./samples { on_day, wifi }
 
@@ -25,6 +26,30 @@ fn broken_rule(before: State, role: Role, change: fn(edit State)) -> Text? {
 test "a task is never removed" {
   expect broken_rule(with_wifi(), :admin, state => state.tasks.remove("wifi"))
     == "a task is never removed"
+}
+
+// Returns the rule that's broken if the admin "ann" gives this person a role. "bob" is an admin
+// too.
+fn rule_broken_by_role(name: Str, role: Role) -> Text? {
+  var setup = saved_state.fake_tx("", on_day(0))
+  for admin in ["ann", "bob"] {
+    added = members.add_account(edit setup, admin, members.no_password(), database)
+    members.set_role(edit setup, added.id, Role.admin.rank, members.allowed_by_app(), database)
+  }
+
+  (ann, person) =
+    (error.found(setup.members.by_name("ann")), error.found(setup.members.by_name(name)))
+  var tx = saved_state.fake_tx(ann.id, on_day(3), Role.admin.rank)
+  tx.members = setup.members
+  members.set_role(edit tx, person.id, role.rank, members.allowed_by_app(), database)
+  saved_state.run_rules(State {}, State {}, edit tx)
+  tx.broken_rule.map(e => "{e.text()}")
+}
+
+test "whoever lowers a role is left an admin" {
+  role = each(Role.newcomer, Role.lead)
+  expect rule_broken_by_role("bob", role) is none
+  expect rule_broken_by_role("ann", role) == "whoever lowers a role is left an admin"
 }
 
 test "only a lead describes a task" {
