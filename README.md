@@ -42,6 +42,7 @@ Each role can do all that the ones before it can: `newcomer`, `engineer`, `teste
 | Request | Role | What it does |
 |-|-|-|
 | `POST /join`, `POST /login` | anyone | Takes `name` and `password`, and returns a `token`. `POST /logout` ends it |
+| `POST /password` | newcomer | Takes `old_password` and `new_password`, ends all of the caller's tokens, and returns a new `token` |
 | `GET /people`, `PUT /people/:name/role` | admin | Lists people, or sets a `role`, even another admin's. Setting one's own gets 403 `outranked` |
 | `PUT /tasks/:id` | lead | Describes a task, as above. A route may be `"only_for":[methods]`, and a task may have `"allowance":{"blocked_days":3,"detour_days":14}`. An edit that would worsen the status of a method that the task already has gets 409 `would_worsen`, which names those methods. `?confirm=true` saves it, and then only a release can undo it |
 | `GET /tasks`, `GET /tasks/:id` | engineer | Lists tasks, or shows one |
@@ -85,6 +86,7 @@ All of these take the store's word for what its tables and indexes hold, and say
 **Only tested:**
 - What `/clocks`, `/overdue` and a task's clocks show, with their order and pages, and the order of the fixes after the first. src/model.tests compares these, and every status, deadline and count of days, with a slow model that counts in steps of six hours.
 - That each handler passes on what it was sent, including `confirm`, the JSON and messages, which descriptions are well formed, when a lead's merge is refused, and which refusal comes first.
+- Signing up, logging in and changing a password, which ends every earlier token.
 - Who may read, and that no reply to a stranger or a newcomer depends on the tasks and bugs.
 - That a request isn't slowed by bugs that are fixed, merged or in other tasks, and doesn't go through the tasks once for each block. A change still reads every unfixed bug in the tasks that it touches.
 - Races, crashes and a bad disk. test/largest.stet runs the built server with 500 tasks of the largest size.

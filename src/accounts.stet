@@ -1,4 +1,4 @@
-// Signing up, logging in, and giving people their roles.
+// Signing up, logging in, changing a password, and giving people their roles.
 import error
 import json { Json }
 import unicode
@@ -19,6 +19,7 @@ pub fn add_routes(edit router: http.Router<Text>) {
   router.with(members.slow, group => {
     group.write("POST /join", join)
     group.write("POST /login", log_in)
+    group.write("POST /password", change_password)
   })
 }
 
@@ -40,6 +41,34 @@ fn log_in(_: Anyone<NoLimit>, request: Request) -> Response {
 
 fn log_out(caller: SignedIn<Text>, request: Request) -> Response {
   members.log_out(request, caller, database)
+}
+
+fn change_password(caller: SignedIn<Text>, request: Request) -> Response {
+  old_password = account.password_in(request, "old_password")
+  new_password = account.password_in(request, "new_password")
+
+  // server/members applies this rule only to a sign-up.
+  name = error.found(database.members().get(caller.id)).name
+  error.check(
+    not new_password_matches(request, name),
+    "The password can't be the name that you sign in with.",
+    code: "bad_password",
+  )
+  members.new_password(
+    request,
+    caller,
+    old_password,
+    new_password,
+    database,
+    (_, member) => member.to_response(),
+  )
+}
+
+// A Password can't be compared, so this reads it again as text. That fails only if it has a NUL,
+// which no name does.
+fn new_password_matches(request: Request, name: Str) -> Bool {
+  password = account.text_in(request, "new_password") catch _ { return false }
+  unicode.nfc(unicode.lower(password)) == unicode.nfc(unicode.lower(name))
 }
 
 data Person is Json { name: Text, role: Role }

@@ -4,7 +4,8 @@ import tasks
 import server/access_test { Customer }
 import server/request_search
 import server/scenarios {
-  Reply, TestClient, anonymous, as_user, day, kill, move_clock, start, stored_rows, wait,
+  Reply, TestClient, anonymous, as_user, count_writes_containing, day, kill, move_clock, power_loss,
+  start, stored_rows, wait,
 }
 import server/two_worlds
 import ./bugs { Block }
@@ -142,7 +143,81 @@ test "a stranger or a newcomer can't tell that a task or a bug exists" with scen
     })
 
     wait(day * 8)
+    expect change_password(nick, "a wrong one", "no-label").status() == 403
+    expect change_password(anonymous(), "a wrong one", "no-label").status() == 401
     worlds.also_get(["/tasks/wifi/fixes/reader"])
+  })
+}
+
+fn change_password(client: TestClient, from: Str, to: Str) -> Reply {
+  client.post("/password", json.object().put("old_password", from).put("new_password", to).finish())
+}
+
+fn send_login(path: Str, name: Str, password: Str) -> Reply {
+  anonymous().post(path, json.object().put("name", name).put("password", password).finish())
+}
+
+test "a new password ends every earlier token, and a refused one ends none" with scenarios {
+  with_server(() => {
+    (sessions, admin) = ([hire("eli", :engineer), log_in("eli")], log_in("ada"))
+    (current, fresh) = ("eli password", "another long password")
+    expect refusal(change_password(sessions[0], "a wrong one", fresh)) == (403, "bad_password")
+    expect change_password(sessions[0], current, "short").status() == 400
+    expect change_password(anonymous(), current, fresh).status() == 401
+    for session in sessions { expect session.get("/clocks").status() == 200 }
+
+    changed = change_password(sessions[0], current, fresh)
+    expect changed.status() == 200
+    if each(false, true) {
+      power_loss()
+      start([])
+    }
+
+    for session in sessions { expect session.get("/clocks").status() == 401 }
+    expect as_user("eli").with_login(changed).get("/clocks").status() == 200
+    expect admin.get("/clocks").status() == 200
+    expect send_login("/login", "eli", current).status() == 401
+    expect send_login("/login", "eli", fresh).status() == 200
+    expect count_writes_containing(fresh) == 0
+  })
+}
+
+test "a newcomer may change to just the passwords that they could have joined with" with scenarios {
+  with_server(() => {
+    (name, longest) = ("Nicholas.Ng", "x".repeat(4_096))
+    weak: List<Text> = ["", "7 chars", "iloveyou", "{longest}x", name, "nicholas.NG"]
+    for password in weak { expect send_login("/join", name, password).status() == 400 }
+
+    nick = sign_up(name)
+    for password in weak {
+      expect refusal(change_password(nick, "{name} password", password)) == (400, "bad_password")
+    }
+
+    password: Text = each("8 chars!", "with a \0 in it", "{name} ", longest)
+    expect send_login("/join", "other", password).status() == 200
+    expect change_password(nick, "{name} password", password).status() == 200
+  })
+}
+
+test "a thief who logs in as the password is changed keeps no token" with scenarios {
+  with_server(() => {
+    owner = hire("eli", :engineer)
+    (changed, stolen) = simulate(
+      only: [],
+      () => tasks.all(
+        () => change_password(owner, "eli password", "another long password"),
+        () => send_login("/login", "eli", "eli password"),
+      ),
+    )
+
+    expect changed.status() == 200
+    last = if stolen.status() == 200 {
+      as_user("thief").with_login(stolen).get("/clocks")
+    } else {
+      stolen
+    }
+
+    expect last.status() == 401
   })
 }
 
@@ -489,7 +564,9 @@ fn ship_or_report(lead: TestClient, which: Int) -> Reply {
 fn set_up_team(name: Str) -> Customer {
   admin = log_in("ada")
   (lead, tester) = (hire("{name}-lead", :lead), hire("{name}-tester", :tester))
-  (engineer, newcomer) = (hire("{name}-engineer", :engineer), sign_up("{name}-newcomer"))
+  (engineer, joined) = (hire("{name}-engineer", :engineer), sign_up("{name}-newcomer"))
+  password = "{name}-newcomer password"  // It stays the same, so that this request can be replayed.
+  newcomer = joined.with_login(change_password(joined, password, password))
 
   var task = wifi()
   task.routes[0].only_for = ["reader", "voice"]
@@ -509,7 +586,7 @@ fn set_up_team(name: Str) -> Customer {
     staff: [admin],
     staff_only: ["/people/*"],
     refused: [
-      (newcomer, "/* except /join /login /logout /healthz"),
+      (newcomer, "/* except /join /login /logout /password /healthz"),
       (engineer, "PUT /tasks/:id"),
       (engineer, "POST /bugs"),
       (engineer, "/releases/*"),
