@@ -39,6 +39,8 @@ It listens on `HOST` and `PORT` (127.0.0.1:8080), and keeps its data in the fold
 
 Each role can do all that the ones before it can: `newcomer`, `engineer`, `tester`, `lead`, `admin`. Anyone may sign up, and is a newcomer who sees nothing until an admin gives them a role. `ADMIN_NAME` makes an admin only the first time that it has that name, so a restart doesn't restore one who was lowered.
 
+**Admins: ask a person for their account's name before you give it a role.** Anyone may take any free name. A new one is 1 to 64 ASCII letters, digits, dots, hyphens and underscores, and doesn't begin with a dot, but `e1i` still looks like `eli`, and older accounts keep whatever names they had.
+
 | Request | Role | What it does |
 |-|-|-|
 | `POST /join`, `POST /login` | anyone | Takes `name` and `password`, and returns a `token`. `POST /logout` ends it |
@@ -86,7 +88,7 @@ All of these take the store's word for what its tables and indexes hold, and say
 **Only tested:**
 - What `/clocks`, `/overdue` and a task's clocks show, with their order and pages, and the order of the fixes after the first. src/model.tests compares these, and every status, deadline and count of days, with a slow model that counts in steps of six hours.
 - That each handler passes on what it was sent, including `confirm`, the JSON and messages, which descriptions are well formed, when a lead's merge is refused, and which refusal comes first.
-- Signing up, logging in and changing a password, which ends every earlier token.
+- Which names are accepted, logging in, and changing a password, which ends every earlier token.
 - Who may read, and that no reply to a stranger or a newcomer depends on the tasks and bugs.
 - That a request isn't slowed by bugs that are fixed, merged or in other tasks, and doesn't go through the tasks once for each block. A change still reads every unfixed bug in the tasks that it touches.
 - Races, crashes and a bad disk. test/largest.stet runs the built server with 500 tasks of the largest size.

@@ -7,6 +7,7 @@ import server/http { Anyone, NoLimit, Request, Response, SignedIn, Staff }
 import server/members
 import server/verbs { Verbs }
 import ./access { Role }
+import ./names { Name }
 import ./pages { Page, PageQuery }
 import ./state { database }
 
@@ -26,13 +27,23 @@ pub fn add_routes(edit router: http.Router<Text>) {
 // server/members limits these two itself. Give any other route that lets anyone write a rate limit
 // (`stet doc http.Limit`).
 fn join(_: Anyone<NoLimit>, request: Request) -> Response {
-  // No mail is sent, so an admin could be fooled by an address that isn't the person's own.
   error.check(
-    not unicode.nfkc(account.text_in(request, "name")).contains("@"),
-    "A name can't be an email address.",
+    has_plain_name(request),
+    "A name is 1 to 64 ASCII letters, digits, dots, hyphens or underscores, and doesn't begin with a dot.",
     code: "bad_name",
   )
   members.sign_up_by_name(request, database)
+}
+
+// An admin could be fooled by a look-alike letter, or by an email address that isn't the person's.
+fn has_plain_name(request: Request) -> Bool {
+  name = account.text_if_sent(request, "name") catch e {
+    // It was sent, but has a NUL or isn't well-formed text.
+    if error.field_of(e) == "name" { return false }
+    fail e
+  }
+
+  Name.of(error.check_field("name", name, "is missing").lower_ascii()) is not none
 }
 
 fn log_in(_: Anyone<NoLimit>, request: Request) -> Response {

@@ -237,6 +237,46 @@ test "nor can an address with a full-width at sign" with scenarios {
   })
 }
 
+test "a new name is plain ASCII, and differs from the others by more than its case" with scenarios {
+  with_server(() => {
+    bad: List<Text> = [
+      "\u{430}da",
+      "\u{212a}im",
+      "Zoë",
+      "a da",
+      ".ada",
+      "ada\0",
+      "",
+      "a".repeat(65),
+    ]
+    for name in bad {
+      expect refusal(send_login("/join", name, "a long password")) == (400, "bad_name")
+    }
+
+    expect refusal(anonymous().post("/join", `{"password":"a long password"}`))
+      == (400, "bad_request")
+    expect refusal(send_login("/join", "Ada", "a long password")) == (409, "taken")
+    expect log_in("ada").get("/people").int_at("items.size") == 1
+
+    good: List<Text> = ["Eli.Ng-2", "_", "-", "7", "a..", "Z".repeat(64)]
+    for name in good {
+      expect send_login("/join", name, "a long password").text_at("name") == name
+    }
+  })
+}
+
+test "an account with a name that /join now refuses keeps working" with scenarios {
+  with_server(() => {
+    kill()
+    start(["ADMIN_NAME=Zoë", "ADMIN_PASSWORD=a long password"])  // This saves one as /join used to.
+    login = send_login("/login", "Zoë", "a long password")
+    zoe = as_user("zoe").with_login(login)
+    expect log_in("ada").put("/people/Zo%C3%AB/role", role_body(:engineer)).status() == 200
+    expect zoe.get("/clocks").status() == 200 and zoe.get("/people").status() == 403
+    expect change_password(zoe, "a long password", "another long password").status() == 200
+  })
+}
+
 test "a task is checked, saved, and survives a crash" with scenarios {
   with_server(() => {
     lead = hire("lena", :lead)
