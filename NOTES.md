@@ -16,6 +16,7 @@
 - A report is refused unless some task has each of its steps for that method.
 - Reports and releases take effect when they're recorded, and can't be backdated or undone.
 - Only a release eases a clock, even after a mistaken report or an overlooked route. So a lead has to list an invalid report in a release, and an edit that would improve a status is refused, even if it's confirmed or puts back a dropped route.
+- A new task or a newly listed method needs no confirmation, even a method that an earlier edit dropped. A `confirm` that can't be read as true or false gets 400.
 - Leads are trusted with edits that keep the status, even one that swaps which bug is in the way.
 - A task's clock starts no earlier than its description, even if its bugs were reported before.
 - A day is 24 hours by the machine's clock, which is trusted. Setting it back shortens a blocked stretch that's still running, but none that has ended. A report or a release that's recorded while it's wrong keeps that time.
@@ -31,7 +32,7 @@
 - A report isn't edited, and a release fixes all of it. For more blocks, a partial fix or a regression, report another bug.
 - A merge of an unknown, merged, shipped or identical bug is refused as that, before it's refused for needing a lead.
 - An admin may set anyone's role but their own. It applies from that person's next request.
-- Changing a password ends all of that person's earlier tokens. The new one has to be one that `/join` would accept.
+- Changing a password ends all of that person's earlier tokens. The new password has to be one that `/join` would accept, so it can't be the account's name.
 - A new account's name is 1 to 64 ASCII letters, digits, dots, hyphens and underscores, and doesn't begin with a dot. Older accounts keep working, whatever their names.
 - Ids and names of things are up to 64 lower-case letters, digits, dots, hyphens and underscores, and don't begin with a dot. Titles are up to 400 bytes.
 - There can be 500 tasks, each with 16 methods, 16 routes of 32 steps, and 64 different steps. A bug can have 200 blocks, and 100 unfixed bugs can block one step for one method.

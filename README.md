@@ -79,7 +79,7 @@ The first three hold of a new store, and each request keeps them. The server won
 - *The best fix.* There's one exactly when shipping some bugs would improve the status. No set of bugs that would is smaller, or is as small and leaves a better status.
 - *A bug's deadline* is the earliest among the clocks that it keeps running, and is none if there are none.
 - *Reports.* One is accepted exactly when its id is new, and each of its blocks is in some task and has fewer than 100 bugs. It then blocks just what it listed. Any unfixed report can be closed or reopened, which changes just its stage. Closing, reopening and merging leave every clock and blocked step as it was, and a merge's survivor has both reports' blocks and the earlier date. An engineer's or a tester's merge is accepted exactly when it's of two different unfixed reports, and the survivor already has all of the other's blocks.
-- *Tasks.* A description that's well formed is saved, unless it would ease a clock, be the 501st, or worsen an existing method's status without being confirmed. An edit that isn't confirmed leaves no task with a worse status for a method that it already had. Each method that a description lists has a main route.
+- *Tasks.* A description that's well formed is saved, unless it would ease a clock, be the 501st, or worsen an existing method's status without being confirmed. Given that the saved clocks are right, an edit that isn't confirmed leaves no task with a worse status for a method that it already had. Each method that a description lists has a main route.
 
 All of these take the store's word for what its tables and indexes hold, and say nothing of a request that panics or runs out of time.
 
