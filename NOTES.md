@@ -8,18 +8,27 @@
 5. If engineers ship a fix that they were shown, my route reopens, and it needed every bug that was listed.
 6. Only leads describe tasks and record releases, only testers and leads report bugs, and strangers see nothing.
 7. No merge by an engineer or a tester adds a block to any report.
-8. No edit worsens the status of a method that the task already has, unless it was confirmed.
+8. No edit worsens the status of a method that the task already has, unless it was confirmed. That goes by what had been reported when it was saved.
 9. Changing roles never leaves the service without an admin, even when two admins lower each other at once.
+10. A fix that didn't work buys no time: once that's reported, I have the days blocked that I'd have had if those blocks had never been lifted, and a deadline no later.
+11. Reporting a failed fix never stops a clock, improves a status, moves a deadline later or reduces the time blocked.
+12. A clock's outages never overlap, and one is running exactly when the clock is.
 
 ## Other rules
 - A step's name means the same step in every task, so one bug can block many tasks. The same goes for a method's name.
 - A report is refused unless some task has each of its steps for that method.
-- Reports and releases take effect when they're recorded, and can't be backdated or undone.
+- Reports and releases take effect when they're recorded, and can't be undone. Only a failed fix's blocks are backdated.
+- A report's `failed_fix_of` names a bug that shipped at most 90 days ago, and the report lists some or all of that bug's blocks. Each can be listed once for that bug. A block that a report gains by a merge doesn't count as listed, and a survivor keeps its own `failed_fix_of`.
+- Such a report is refused as any other is, and then with 404, `already_merged` or `not_shipped`, then `too_old`, `not_in_fix` and `already_failed`. So a block that no task has any longer gets `unknown_step`.
+- A *recount* takes those blocks to have lasted from the request that shipped the fix. Other reports and releases count from when they were recorded, and earlier recounts stand. Each moment goes by the task's description then, so an outage can end at an edit.
+- Outages that a recount leaves with no open stretch between them become one. For each allowance, it takes the smallest among the task's at its start and those of the outages that it absorbs.
+- Changes count in the order that they were saved, even at the same instant. So a release and then an ordinary report make two outages, however close together.
 - Only a release eases a clock, even after a mistaken report or an overlooked route. So a lead has to list an invalid report in a release, and an edit that would improve a status is refused, even if it's confirmed or puts back a dropped route.
 - A new task or a newly listed method needs no confirmation, even a method that an earlier edit dropped. A `confirm` that can't be read as true or false gets 400.
 - Leads are trusted with edits that keep the status, even one that swaps which bug is in the way.
 - A task's clock starts no earlier than its description, even if its bugs were reported before.
 - A day is 24 hours by the machine's clock, which is trusted. Setting it back shortens a blocked stretch that's still running, but none that has ended. A report or a release that's recorded while it's wrong keeps that time.
+- If the machine's clock was set back, a recount keeps the time blocked and the deadline that a clock had, wherever the recorded times would ease them. The list of outages then cuts each one's dates short, so that none overlap, and its days may not add up to the clock's.
 - An *outage* lasts from when the last main route closes until one reopens. Time blocked within it adds up toward the short deadline, and the next outage gets new deadlines.
 - A release that opens only a detour moves the task to the longer deadline, counted from the outage's start.
 - `days_blocked` is the whole days with no route, over all of a clock's outages.
