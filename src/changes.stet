@@ -59,6 +59,8 @@ pub fn State.describe_task(
     )
   }
 
+  replaced = @tasks.get(id)
+  if replaced != task { @history.record_edit(id, replaced, now) }
   @tasks.put(id, task)
   @update_clocks_of(id, blocked, now)
 }
@@ -128,7 +130,9 @@ pub fn State.report_bug(edit self, id: Name, title: Title, blocks: Blocks, now: 
     }
   }
 
-  @bugs.insert(id, Bug { title, blocks: distinct_blocks(blocks), reported_at: now })
+  bug = Bug { title, blocks: distinct_blocks(blocks), reported_at: now }
+  @history.record_report(@unblocked_among(bug.blocks), now)
+  @bugs.insert(id, bug)
   proof other_tasks_stay_right(old self, self, blocks)
   @update_clocks(blocks, now)
   proof more_blocks_never_help(old self, self)
@@ -250,6 +254,7 @@ pub fn State.ship(edit self, release: Name, bug_ids: [Name], now: Moment) {
   }
 
   blocks = lifted.keys()
+  @history.record_release(release, @unblocked_among(blocks), now)
   proof shipping_gives_what_was_shown(@bugs, old @bugs, bug_ids)
   proof other_tasks_stay_right(old self, self, blocks)
   @update_clocks(blocks, now)

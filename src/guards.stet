@@ -6,7 +6,8 @@ pub State is saved_state.Stored {
 
   // This runs after every change, whichever route made it. If a rule is broken, nothing is saved.
   fn rules(before: State, after: State, edit tx: Tx) {
-    State { tasks, bugs, clocks } = after  // A new table won't compile until it's listed here.
+    // A new table won't compile until it's listed here.
+    State { tasks, bugs, clocks, history: _ } = after
 
     tasks_stay = tasks.all_changes(before.tasks, (_, _, task) => task is not none)
     kept_tasks = tx.keeps_rule("a task is never removed", tasks_stay)

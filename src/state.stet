@@ -12,6 +12,7 @@ import ./bugs {
 import ./clock { RepairClock }
 import ./essential { Route, Status, Task }
 import ./fixes { Blocker, Fix, fixes_for, reopens, status_once_fixed }
+import ./history { History }
 import ./names { Name, Title }
 
 data TaskIndexes { step: store.Index<Name> }
@@ -69,6 +70,8 @@ pub type State {
   // The key is a task and a method. A clock has no row until it first starts.
   pub readonly clocks: store.Table<(Name, Name), RepairClock, store.InMemory, ClockIndexes> =
     store.Table(),
+
+  history: History = History(),
 }
 
 pub State is store.Tables
@@ -90,6 +93,10 @@ fn State.is_blocked(self, step: Name, method: Name) -> Bool {
   claim result == some_bug_blocks(@bugs, Block { step, method })
 
   @bugs.count_by(it => it.blocking, (step, method)) > 0
+}
+
+fn State.unblocked_among(self, blocks: [Block]) -> List<Block> {
+  blocks.filter(block => not @is_blocked(block.step, block.method))
 }
 
 // It reads just the unfixed bugs on these steps, once each. For many clocks, that's far quicker

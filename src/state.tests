@@ -1,6 +1,7 @@
 import runtime
 import server/members
 import ./essential { Allowance, Route }
+import ./history { Span }
 import ./samples { on_day, wifi }
 
 fn with_wifi() -> State {
@@ -316,6 +317,24 @@ test "a bug on a spare detour doesn't get the main route's deadline" {
 
   expect state.deadline_of(state.unfixed_bug("menu")) == on_day(30)
   expect state.deadline_of(state.unfixed_bug("settings")) is none
+}
+
+test "the history has a step as blocked from its first bug until its last fix" {
+  var state = with_wifi()
+  for id in ["a", "b"] { state.report(id, ["menu", "menu"]) }
+  for id in ["a", "b"] { state.ship("1.0", [id], on_day(0)) }
+  state.report("c", ["menu"])
+  expect state.history.spans_of(Block { step: "menu", method: "reader" }, is_blocked: true)
+    == [Span { from: 2, until: 5 }, Span { from: 6, until: 7 }]
+}
+
+test "the history has each description, and ignores an edit that changes nothing" {
+  var state = with_wifi()
+  edited = Task { ..wifi(), title: "Get online" }
+  state.report("a", ["menu"])
+  for _ in 0..2 { state.describe_task("wifi", edited, on_day(0)) }
+  expect state.history.descriptions_of("wifi", edited)
+    == [(wifi(), Span { from: 1, until: 3 }), (edited, Span { from: 3, until: 4 })]
 }
 
 // The steps that a change takes, which are the same on every machine. It counts just the costliest

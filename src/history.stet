@@ -1,0 +1,91 @@
+// What the tasks and the blocked steps used to be, so that a clock can be replayed.
+//
+// Changes are numbered from 1, since times can tie or go back. Number 0 stands for whatever was
+// saved before the history was kept, so older data needs no rows here.
+import server/store
+import ./bugs { Block }
+import ./essential { Task }
+import ./names { Name }
+
+// An edit, a report or a release.
+pub data Change { at: Moment, release: Name? = none }
+
+// Something held from one change until another, and not after that one.
+pub data Span { from: Int, until: Int }
+
+pub type History {
+  pub readonly changes: store.Table<Int, Change> = store.Table(),
+
+  // The key is a task and the change that replaced this description, which is none for a new task.
+  past_tasks: store.Table<(Name, Int), Replaced> = store.Table(),
+
+  // The key is a step and a method that are blocked now, and the row is the change since when.
+  blocked_since: store.Table<(Name, Name), Int> = store.Table(),
+
+  // The same for those that were unblocked, and the key ends with the release's change.
+  past_blocks: store.Table<(Name, Name, Int), Int> = store.Table(),
+}
+
+pub History is store.Tables { may edit }
+
+data Replaced { task: Task? }
+
+pub fn History.new() -> History { History {} }
+
+fn History.next_number(self) -> Int { @changes.size() + 1 }
+
+fn History.add(edit self, change: Change) -> Int {
+  number = @next_number()
+  @changes.insert(number, change)
+  number
+}
+
+pub fn History.record_edit(edit self, id: Name, replaced: Task?, now: Moment) {
+  number = @add(Change { at: now })
+  @past_tasks.insert((id, number), Replaced { task: replaced })
+}
+
+pub fn History.record_report(edit self, newly_blocked: [Block], now: Moment) {
+  number = @add(Change { at: now })
+  for block in newly_blocked { @blocked_since.put((block.step, block.method), number) }
+}
+
+pub fn History.record_release(edit self, release: Name, unblocked: [Block], now: Moment) {
+  number = @add(Change { at: now, release })
+  for block in unblocked {
+    @past_blocks.insert((block.step, block.method, number), @start_of(block))
+    @blocked_since.remove((block.step, block.method))
+  }
+}
+
+// For a step that's blocked now.
+fn History.start_of(self, block: Block) -> Int {
+  @blocked_since.get((block.step, block.method)) else 0
+}
+
+// Returns when this step was blocked, oldest first. `is_blocked` says whether it is now.
+pub fn History.spans_of(self, block: Block, is_blocked: Bool) -> List<Span> {
+  var spans = List<Span>()
+  for row in @past_blocks.all().under((block.step, block.method)) {
+    spans.push(Span { from: row.value(), until: row.key().2 })
+  }
+
+  if is_blocked {
+    spans.push(Span { from: @start_of(block), until: @next_number() })
+  }
+
+  spans
+}
+
+// Returns each description that a task has had, and when, oldest first.
+pub fn History.descriptions_of(self, id: Name, take current: Task) -> List<(Task, Span)> {
+  var descriptions = List<(Task, Span)>(), from = 0
+  for row in @past_tasks.all().under(id) {
+    (_, until) = row.key()
+    if row.value().task is some(task) { descriptions.push((task, Span { from, until })) }
+    from = until
+  }
+
+  descriptions.push((current, Span { from, until: @next_number() }))
+  descriptions
+}
