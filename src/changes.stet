@@ -303,6 +303,7 @@ fn State.update_clocks_of(edit self, id: Name, blocked: BlockedSteps, now: Momen
     proof status_of_is_true(blocked, @bugs, task, method)
     (clock, status) = (@clock(id, method), blocked.status_of(task, method))
     if status != clock.status() {
+      @history.record_clock(id, method, clock)
       @clocks.put((id, method), clock.with_status(status, task.allowance, now))
     }
   }

@@ -57,6 +57,12 @@ pub fn RepairClock.days_blocked(self, now: Moment) -> Int {
   @time_blocked(now) / day
 }
 
+// The whole days with no route in the outage that's running, if any.
+pub fn RepairClock.days_in_outage(self, now: Moment) -> Int {
+  outage = @outage else return 0
+  outage.time_blocked(now) / day
+}
+
 // Waiting never takes a day away, and nor does a change of status.
 pub proof fn days_blocked_never_go_down(
   clock: RepairClock,

@@ -7,6 +7,7 @@ import ./access { Engineer }
 import ./essential { Status, Task }
 import ./fixes { Fix }
 import ./names { Name, Title }
+import ./outages { OutageView }
 import ./pages { Page, PageQuery }
 import ./state { database, State }
 
@@ -15,6 +16,7 @@ pub fn add_routes(edit router: http.Router<Text>) {
   router.read("GET /overdue", list_overdue)
   router.read("GET /tasks/:id/clocks", list_for_task)
   router.read("GET /tasks/:id/fixes/:method", list_fixes)
+  router.read("GET /tasks/:id/outages/:method", list_outages)
 }
 
 pub data ClockView {
@@ -82,10 +84,43 @@ fn list_for_task(_: Engineer, request: Request, id: Name) -> Listing<ClockView> 
   })
 }
 
+fn task_with_method(state: State, id: Name, method: Name) -> Task {
+  task = error.found(state.tasks.get(id))
+  if not task.methods.has(method) { fail error.not_found("The task doesn't list that method.") }
+  task
+}
+
 fn list_fixes(_: Engineer, request: Request, id: Name, method: Name) -> Listing<Fix> {
   database.read(request, state => {
-    task = error.found(state.tasks.get(id))
-    if not task.methods.has(method) { fail error.not_found("The task doesn't list that method.") }
-    Listing { items: state.fixes(task, method) }
+    Listing { items: state.fixes(task_with_method(state, id, method), method) }
   })
+}
+
+fn list_outages(
+  _: Engineer,
+  request: Request,
+  id: Name,
+  method: Name,
+  query: PageQuery,
+) -> Page<OutageView> {
+  now = Clock.now()
+  database.read(request, state => page_of_outages(state, id, method, query, now))
+}
+
+// The cursor is the change that began the last outage shown. As in the other lists, one that can't
+// be read gets the first page.
+pub fn page_of_outages(
+  state: State,
+  id: Name,
+  method: Name,
+  query: PageQuery,
+  now: Moment,
+) -> Page<OutageView> {
+  _ = task_with_method(state, id, method)
+  var left = state.outages(id, method, now)
+  if query.from.to_int() is some(shown) { left.retain(outage => outage.started_by < shown) }
+  Page {
+    items: left.first_items(query.limit).map(outage => outage.view),
+    next: if left.size > query.limit { "{left[query.limit - 1].started_by}" } else { none },
+  }
 }

@@ -1,9 +1,10 @@
-// What the tasks and the blocked steps used to be, so that a clock can be replayed.
+// What the tasks, the blocked steps and the clocks used to be, so that a clock can be replayed.
 //
 // Changes are numbered from 1, since times can tie or go back. Number 0 stands for whatever was
 // saved before the history was kept, so older data needs no rows here.
 import server/store
 import ./bugs { Block }
+import ./clock { RepairClock }
 import ./essential { Task }
 import ./names { Name }
 
@@ -24,11 +25,17 @@ pub type History {
 
   // The same for those that were unblocked, and the key ends with the release's change.
   past_blocks: store.Table<(Name, Name, Int), Int> = store.Table(),
+
+  // The key is a task and a method. A clock has no row until it first changes.
+  clocks: store.Table<(Name, Name), ClockPast> = store.Table(),
 }
 
 pub History is store.Tables { may edit }
 
 data Replaced { task: Task? }
+
+// `first` is the clock as it was when the history began.
+data ClockPast { first: RepairClock }
 
 pub fn History.new() -> History { History {} }
 
@@ -56,6 +63,16 @@ pub fn History.record_release(edit self, release: Name, unblocked: [Block], now:
     @past_blocks.insert((block.step, block.method, number), @start_of(block))
     @blocked_since.remove((block.step, block.method))
   }
+}
+
+// Call this with a clock that's about to change.
+pub fn History.record_clock(edit self, id: Name, method: Name, clock: RepairClock) {
+  if not @clocks.has((id, method)) { @clocks.insert((id, method), ClockPast { first: clock }) }
+}
+
+// It's none if the clock hasn't changed since the history began.
+pub fn History.first_clock(self, id: Name, method: Name) -> RepairClock? {
+  @clocks.get((id, method))?.first
 }
 
 // For a step that's blocked now.

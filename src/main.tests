@@ -145,7 +145,7 @@ test "a stranger or a newcomer can't tell that a task or a bug exists" with scen
     wait(day * 8)
     expect change_password(nick, "a wrong one", "no-label").status() == 403
     expect change_password(anonymous(), "a wrong one", "no-label").status() == 401
-    worlds.also_get(["/tasks/wifi/fixes/reader"])
+    worlds.also_get(["/tasks/wifi/fixes/reader", "/tasks/wifi/outages/reader"])
   })
 }
 
@@ -599,6 +599,35 @@ fn ship_or_report(lead: TestClient, which: Int) -> Reply {
   if which == 0 { ship(client, ["a"]) } else { report(client, "b", "menu") }
 }
 
+test "outages are listed newest first, and a new one doesn't shift the pages" with scenarios {
+  with_server(() => {
+    lead = lead_with_wifi()
+    for days in [2, 3] {
+      expect report(lead, "b{days}", "password").status() == 201
+      wait(day * days + 1m)
+      expect ship(lead, ["b{days}"]).status() == 204
+    }
+
+    first = lead.get("/tasks/wifi/outages/reader?limit=1")
+    expect first.int_at("items.size") == 1 and first.int_at("items.0.days_blocked") == 3
+    expect first.text_at("items.0.release") == "27.1"
+    expect first.text_at("items.0.started_at") == lead.get("/bugs/b3").text_at("reported_at")
+    expect first.text_at("items.0.ended_at") == lead.get("/bugs/b3").text_at("stage.at")
+
+    expect report(lead, "c", "menu").status() == 201
+    second = lead.get("/tasks/wifi/outages/reader?limit=1&from={first.text_at("next")}")
+    expect second.int_at("items.0.days_blocked") == 2 and second.json_at("next") == "null"
+
+    all = lead.get("/tasks/wifi/outages/reader?from=nonsense")
+    expect all.int_at("items.size") == 3
+    expect all.json_at("items.0.ended_at") == "null" and all.json_at("items.0.release") == "null"
+
+    expect lead.get("/tasks/wifi/outages/voice").body == `{"items":[],"next":null}`
+    expect lead.get("/tasks/wifi/outages/switch").status() == 404
+    expect lead.get("/tasks/vpn/outages/reader").status() == 404
+  })
+}
+
 // One person in each role. The next two tests find each route by themselves. If they can't make a
 // request work, send that route one here.
 fn set_up_team(name: Str) -> Customer {
@@ -620,6 +649,7 @@ fn set_up_team(name: Str) -> Customer {
   expect engineer.post("/bugs/c-{name}/merge", merging).status() == 200
   expect ship(lead, ["d-{name}", "e-{name}"]).status() == 204
   expect engineer.get("/tasks/wifi-{name}/fixes/reader").status() == 200
+  expect engineer.get("/tasks/wifi-{name}/outages/reader").status() == 200
 
   Customer {
     people: [lead, tester, engineer, newcomer],

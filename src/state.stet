@@ -1,6 +1,6 @@
 // The stored data, and what can be asked of it. Rows are kept in memory, and each change is
 // synced to a log on disk before its response is sent.
-part changes, guards, validity, lemmas
+part changes, recount, guards, validity, lemmas
 
 import error
 import server/saved_state { Tx }
@@ -12,8 +12,10 @@ import ./bugs {
 import ./clock { RepairClock }
 import ./essential { Route, Status, Task }
 import ./fixes { Blocker, Fix, fixes_for, reopens, status_once_fixed }
-import ./history { History }
+import ./history { Change, History }
 import ./names { Name, Title }
+import ./outages { list_outages, ListedOutage }
+import ./replay { BlockedSpans, Description, Replay }
 
 data TaskIndexes { step: store.Index<Name> }
 

@@ -337,6 +337,37 @@ test "the history has each description, and ignores an edit that changes nothing
     == [(wifi(), Span { from: 1, until: 3 }), (edited, Span { from: 3, until: 4 })]
 }
 
+// Each outage's start, end and days blocked.
+fn State.reader_outages(self, day: Int) -> List<(Moment, Moment?, Int)> {
+  @outages("wifi", "reader", on_day(day))
+    .map(outage => (outage.view.started_at, outage.view.ended_at, outage.view.days_blocked))
+}
+
+// An outage has ended and another is running, as saved before there was a history.
+fn from_before_the_history() -> State {
+  var state = with_wifi()
+  state.report("old", ["password"])
+  state.ship("r1", ["old"], on_day(3))
+  state.report("a", ["password"], day: 4)
+  State { ..state, history: History() }
+}
+
+test "older data lists the outage that was running, and none that had ended" {
+  var state = from_before_the_history()
+  expect state.reader_outages(5) == [(on_day(4), none, 1)]
+  state.ship("r2", ["a"], on_day(6))
+  expect state.reader_outages(7) == [(on_day(4), on_day(6), 2)]
+}
+
+test "outages don't overlap, even if the machine's clock was set back" {
+  var state = with_wifi()
+  state.report("a", ["password"], day: 1)
+  state.ship("r1", ["a"], on_day(9))
+  state.report("b", ["password"], day: 6)
+  state.ship("r2", ["b"], on_day(4))
+  expect state.reader_outages(9) == [(on_day(4), on_day(4), 0), (on_day(1), on_day(4), 8)]
+}
+
 // The steps that a change takes, which are the same on every machine. It counts just the costliest
 // rule, since outside a store the others look at every bug that the test has added.
 fn work_of(before: State, change: fn(edit State)) -> Int {
