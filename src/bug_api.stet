@@ -24,7 +24,7 @@ pub fn add_routes(edit router: http.Router<Text>) {
   })
 }
 
-data NewBug is Json { id: Name, title: Title, blocks: Blocks }
+data NewBug is Json { id: Name, title: Title, blocks: Blocks, failed_fix_of: Name? }
 data Closing is Json { reason: Reason }
 data Merging is Json { into: Name }
 
@@ -37,6 +37,7 @@ data BugView {
   blocks: Blocks,
   reported_at: Moment,
   stage: Stage,
+  failed_fix_of: Name?,
   deadline: Moment?,
 }
 
@@ -50,13 +51,18 @@ fn view(state: State, id: Name) -> BugView {
     blocks: bug.blocks,
     reported_at: bug.reported_at,
     stage: bug.stage,
+    failed_fix_of: bug.failed_fix_of,
     deadline: state.deadline_of(bug),
   }
 }
 
 fn report(tester: Tester, request: Request, new: NewBug) -> Response {
   database.write(request, tester.caller, (state, tx) => {
-    state.report_bug(new.id, new.title, new.blocks, tx.now)
+    match new.failed_fix_of {
+      none => state.report_bug(new.id, new.title, new.blocks, tx.now)
+      some(shipped) => state.report_failed_fix(new.id, new.title, new.blocks, shipped, tx.now)
+    }
+
     http.json_of(201, view(state, new.id))
   })
 }

@@ -20,7 +20,13 @@ pub data Shipment { release: Name, at: Moment }
 pub type Stage = open | closed(Closure) | merged(Merger) | shipped(Shipment)
 pub Stage is Json { tag = :member("type") }
 
-pub data Bug { title: Title, blocks: Blocks, reported_at: Moment, stage: Stage = :open }
+pub data Bug {
+  title: Title,
+  blocks: Blocks,
+  reported_at: Moment,
+  stage: Stage = :open,
+  failed_fix_of: Name? = none,  // This is the shipped bug whose fix the reporter found not to work.
+}
 
 // Closing a report changes nothing on anyone's computer, so the bug still blocks. A merged report's
 // blocks belong to the one that it was merged into.

@@ -3,6 +3,7 @@ part of state
 
 const max_tasks = 500
 const max_bugs_on_step = 100
+const max_days_to_recount = 90
 
 // Adds a task, or replaces its description. Only a release can undo an edit that worsens a status,
 // so that has to be confirmed.
@@ -95,12 +96,7 @@ fn State.worsened_methods(self, id: Name, task: Task, blocked: BlockedSteps) -> 
 }
 
 pub fn State.report_bug(edit self, id: Name, title: Title, blocks: Blocks, now: Moment) {
-  claim succeeds
-    == ((old @bugs).row(id) is none and every block in blocks {
-      (any task: Name { (old self).has_route_through(task, block) })
-        and (old @bugs).count_by(it => it.blocking, (block.step, block.method)) < 100
-    })
-
+  claim succeeds == (old self).can_report(id, blocks)
   claim if succeeds {
     @bugs.differs_only_at(old @bugs, id)
       and every block: Block { bug_blocks(@bugs, id, block) == blocks.has(block) }
@@ -108,6 +104,37 @@ pub fn State.report_bug(edit self, id: Name, title: Title, blocks: Blocks, now: 
 
   claim if succeeds and (old self).clocks_are_right() { @all_updated(old @clocks, now) }
   claim if succeeds and (old self).clocks_are_right() { @eases_none(old @clocks) }
+
+  @check_report(id, blocks)
+  bug = Bug { title, blocks: distinct_blocks(blocks), reported_at: now }
+  @history.record_report(@unblocked_among(bug.blocks), now)
+  @bugs.insert(id, bug)
+  proof other_tasks_stay_right(old self, self, blocks)
+  @update_clocks(blocks, now)
+  proof more_blocks_never_help(old self, self)
+}
+
+// Reports that the fix for the bug `shipped` never lifted these blocks.
+pub fn State.report_failed_fix(
+  edit self,
+  id: Name,
+  title: Title,
+  blocks: Blocks,
+  shipped: Name,
+  now: Moment,
+) {
+  @check_report(id, blocks)
+  @check_failed_fix(shipped, blocks, now)
+
+  bug = Bug { title, blocks: distinct_blocks(blocks), reported_at: now, failed_fix_of: shipped }
+  @history.record_report(@unblocked_among(bug.blocks), now)
+  @history.record_failed_fix(shipped, bug.blocks)
+  @bugs.insert(id, bug)
+  @update_clocks(blocks, now)
+}
+
+fn State.check_report(self, id: Name, blocks: [Block]) {
+  claim succeeds == @can_report(id, blocks)
 
   if @bugs.has(id) {
     fail error.conflict("A bug already has that id.", code: "taken")
@@ -129,13 +156,29 @@ pub fn State.report_bug(edit self, id: Name, title: Title, blocks: Blocks, now: 
       )
     }
   }
+}
 
-  bug = Bug { title, blocks: distinct_blocks(blocks), reported_at: now }
-  @history.record_report(@unblocked_among(bug.blocks), now)
-  @bugs.insert(id, bug)
-  proof other_tasks_stay_right(old self, self, blocks)
-  @update_clocks(blocks, now)
-  proof more_blocks_never_help(old self, self)
+fn State.check_failed_fix(self, shipped: Name, blocks: [Block], now: Moment) {
+  bug = @unmerged_bug(shipped)
+  :shipped(shipment) =
+    bug.stage else fail error.conflict("That bug's fix hasn't shipped.", code: "not_shipped")
+  fix = @history.fixes.get(shipped)
+    else fail error.conflict("That fix shipped before the service could recount.", code: "too_old")
+  if now - shipment.at > 24h * max_days_to_recount {
+    fail error.conflict("That fix shipped over {max_days_to_recount} days ago.", code: "too_old")
+  }
+
+  error.check(
+    has_blocks(bug, blocks),
+    "That bug didn't have all of these blocks.",
+    code: "not_in_fix",
+  )
+  if blocks.any(block => fix.failed.has(block)) {
+    fail error.conflict(
+      "That fix was already reported to have failed for one of these blocks.",
+      code: "already_failed",
+    )
+  }
 }
 
 pub fn State.close_bug(edit self, id: Name, reason: Reason) {
@@ -254,7 +297,7 @@ pub fn State.ship(edit self, release: Name, bug_ids: [Name], now: Moment) {
   }
 
   blocks = lifted.keys()
-  @history.record_release(release, @unblocked_among(blocks), now)
+  @history.record_release(release, bug_ids, @unblocked_among(blocks), now)
   proof shipping_gives_what_was_shown(@bugs, old @bugs, bug_ids)
   proof other_tasks_stay_right(old self, self, blocks)
   @update_clocks(blocks, now)
@@ -262,14 +305,21 @@ pub fn State.ship(edit self, release: Name, bug_ids: [Name], now: Moment) {
 
 // Fails unless there's such a bug, and it's still waiting for a fix of its own.
 fn State.unfixed_bug(self, id: Name) -> Bug {
-  bug = @bugs.get(id) else fail error.not_found("There's no such bug.")
-  match bug.stage {
-    :open | :closed(_) => bug
-    :merged(_) =>
-      fail error.conflict("Use the bug that this one was merged into.", code: "already_merged")
-    :shipped(_) =>
-      fail error.conflict("That bug's fix has already shipped.", code: "already_shipped")
+  bug = @unmerged_bug(id)
+  if bug.stage is :shipped(_) {
+    fail error.conflict("That bug's fix has already shipped.", code: "already_shipped")
   }
+
+  bug
+}
+
+fn State.unmerged_bug(self, id: Name) -> Bug {
+  bug = @bugs.get(id) else fail error.not_found("There's no such bug.")
+  if bug.stage is :merged(_) {
+    fail error.conflict("Use the bug that this one was merged into.", code: "already_merged")
+  }
+
+  bug
 }
 
 fn State.set_stage(edit self, id: Name, stage: Stage) {

@@ -14,8 +14,15 @@ pub data Change { at: Moment, release: Name? = none }
 // Something held from one change until another, and not after that one.
 pub data Span { from: Int, until: Int }
 
+// `failed` has the blocks that it was reported not to have lifted. They can't be read from those
+// reports, which may gain others by a merge.
+pub data ShippedFix { change: Int, failed: List<Block> = [] }
+
 pub type History {
   pub readonly changes: store.Table<Int, Change> = store.Table(),
+
+  // The key is a shipped bug.
+  pub readonly fixes: store.Table<Name, ShippedFix> = store.Table(),
 
   // The key is a task and the change that replaced this description, which is none for a new task.
   past_tasks: store.Table<(Name, Int), Replaced> = store.Table(),
@@ -57,12 +64,24 @@ pub fn History.record_report(edit self, newly_blocked: [Block], now: Moment) {
   for block in newly_blocked { @blocked_since.put((block.step, block.method), number) }
 }
 
-pub fn History.record_release(edit self, release: Name, unblocked: [Block], now: Moment) {
+pub fn History.record_release(
+  edit self,
+  release: Name,
+  bug_ids: [Name],
+  unblocked: [Block],
+  now: Moment,
+) {
   number = @add(Change { at: now, release })
+  for id in bug_ids { @fixes.put(id, ShippedFix { change: number }) }
   for block in unblocked {
     @past_blocks.insert((block.step, block.method, number), @start_of(block))
     @blocked_since.remove((block.step, block.method))
   }
+}
+
+pub fn History.record_failed_fix(edit self, shipped: Name, blocks: [Block]) {
+  fix = @fixes.get(shipped) else panic("that fix wasn't recorded")
+  @fixes.put(shipped, ShippedFix { ..fix, failed: fix.failed + blocks })
 }
 
 // Call this with a clock that's about to change.

@@ -676,3 +676,92 @@ test "no sequence of requests breaks a rule" (seed: request_search.Seed) with sc
   set_time_limit(5m)
   request_search.run(with_server, seed, set_up_team)
 }
+
+// ## Failed fixes
+
+// A lead describes the sample task on day 0, without its route for voice alone. Each request logs
+// in afresh, since a story can outlast a session.
+type Story { began: Moment }
+
+fn Story.new() -> Story {
+  (lead, _, _) = (hire("lena", :lead), hire("tess", :tester), hire("eli", :engineer))
+  expect lead.put("/tasks/wifi", json.encode(with_first_routes(2))).status() == 201
+  Story { began: Clock.now() }
+}
+
+// Each day has an extra minute, so that the time that requests take loses no whole day.
+fn Story.go_to(self, number: Int) { wait(@began + (day + 1m) * number - Clock.now()) }
+
+fn Story.day_at(self, reply: Reply, path: Str) -> Int? {
+  (try json.decode<Moment?>(reply.json_at(path)) - @began) / day
+}
+
+// The status, the days of the start and the deadline, and the days blocked.
+fn Story.clock(self, task: Str = "wifi", method: Str = "reader") -> (Text, Int?, Int?, Int) {
+  (reply, item) =
+    (look_up("/tasks/{task}/clocks"), if method == "reader" { "items.0" } else { "items.1" })
+  (
+    reply.text_at("{item}.status"),
+    @day_at(reply, "{item}.started_at"),
+    @day_at(reply, "{item}.deadline"),
+    reply.int_at("{item}.days_blocked"),
+  )
+}
+
+fn look_up(path: Str) -> Reply { log_in("eli").get(path) }
+
+// Reads blocks that are written as in "menu/reader menu/voice".
+fn blocks_from(text: Str) -> List<Block> {
+  text.words().map(word => {
+    (step, method) = word.cut('/')
+    Block { step: Name(step), method: Name(method else panic("a block needs a method")) }
+  })
+}
+
+fn reports(id: Str, blocks: Str) {
+  expect report_blocks(log_in("tess"), id, blocks_from(blocks)).status() == 201
+}
+
+fn ships(release: Str, id: Text) {
+  body = json.object().put("bugs", List.filled(1, id)).finish()
+  expect log_in("lena").post("/releases/{release}/fixes", body).status() == 204
+}
+
+fn failure_body(id: Str, shipped: Str, blocks: Str) -> Text {
+  json.object()
+    .put("id", id)
+    .put("title", "A bug")
+    .put("blocks", blocks_from(blocks))
+    .put("failed_fix_of", shipped)
+    .finish()
+}
+
+fn report_failure(id: Str, of: Str, blocks: Str) -> Reply {
+  log_in("tess").post("/bugs", failure_body(id, of, blocks))
+}
+
+test "a failed fix has to be recent, shipped and for its own blocks" with scenarios {
+  with_server(() => {
+    story = Story()
+    for id in ["a", "d"] { reports(id, "menu/reader") }
+    expect merge(log_in("eli"), "d", into: "a").status() == 200
+    expect refusal(report_failure("b", "a", "menu/reader")) == (409, "not_shipped")
+    ships("r1", "a")
+    expect log_in("eli").post("/bugs", failure_body("b", "a", "menu/reader")).status() == 403
+    expect report_failure("b", "unknown", "menu/reader").status() == 404
+    expect refusal(report_failure("b", "unknown", "mneu/reader")) == (400, "unknown_step")
+    expect refusal(report_failure("b", "d", "menu/reader")) == (409, "already_merged")
+    expect refusal(report_failure("b", "a", "menu/reader menu/voice")) == (400, "not_in_fix")
+    expect refusal(report_failure("d", "a", "menu/reader")) == (409, "taken")
+
+    if each(false, true) {
+      story.go_to(91)
+      expect refusal(report_failure("b", "a", "menu/reader")) == (409, "too_old")
+      expect refusal(report_failure("b", "a", "menu/voice")) == (409, "too_old")
+      expect story.clock() == ("open", none, none, 0) and look_up("/bugs/b").status() == 404
+    } else {
+      story.go_to(89)
+      expect report_failure("b", "a", "menu/reader").status() == 201
+    }
+  })
+}

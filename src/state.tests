@@ -368,6 +368,55 @@ test "outages don't overlap, even if the machine's clock was set back" {
   expect state.reader_outages(9) == [(on_day(4), on_day(4), 0), (on_day(1), on_day(4), 8)]
 }
 
+// Reports that a fix left these steps blocked for a screen reader.
+fn State.report_failure(edit self, id: Name, of: Name, steps: [Name], day: Int) {
+  @report_failed_fix(
+    id,
+    "A bug",
+    steps.map(step => Block { step, method: "reader" }),
+    of,
+    on_day(day),
+  )
+}
+
+// The sample task, with a bug "a" that blocked these steps from day 0 until day 2.
+fn after_fix_of(steps: [Name]) -> State {
+  var state = with_wifi()
+  state.report("a", steps)
+  state.ship("r1", ["a"], on_day(2))
+  state
+}
+
+test "a fix can be reported to have failed for exactly 90 days" {
+  var state = after_fix_of(["menu"])
+  blocks: Blocks = [Block { step: "menu", method: "reader" }]
+  expect state.report_failed_fix("b", "A bug", blocks, "a", on_day(92) + 1us) fails error.Error {
+    code: "too_old",
+    ..,
+  }
+
+  state.report_failed_fix("b", "A bug", blocks, "a", on_day(92))
+}
+
+test "a block that a failure's report gains by a merge can still be reported to have failed" {
+  var state = after_fix_of(["menu", "settings"])
+  state.report_failure("b", "a", ["menu"], day: 3)
+  state.report("x", ["settings"], day: 3)
+  state.merge_bug("x", "b", :lead)
+  expect state.unfixed_bug("b").failed_fix_of == "a"
+  expect state.report_failure("c", "a", ["menu", "password"], day: 4) fails error.Error {
+    code: "not_in_fix",
+    ..,
+  }
+
+  expect state.report_failure("c", "a", ["settings", "menu"], day: 4) fails error.Error {
+    code: "already_failed",
+    ..,
+  }
+
+  state.report_failure("c", "a", ["settings"], day: 4)
+}
+
 // The steps that a change takes, which are the same on every machine. It counts just the costliest
 // rule, since outside a store the others look at every bug that the test has added.
 fn work_of(before: State, change: fn(edit State)) -> Int {

@@ -80,6 +80,13 @@ spec fn State.has_route_through(self, id: Name, block: Block) -> Bool {
     and any route in task.routes { route.serves(block.method) and route.steps.has(block.step) }
 }
 
+spec fn State.can_report(self, id: Name, blocks: [Block]) -> Bool {
+  @bugs.row(id) is none and every block in blocks {
+    (any task: Name { @has_route_through(task, block) })
+      and @bugs.count_by(it => it.blocking, (block.step, block.method)) < 100
+  }
+}
+
 // Whether describing the task this way would give it a milder status than its clock has.
 spec fn State.is_milder_with(self, id: Name, task: Task, method: Name) -> Bool {
   status = if task.methods.has(method) { status_given(@bugs, task, method) } else { Status.open }
