@@ -124,13 +124,13 @@ pub fn State.report_failed_fix(
   now: Moment,
 ) {
   @check_report(id, blocks)
-  @check_failed_fix(shipped, blocks, now)
+  fix = @recountable_fix(shipped, blocks, now)
 
   bug = Bug { title, blocks: distinct_blocks(blocks), reported_at: now, failed_fix_of: shipped }
   @history.record_report(@unblocked_among(bug.blocks), now)
   @history.record_failed_fix(shipped, bug.blocks)
   @bugs.insert(id, bug)
-  @update_clocks(blocks, now)
+  @recount_clocks(blocks, fix.change, now)
 }
 
 fn State.check_report(self, id: Name, blocks: [Block]) {
@@ -158,7 +158,8 @@ fn State.check_report(self, id: Name, blocks: [Block]) {
   }
 }
 
-fn State.check_failed_fix(self, shipped: Name, blocks: [Block], now: Moment) {
+// Fails unless this bug's fix can still be reported to have failed for these blocks.
+fn State.recountable_fix(self, shipped: Name, blocks: [Block], now: Moment) -> ShippedFix {
   bug = @unmerged_bug(shipped)
   :shipped(shipment) =
     bug.stage else fail error.conflict("That bug's fix hasn't shipped.", code: "not_shipped")
@@ -179,6 +180,8 @@ fn State.check_failed_fix(self, shipped: Name, blocks: [Block], now: Moment) {
       code: "already_failed",
     )
   }
+
+  fix
 }
 
 pub fn State.close_bug(edit self, id: Name, reason: Reason) {

@@ -167,3 +167,57 @@ pub fn RepairClock.with_status(
   outage.blocked_since = if status is :blocked { now } else { none }
   RepairClock { ..self, outage }
 }
+
+// Returns the clock once its outage has absorbed one that had this allowance.
+pub fn RepairClock.absorbing(self, allowance: Allowance) -> RepairClock {
+  var outage = @outage else return self
+  outage.allowance = Allowance {
+    blocked_days: min(outage.allowance.blocked_days, allowance.blocked_days),
+    detour_days: min(outage.allowance.detour_days, allowance.detour_days),
+  }
+
+  RepairClock { ..self, outage }
+}
+
+// Returns the clock that a recount saves in place of this one. That's `replayed`, unless the
+// machine's clock was set back, so that the recorded times would make it easier.
+pub fn RepairClock.recounted(self, replayed: RepairClock, now: Moment) -> RepairClock {
+  require replayed.status().severity >= @status().severity
+  claim result.status() == replayed.status()
+  claim not result.is_due_after(self) and not result.is_due_after(replayed)
+  claim result.time_blocked(now) == max(@time_blocked(now), replayed.time_blocked(now))
+  claim if not replayed.is_due_after(self) and replayed.time_blocked(now) >= @time_blocked(now) {
+    result == replayed
+  }
+
+  sooner = if @outage is some(outage) and replayed.is_due_after(self) {
+    @with_status(replayed.status(), outage.allowance, now)
+  } else {
+    replayed
+  }
+
+  sooner.blocked_at_least(max(@time_blocked(now), replayed.time_blocked(now)), now)
+}
+
+pub fn RepairClock.is_due_after(self, other: RepairClock) -> Bool {
+  @deadline() is some(own) and other.deadline() is some(due) and own > due
+}
+
+fn RepairClock.blocked_at_least(self, time: Duration, now: Moment) -> RepairClock {
+  claim result.status() == @status() and not result.is_due_after(self)
+  claim result.time_blocked(now) == max(time, @time_blocked(now))
+
+  if @time_blocked(now) >= time { return self }
+
+  // A running stretch is counted ahead, so that putting the machine's clock right adds nothing.
+  if @outage is some(outage) and outage.blocked_since is some(since) {
+    blocked_earlier = time - @blocked_in_past_outages
+    blocked_since = since + (blocked_earlier - outage.blocked_earlier)
+    return RepairClock { ..self, outage: Outage { ..outage, blocked_since, blocked_earlier } }
+  }
+
+  RepairClock {
+    ..self,
+    blocked_in_past_outages: @blocked_in_past_outages + (time - @time_blocked(now)),
+  }
+}

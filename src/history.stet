@@ -41,8 +41,13 @@ pub History is store.Tables { may edit }
 
 data Replaced { task: Task? }
 
-// `first` is the clock as it was when the history began.
-data ClockPast { first: RepairClock }
+data ClockPast {
+  first: RepairClock,  // This is the clock as it was when the history began.
+
+  // The descriptions under which an outage has ever begun, each by the change that saved it. They
+  // give the allowances of outages that a recount has absorbed, which a replay no longer finds.
+  began_under: Set<Int> = Set(),
+}
 
 pub fn History.new() -> History { History {} }
 
@@ -79,14 +84,42 @@ pub fn History.record_release(
   }
 }
 
+// Backdates these blocks to the release. Call it once their report has been recorded.
 pub fn History.record_failed_fix(edit self, shipped: Name, blocks: [Block]) {
   fix = @fixes.get(shipped) else panic("that fix wasn't recorded")
   @fixes.put(shipped, ShippedFix { ..fix, failed: fix.failed + blocks })
+  for block in blocks {
+    @blocked_since.put((block.step, block.method), min(@start_of(block), fix.change))
+  }
 }
 
-// Call this with a clock that's about to change.
+// Call this with a clock whose status is about to change.
 pub fn History.record_clock(edit self, id: Name, method: Name, clock: RepairClock) {
-  if not @clocks.has((id, method)) { @clocks.insert((id, method), ClockPast { first: clock }) }
+  began_under: List<Int> = if clock.status() is :open { [@described_by(id)] } else { [] }
+  @record_outages(id, method, clock, began_under)
+}
+
+// Call this with a clock that's about to change, and the descriptions that its outages begin under.
+pub fn History.record_outages(
+  edit self,
+  id: Name,
+  method: Name,
+  clock: RepairClock,
+  began_under: [Int],
+) {
+  saved = @clocks.get((id, method))
+  var past = saved else ClockPast { first: clock }
+  past.began_under.extend(began_under)
+  if saved != past { @clocks.put((id, method), past) }
+}
+
+fn History.described_by(self, id: Name) -> Int {
+  (_, number) = @past_tasks.all().under(id).reversed().limit(1).keys().first() else return 0
+  number
+}
+
+pub fn History.began_under(self, id: Name, method: Name) -> Set<Int> {
+  @clocks.get((id, method))?.began_under else Set()
 }
 
 // It's none if the clock hasn't changed since the history began.
@@ -99,18 +132,29 @@ fn History.start_of(self, block: Block) -> Int {
   @blocked_since.get((block.step, block.method)) else 0
 }
 
-// Returns when this step was blocked, oldest first. `is_blocked` says whether it is now.
+// Returns when this step was blocked, oldest first and with no overlaps. `is_blocked` says whether
+// it is now.
 pub fn History.spans_of(self, block: Block, is_blocked: Bool) -> List<Span> {
   var spans = List<Span>()
   for row in @past_blocks.all().under((block.step, block.method)) {
-    spans.push(Span { from: row.value(), until: row.key().2 })
+    add_span(edit spans, Span { from: row.value(), until: row.key().2 })
   }
 
   if is_blocked {
-    spans.push(Span { from: @start_of(block), until: @next_number() })
+    add_span(edit spans, Span { from: @start_of(block), until: @next_number() })
   }
 
   spans
+}
+
+// A span that was backdated takes in the earlier ones that it reaches.
+fn add_span(edit spans: List<Span>, take span: Span) {
+  while spans.last() is some(earlier) and earlier.until >= span.from {
+    span.from = min(span.from, earlier.from)
+    _ = spans.pop()
+  }
+
+  spans.push(span)
 }
 
 // Returns each description that a task has had, and when, oldest first.

@@ -762,6 +762,7 @@ test "a failed fix has to be recent, shipped and for its own blocks" with scenar
     } else {
       story.go_to(89)
       expect report_failure("b", "a", "menu/reader").status() == 201
+      expect story.clock() == ("detour", 0, 30, 0)
     }
   })
 }

@@ -1,4 +1,4 @@
-// What the history says of the clocks.
+// What the history says of the clocks: their outages, and their recount after a failed fix.
 part of state
 
 // Returns a clock's outages, newest first.
@@ -33,4 +33,52 @@ fn State.replay(
   }
 
   replayed
+}
+
+// What the clocks of one recount share.
+type Recount {
+  failed: BlockedSteps,
+  methods: Set<Name>,
+  release: Int,  // This is the change that shipped the fix.
+  changes: List<Change>,
+  blocked: Map<Name, BlockedSpans> = Map(),
+}
+
+// Call this once the history has these blocks as lasting from the change `release` until now.
+fn State.recount_clocks(edit self, blocks: [Block], release: Int, now: Moment) {
+  var failed = BlockedSteps()
+  failed.add(blocks)
+  methods = Set.of(blocks.map(block => block.method))
+  var recount = Recount { failed, methods, release, changes: @history.changes.all().values() }
+
+  // The index by step would miss a task that has dropped the step since.
+  ids = Set.of(@tasks.all().keys())
+  blocked = @blocked_among(@steps_of(ids))
+  for id in ids {
+    @recount_clocks_of(id, edit recount, now)
+    task = @known_task(id)
+    if @would_ease_a_clock(id, task, blocked)
+        or not @worsened_methods(id, task, blocked).is_empty() {
+      panic("a recount disagrees with the unfixed bugs about a status")
+    }
+  }
+}
+
+fn State.recount_clocks_of(edit self, id: Name, edit recount: Recount, now: Moment) {
+  descriptions = @descriptions_of(id)
+  for method in recount.methods {
+    is_affected = descriptions.any(description => {
+      description.span.until > recount.release
+        and recount.failed.close_a_route(description.task, method, with_detours: true)
+    })
+
+    if not is_affected { continue }
+
+    edit blocked = recount.blocked.get_or_insert(method, BlockedSpans())
+    (clock, replayed) =
+      (@clock(id, method), @replay(id, method, descriptions, recount.changes, edit blocked))
+    @history.record_outages(id, method, clock, replayed.began_under)
+    merged = replayed.with_absorbed_allowances(descriptions, @history.began_under(id, method))
+    @clocks.put((id, method), clock.recounted(merged, now))
+  }
 }

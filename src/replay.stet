@@ -61,8 +61,12 @@ fn Description.flips(self, blocked: BlockedSpans) -> List<u64> {
 
 pub data EndedOutage { span: Span, started_at: Moment, days_blocked: Int }
 
-// `started_by` is the change that began the clock's latest outage.
-pub data Replay { clock: RepairClock, started_by: Int = 0, ended: List<EndedOutage> = [] }
+pub data Replay {
+  clock: RepairClock,
+  ended: List<EndedOutage> = [],
+  started_by: Int = 0,          // This is the change that began the latest outage.
+  began_under: List<Int> = [],  // These saved the descriptions that outages began under.
+}
 
 // Takes the clock through each change that was made while the task had this description.
 pub fn Replay.follow(
@@ -92,7 +96,10 @@ pub fn Replay.follow(
     number = description.span.from + at
     now = changes[number - 1].at
     match @clock.started_at() {
-      none => @started_by = number
+      none => {
+        @started_by = number
+        @began_under.push_unique(description.span.from)
+      }
       some(started_at) => if status is :open {
         span = Span { from: @started_by, until: number }
         @ended.push(EndedOutage { span, started_at, days_blocked: @clock.days_in_outage(now) })
@@ -101,4 +108,21 @@ pub fn Replay.follow(
 
     @clock = @clock.with_status(status, description.task.allowance, now)
   }
+}
+
+// Returns the clock with the smallest allowances of the outages that its running one has absorbed.
+// Those are all that ever began after it did, and each got the allowance of its description.
+pub fn Replay.with_absorbed_allowances(
+  self,
+  descriptions: [Description],
+  began_under: Set<Int>,
+) -> RepairClock {
+  var clock = @clock
+  for description in descriptions {
+    if description.span.until > @started_by and began_under.has(description.span.from) {
+      clock = clock.absorbing(description.task.allowance)
+    }
+  }
+
+  clock
 }

@@ -12,7 +12,7 @@ import ./bugs {
 import ./clock { RepairClock }
 import ./essential { Route, Status, Task }
 import ./fixes { Blocker, Fix, fixes_for, reopens, status_once_fixed }
-import ./history { Change, History }
+import ./history { Change, History, ShippedFix }
 import ./names { Name, Title }
 import ./outages { list_outages, ListedOutage }
 import ./replay { BlockedSpans, Description, Replay }

@@ -417,6 +417,81 @@ test "a block that a failure's report gains by a merge can still be reported to 
   state.report_failure("c", "a", ["settings"], day: 4)
 }
 
+// The clock's start, deadline and days blocked.
+fn State.reader_standing(self, day: Int) -> (Moment?, Moment?, Int) {
+  clock = @reader_clock()
+  (clock.started_at(), clock.deadline(), clock.days_blocked(on_day(day)))
+}
+
+test "older data keeps its days, and only a fix that ships afterward can be recounted" {
+  var state = from_before_the_history()
+  expect state.reader_standing(5) == (on_day(4), on_day(11), 4)
+  expect state.report_failure("b", "old", ["password"], day: 5) fails error.Error {
+    code: "too_old",
+    ..,
+  }
+
+  state.ship("r2", ["a"], on_day(6))
+  state.report_failure("b", "a", ["password"], day: 8)
+  expect state.reader_standing(8) == (on_day(4), on_day(11), 7)
+  expect state.reader_outages(8) == [(on_day(4), none, 4)]
+}
+
+fn State.set_allowance(edit self, allowance: Allowance, day: Int) {
+  @describe_task("wifi", Task { ..wifi(), allowance }, on_day(day))
+}
+
+test "a recount takes no allowance from a description that no outage began under" {
+  var state = after_fix_of(["password"])
+  state.set_allowance(Allowance { blocked_days: 1, detour_days: 2 }, day: 3)
+  state.report_failure("b", "a", ["password"], day: 4)
+  expect state.reader_clock().deadline() == on_day(7)
+}
+
+test "an absorbed outage's smaller allowance lasts through the next recount" {
+  var state = after_fix_of(["menu"])
+  state.set_allowance(Allowance { blocked_days: 2, detour_days: 60 }, day: 3)
+  state.report("x", ["menu"], day: 3)
+  state.ship("r2", ["x"], on_day(4))
+  state.set_allowance(Allowance {}, day: 4)
+  state.report_failure("b", "a", ["menu"], day: 5)
+  state.ship("r3", ["b"], on_day(6))
+  state.report_failure("c", "b", ["menu"], day: 7)
+  expect state.reader_clock().deadline() == on_day(30)
+  state.report("s", ["settings"], day: 8)
+  expect state.reader_clock().deadline() == on_day(10)
+}
+
+test "a recount reaches a task that has dropped the method or the step since" {
+  var state = after_fix_of(["password"]), task = wifi()
+  state.describe_task("vpn", wifi(), on_day(3))
+  if each(false, true) {
+    task.methods = ["voice"]
+  } else {
+    task.routes = [Route { name: "by-code", steps: ["qr-code"] }]
+  }
+
+  state.describe_task("wifi", task, on_day(5))
+  state.report_failure("b", "a", ["password"], day: 8)
+  expect state.reader_standing(8) == (none, none, 5)
+  state.describe_task("wifi", wifi(), on_day(9), is_confirmed: true)
+  expect state.reader_outages(10) == [(on_day(9), none, 1), (on_day(0), on_day(5), 5)]
+}
+
+test "a recount while the machine's clock is set back neither loses days nor counts them twice" {
+  var state = after_fix_of(["password"])
+  state.report_failure("b", "a", ["password"], day: 1)
+  expect state.reader_standing(1) == (on_day(0), on_day(7), 2)
+  expect state.reader_standing(5) == (on_day(0), on_day(7), 5)
+}
+
+test "a recount keeps a deadline that the recorded times would make later" {
+  var state = after_fix_of(["password"])
+  state.report("x", ["password"], day: -5)
+  state.report_failure("b", "a", ["password"], day: -4)
+  expect state.reader_standing(-4) == (on_day(-5), on_day(2), 3)
+}
+
 // The steps that a change takes, which are the same on every machine. It counts just the costliest
 // rule, since outside a store the others look at every bug that the test has added.
 fn work_of(before: State, change: fn(edit State)) -> Int {
