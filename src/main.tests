@@ -9,7 +9,7 @@ import server/scenarios {
 }
 import server/two_worlds
 import ./bugs { Block }
-import ./essential { Route, Task }
+import ./essential { Allowance, Route, Task }
 import ./names { Name }
 import ./samples { wifi }
 
@@ -648,6 +648,8 @@ fn set_up_team(name: Str) -> Customer {
   merging = json.object().put("into", "b-{name}").finish()
   expect engineer.post("/bugs/c-{name}/merge", merging).status() == 200
   expect ship(lead, ["d-{name}", "e-{name}"]).status() == 204
+  expect tester.post("/bugs", failure_body("f-{name}", "d-{name}", "settings/reader")).status()
+    == 201
   expect engineer.get("/tasks/wifi-{name}/fixes/reader").status() == 200
   expect engineer.get("/tasks/wifi-{name}/outages/reader").status() == 200
 
@@ -708,6 +710,21 @@ fn Story.clock(self, task: Str = "wifi", method: Str = "reader") -> (Text, Int?,
   )
 }
 
+// Each of the screen reader's outages: the days of its start and end, its days blocked and its
+// release.
+fn Story.outages(self, query: Str = "") -> List<(Int?, Int?, Int, Text?)> {
+  reply = look_up("/tasks/wifi/outages/reader{query}")
+  List.filled_by(
+    reply.int_at("items.size"),
+    i => (
+      @day_at(reply, "items.{i}.started_at"),
+      @day_at(reply, "items.{i}.ended_at"),
+      reply.int_at("items.{i}.days_blocked"),
+      json.decode<Text?>(reply.json_at("items.{i}.release")),
+    ),
+  )
+}
+
 fn look_up(path: Str) -> Reply { log_in("eli").get(path) }
 
 // Reads blocks that are written as in "menu/reader menu/voice".
@@ -720,6 +737,10 @@ fn blocks_from(text: Str) -> List<Block> {
 
 fn reports(id: Str, blocks: Str) {
   expect report_blocks(log_in("tess"), id, blocks_from(blocks)).status() == 201
+}
+
+fn describes(id: Str, task: Task) {
+  expect refusal(log_in("lena").put("/tasks/{id}", json.encode(task))) is none
 }
 
 fn ships(release: Str, id: Text) {
@@ -764,5 +785,164 @@ test "a failed fix has to be recent, shipped and for its own blocks" with scenar
       expect report_failure("b", "a", "menu/reader").status() == 201
       expect story.clock() == ("detour", 0, 30, 0)
     }
+  })
+}
+
+// "a" blocks the password on day 0 and ships on day 6, and on day 9 "b" says that its fix failed.
+fn story_of_failed_fix() -> Story {
+  story = Story()
+  reports("a", "password/reader")
+  story.go_to(6)
+  ships("r1", "a")
+  story.go_to(9)
+  shipped = look_up("/bugs/a")
+  reply = report_failure("b", "a", "password/reader")
+  expect reply.status() == 201
+  expect story.day_at(reply, "reported_at") == 9 and story.day_at(reply, "deadline") == 7
+  expect look_up("/bugs/a").body == shipped.body
+  story
+}
+
+test "two failed fixes buy no time" with scenarios {
+  with_server(() => {
+    story = story_of_failed_fix()
+    expect story.clock() == ("blocked", 0, 7, 9)
+    expect look_up("/overdue").json_at("items.0.best_fix.bugs") == `["b"]`
+    expect story.outages() == [(0, none, 9, none)]
+
+    story.go_to(10)
+    ships("r2", "b")
+    story.go_to(12)
+    expect refusal(report_failure("c", "a", "password/reader")) == (409, "already_failed")
+    expect report_failure("c", "b", "password/reader").status() == 201
+    expect story.clock() == ("blocked", 0, 7, 12)
+  })
+}
+
+test "a fix that failed for one method still counts for the other" with scenarios {
+  with_server(() => {
+    story = Story()
+    reports("a", "password/reader password/voice")
+    story.go_to(2)
+    ships("r1", "a")
+    story.go_to(5)
+    expect report_failure("b", "a", "password/voice").status() == 201
+    expect story.clock(method: "voice") == ("blocked", 0, 7, 5)
+    expect story.clock() == ("open", none, none, 2)
+
+    story.go_to(6)
+    reports("c", "password/reader")
+    expect story.clock() == ("blocked", 6, 13, 2)
+    expect story.outages() == [(6, none, 0, none), (0, 2, 2, "r1")]
+    next = look_up("/tasks/wifi/outages/reader?limit=1").text_at("next")
+    expect story.outages("?limit=1") == [(6, none, 0, none)]
+    expect story.outages("?limit=1&from={next}") == [(0, 2, 2, "r1")]
+  })
+}
+
+test "a bug that came and went turns out to have blocked the task" with scenarios {
+  with_server(() => {
+    story = Story()
+    reports("a", "menu/reader")
+    story.go_to(2)
+    ships("r1", "a")
+    story.go_to(3)
+    reports("s", "settings/reader")
+    story.go_to(8)
+    ships("r2", "s")
+    expect story.clock() == ("open", none, none, 0)
+
+    story.go_to(10)
+    expect report_failure("b", "a", "menu/reader").status() == 201
+    expect story.clock() == ("detour", 0, 30, 5)
+    story.go_to(11)
+    reports("t", "settings/reader")
+    expect story.clock() == ("blocked", 0, 13, 5)
+  })
+}
+
+test "outages that become one take the smaller allowances" with scenarios {
+  with_server(() => {
+    (allowance, due, recounted_due) = each(
+      (Allowance { blocked_days: 2, detour_days: 10 }, 13, 10),
+      (Allowance { blocked_days: 20, detour_days: 60 }, 63, 30),
+    )
+    story = Story()
+    reports("a", "menu/reader")
+    story.go_to(1)
+    ships("r1", "a")
+    story.go_to(2)
+    describes("wifi", Task { ..with_first_routes(2), allowance })
+    story.go_to(3)
+    reports("x", "menu/reader")
+    expect story.clock() == ("detour", 3, due, 0)
+
+    story.go_to(4)
+    expect report_failure("b", "a", "menu/reader").status() == 201
+    expect story.clock() == ("detour", 0, recounted_due, 0)
+    expect story.outages() == [(0, none, 0, none)]
+  })
+}
+
+test "a recount goes by each task's description at the time" with scenarios {
+  with_server(() => {
+    story = Story()
+    reports("a", "password/reader")
+    story.go_to(2)
+    ships("r1", "a")
+    story.go_to(3)
+    describes("vpn", with_one_step("password", ["reader"]))
+    story.go_to(5)
+    var task = with_first_routes(2)
+    task.routes.push(Route { name: "by-code", steps: ["qr-code"] })
+    describes("wifi", task)
+
+    story.go_to(9)
+    expect story.day_at(report_failure("b", "a", "password/reader"), "deadline") == 10
+    expect story.clock() == ("open", none, none, 5) and story.outages() == [(0, 5, 5, none)]
+    expect story.clock("vpn") == ("blocked", 3, 10, 6)
+  })
+}
+
+test "a recount outlasts a merge, a close and a restart" with scenarios {
+  with_server(() => {
+    story = story_of_failed_fix()
+    reports("x", "password/reader")
+    expect merge(log_in("eli"), "b", into: "x").status() == 200
+    expect log_in("eli").post("/bugs/x/close", `{"reason":"invalid"}`).status() == 200
+
+    power_loss()
+    start([])
+    expect story.clock() == ("blocked", 0, 7, 9) and story.outages() == [(0, none, 9, none)]
+    expect look_up("/bugs/x").json_at("failed_fix_of") == "null"
+    expect look_up("/bugs/b").text_at("failed_fix_of") == "a"
+    expect refusal(report_failure("c", "a", "password/reader")) == (409, "already_failed")
+    expect look_up("/tasks/wifi/outages/voice").json_at("items") == "[]"
+    expect look_up("/tasks/wifi/outages/switch").status() == 404
+  })
+}
+
+test "whatever fails while two testers report one failed fix, it's recounted once or not at all"
+    with scenarios {
+  with_server(() => {
+    testers = [lead_with_wifi(), hire("tess", :tester)]
+    reports("a", "password/reader")
+    wait(day * 2)
+    ships("r1", "a")
+    wait(day)
+    replies = simulate(() => tasks.map_index(2, i => {
+      testers[i].post("/bugs", failure_body("b{i}", "a", "password/reader"))
+    }))
+
+    saved = List.filled_by(2, i => testers[i].get("/bugs/b{i}").status() == 200)
+    expect saved != [true, true]
+    for i, reply in replies {
+      if reply.end is :status(201) { expect saved[i] }
+    }
+
+    outages = testers[0].get("/tasks/wifi/outages/reader")
+    expect outages.int_at("items.size") == 1
+    expect (outages.json_at("items.0.ended_at") == "null") == saved.has(true)
+    expect standing(testers[0]).0 == if saved.has(true) { "blocked" } else { "open" }
   })
 }
