@@ -8,6 +8,7 @@ import ./clock_api { ClockView }
 import ./essential { Allowance, Route, Status, Task }
 import ./fixes { Fix }
 import ./names { Name }
+import ./outages { OutageView }
 import ./pages { PageQuery }
 import ./state { State }
 
@@ -20,10 +21,11 @@ type Way { steps: [Step; 2], is_detour: Bool, only_for: Method? }
 type Days = Int where 1 <= it <= 4
 type Ticks = Int where 1 <= it <= 17
 
-// A task with no `only_for` is for both methods.
-type Description { ways: List<Way>, only_for: Method?, short: Days }
+// A task with no `only_for` is for both methods. Its long allowance is `short + extra`.
+type Description { ways: List<Way>, only_for: Method?, short: Days, extra: Days }
 
-// A u8 picks one of the bugs that are unfixed, and the Bool says whether an edit is confirmed.
+// A u8 picks one of the bugs that are unfixed, or for `fail_fix` shipped, and then which of its
+// flaws to list, or all of them. The Bool says whether an edit is confirmed.
 type Action =
   | describe(TaskId, [Step; 2], Description, Bool)
   | report(Flaw, Flaw)
@@ -31,22 +33,43 @@ type Action =
   | reopen(u8)
   | merge(u8, u8, Role)
   | ship(u8, List<u8>)
+  | fail_fix(u8, u8?)
   | pass(Ticks)
 
-// These count ticks. `age` and `blocked` are for the current outage, and `short` is its short
-// allowance.
-type Counter { age: Int = 0, blocked: Int = 0, short: Int? = none, ever_blocked: Int = 0 }
+// These count ticks. `age` and `blocked` are for the current outage, and so are the short and long
+// `allowances`.
+type Counter {
+  age: Int = 0,
+  blocked: Int = 0,
+  allowances: (Int, Int)? = none,
+  ever_blocked: Int = 0,
+}
+
+type Counters = Map<(TaskId, Method), Counter>
+
+// How things stood after an action, and for how many ticks.
+type Frame {
+  tasks: Map<TaskId, Description>,
+  unfixed: Map<Text, List<Flaw>>,
+  release: Name?,
+  ticks: Int,
+  counters: Counters,
+}
+
+type Shipped { bug: Name, flaws: List<Flaw>, frame: Int, tick: Int, failed: List<Flaw> = [] }
 
 type Model {
   ticks: Int = 0,
   reported: Int = 0,
   tasks: Map<TaskId, Description> = Map(),
   unfixed: Map<Text, List<Flaw>> = Map(),
-  counters: Map<(TaskId, Method), Counter> = Map(),
+  counters: Counters = Map(),
+  outages: Map<(TaskId, Method), List<OutageView>> = Map(),
+  shipped: List<Shipped> = [],
+  frames: List<Frame> = [],
 }
 
 const ticks_in_day = 4
-const extra_days_for_detour = 3
 
 fn on_tick(number: Int) -> Moment { Moment.epoch() + 6h * number }
 
@@ -79,17 +102,16 @@ fn Model.status(self, id: TaskId, method: Method, fixed: [Text] = []) -> Status 
 
 fn Model.deadline(self, id: TaskId, method: Method) -> Moment? {
   counter = @counters[(id, method)]
-  short = try counter.short
-  var left = short + extra_days_for_detour * ticks_in_day - counter.age
+  (short, long) = try counter.allowances
+  var left = long - counter.age
   if @status(id, method) is :blocked { left = min(left, short - counter.blocked) }
   on_tick(@ticks + left)
 }
 
 fn Model.is_overdue(self, id: TaskId, method: Method) -> Bool {
   counter = @counters[(id, method)]
-  short = counter.short else return false
-  counter.age > short + extra_days_for_detour * ticks_in_day
-    or (@status(id, method) is :blocked and counter.blocked > short)
+  (short, long) = counter.allowances else return false
+  counter.age > long or (@status(id, method) is :blocked and counter.blocked > short)
 }
 
 fn Model.bug_deadline(self, bug: Str) -> Moment? {
@@ -146,13 +168,18 @@ fn Model.running(self) -> List<ClockView> {
     .map(((id, method)) => @view(id, method))
 }
 
-fn Model.pass(edit self, ticks: Int) {
+// In a recount, `absorbed` has the counters as they were at this point before.
+fn Model.pass(edit self, ticks: Int, release: Name? = none, absorbed: Counters = Map()) {
+  now = on_tick(@ticks)
   @ticks += ticks
   for id in @tasks.keys() {
     for method in Method.all {
       status = @status(id, method)
       var counter = @counters.get((id, method)) else Counter {}
-      counter.short = counter.short else (@tasks[id].short * ticks_in_day)
+      Description { short, extra, .. } = @tasks[id]
+      own = counter.allowances else (short * ticks_in_day, (short + extra) * ticks_in_day)
+      other = absorbed.get((id, method))?.allowances else own
+      counter.allowances = (min(own.0, other.0), min(own.1, other.1))
       for _ in 0..ticks {
         counter.age += 1
         if status is :blocked {
@@ -163,12 +190,44 @@ fn Model.pass(edit self, ticks: Int) {
 
       if status is :open { counter = Counter { ever_blocked: counter.ever_blocked } }
       @counters[(id, method)] = counter
+
+      edit outages = @outages.get_or_insert((id, method), [])
+      is_running = outages.size > 0 and outages[0].ended_at is none
+      if status is not :open {
+        if not is_running {
+          outages.insert(0, OutageView {
+            started_at: now,
+            ended_at: none,
+            days_blocked: 0,
+            release: none,
+          })
+        }
+
+        outages[0].days_blocked = counter.blocked / ticks_in_day
+      } else if is_running {
+        outages[0] = OutageView { ..outages[0], ended_at: now, release }
+      }
     }
   }
+
+  @frames.push(Frame { tasks: @tasks, unfixed: @unfixed, release, ticks, counters: @counters })
+}
+
+// Lives through everything again, with this bug in place from the frame `since` on.
+fn Model.recount(edit self, bug: Text, flaws: List<Flaw>, since: Int) {
+  var again = Model { reported: @reported, shipped: @shipped }
+  for i, frame in @frames {
+    again.tasks = frame.tasks
+    again.unfixed = frame.unfixed
+    if i >= since { again.unfixed[bug] = flaws }
+    again.pass(frame.ticks, frame.release, absorbed: frame.counters)
+  }
+
+  self = again
 }
 
 fn as_task(description: Description) -> Task {
-  Description { ways, short, .. } = description
+  Description { ways, short, extra, .. } = description
   Task {
     title: "A task",
     methods: description.methods().map(method => Name(method.name)),
@@ -178,7 +237,7 @@ fn as_task(description: Description) -> Task {
       detour: ways[i].is_detour,
       only_for: if ways[i].only_for is some(method) { [method.name] } else { none },
     }),
-    allowance: Allowance { blocked_days: short, detour_days: short + extra_days_for_detour },
+    allowance: Allowance { blocked_days: short, detour_days: short + extra },
   }
 }
 
@@ -221,11 +280,19 @@ fn describe(
   }
 }
 
+fn as_blocks(flaws: [Flaw]) -> List<Block> {
+  flaws.map(flaw => Block { step: flaw.step.name, method: flaw.method.name })
+}
+
+fn Model.is_full(self, flaws: [Flaw]) -> Bool {
+  flaws.any(flaw => @unfixed.count((_, others) => others.has(flaw)) == 100)
+}
+
 fn report(edit model: Model, edit state: State, flaws: List<Flaw>) {
   model.reported += 1
   (bug, now) = ("b{model.reported}", on_tick(model.ticks))
-  blocks = flaws.map(flaw => Block { step: flaw.step.name, method: flaw.method.name })
-  if flaws.any(flaw => model.unfixed.count((_, others) => others.has(flaw)) == 100) {
+  blocks = as_blocks(flaws)
+  if model.is_full(flaws) {
     expect state.report_bug(bug, "A bug", blocks, now) fails error.Error {
       code: "too_many_bugs",
       ..,
@@ -234,6 +301,46 @@ fn report(edit model: Model, edit state: State, flaws: List<Flaw>) {
     state.report_bug(bug, "A bug", blocks, now)
     model.unfixed[bug] = flaws
   }
+}
+
+fn fail_fix(edit model: Model, edit state: State, which: Size, only: u8?) {
+  model.reported += 1
+  (bug, now, fix) = ("b{model.reported}", on_tick(model.ticks), model.shipped[which])
+  flaws: List<Flaw> = if only is some(choice) {
+    [fix.flaws[Int(choice) % fix.flaws.size]]
+  } else {
+    fix.flaws
+  }
+
+  refusal: Text? = if model.is_full(flaws) {
+    "too_many_bugs"
+  } else if model.ticks - fix.tick > 90 * ticks_in_day {
+    "too_old"
+  } else if flaws.any(flaw => fix.failed.has(flaw)) {
+    "already_failed"
+  } else {
+    none
+  }
+
+  state.report_failed_fix(bug, "A bug", as_blocks(flaws), fix.bug, now) catch e {
+    expect refusal == e.client_code()
+    return
+  }
+
+  expect refusal is none
+  model.shipped[which].failed.extend(flaws)
+  model.recount(bug, flaws, since: fix.frame)
+}
+
+fn ship(edit model: Model, edit state: State, bugs: [Name]) {
+  (frame, release) = (model.frames.size, Name("r{model.frames.size}"))
+  state.ship(release, bugs, on_tick(model.ticks))
+  for bug in bugs {
+    flaws = model.unfixed.swap_remove(bug) else continue
+    model.shipped.push(Shipped { bug, flaws, frame, tick: model.ticks })
+  }
+
+  model.pass(0, release)
 }
 
 fn merge(edit model: Model, edit state: State, bug: Name, into: Name, role: Role) {
@@ -251,7 +358,6 @@ fn Model.pick(self, choice: u8) -> Text? {
 }
 
 fn act(edit model: Model, edit state: State, action: Action) {
-  now = on_tick(model.ticks)
   match action {
     :describe(id, steps, description, is_confirmed) => {
       var ways: List<Way> = [Way { steps, is_detour: false, only_for: none }]
@@ -268,8 +374,10 @@ fn act(edit model: Model, edit state: State, action: Action) {
     :ship(choice, others) => {
       var bugs: List<Name> = [model.pick(choice) else return]
       for other in others.first_items(3) { bugs.push(model.pick(other) else return) }
-      for bug in bugs { _ = model.unfixed.swap_remove(bug) }
-      state.ship("1.0", bugs, now)
+      ship(edit model, edit state, bugs)
+    }
+    :fail_fix(choice, only) => if not model.shipped.is_empty() {
+      fail_fix(edit model, edit state, Int(choice) % model.shipped.size, only)
     }
     :pass(ticks) => model.pass(ticks)
   }
@@ -281,6 +389,7 @@ fn expect_agreement(model: Model, state: State) {
       expect clock_api.view(state, id.name, method.name, on_tick(model.ticks))
         == model.view(id, method)
       expect state.fixes(state.known_task(id.name), method.name) == model.fixes(id, method)
+      expect listed_outages(state, id, method, model.ticks) == model.outages[(id, method)]
     }
   }
 
@@ -303,6 +412,15 @@ fn listed(state: State, ticks: Int, only_overdue: Bool) -> List<ClockView> {
   }
 }
 
+fn listed_outages(state: State, id: TaskId, method: Method, ticks: Int) -> List<OutageView> {
+  var outages = List<OutageView>(), query = PageQuery { limit: 2 }
+  loop {
+    page = clock_api.page_of_outages(state, id.name, method.name, query, on_tick(ticks))
+    outages.extend(page.items)
+    query.from = page.next else return outages
+  }
+}
+
 // A rule that's too strict would turn a fair request into a 500.
 fn expect_no_rule_broken(before: State, after: State, action: Action, now: Moment) {
   role = if action is :merge(_, _, merger) { merger } else { Role.lead }
@@ -311,8 +429,7 @@ fn expect_no_rule_broken(before: State, after: State, action: Action, now: Momen
   expect tx.broken_rule is none
 }
 
-test "clocks, fixes and bugs' deadlines agree with the model" (rounds: [List<Action>; 3]) {
-  set_time_limit(5m)
+fn play(actions: [Action]) {
   var model = Model {}, state = State()
 
   // This task has every step, so any report is accepted. Nothing blocks its spare route.
@@ -331,15 +448,41 @@ test "clocks, fixes and bugs' deadlines agree with the model" (rounds: [List<Act
     Way { steps: [:settings, :password], is_detour: true, only_for: none },
   ]
 
-  describe(edit model, edit state, :wifi, Description { ways, only_for: none, short: 2 })
+  describe(edit model, edit state, :wifi, Description { ways, only_for: none, short: 2, extra: 3 })
 
-  for actions in rounds {
-    for action in actions {
-      before = copy state
-      act(edit model, edit state, action)
-      expect_no_rule_broken(before, state, action, on_tick(model.ticks))
-      model.pass(0)
-      expect_agreement(model, state)
-    }
+  for action in actions {
+    before = copy state
+    act(edit model, edit state, action)
+    expect_no_rule_broken(before, state, action, on_tick(model.ticks))
+    model.pass(0)
+    expect_agreement(model, state)
   }
+}
+
+test "clocks, outages, fixes and bugs' deadlines agree with the model" (rounds: [List<Action>; 3]) {
+  set_time_limit(5m)
+  play(rounds.flat_map(actions => actions))
+}
+
+// Unfixed bugs tend to pile up above, which leaves few open stretches for a recount to close. Here,
+// each bug is soon fixed, and edits come while the tasks are open.
+type Episode { flaw: Flaw, ticks: Ticks, edited: (TaskId, [Step; 2], Way, Method?, Days, Days)? }
+
+test "they agree after many outages, and fixes that fail again and again" (
+  rounds: [([Episode; 4], [u8; 2]); 3],
+) {
+  set_time_limit(5m)
+  var actions = List<Action>()
+  for (episodes, failures) in rounds {
+    for Episode { flaw, ticks, edited } in episodes {
+      actions.extend([:report(flaw, flaw), :pass(ticks), :ship(0, []), :pass(1)])
+      (id, steps, way, only_for, short, extra) = edited else continue
+      actions.push(:describe(id, steps, Description { ways: [way], only_for, short, extra }, true))
+    }
+
+    for choice in failures { actions.extend([:fail_fix(choice, none), :pass(1)]) }
+    actions.push(:ship(0, [1]))
+  }
+
+  play(actions)
 }

@@ -462,6 +462,17 @@ test "an absorbed outage's smaller allowance lasts through the next recount" {
   expect state.reader_clock().deadline() == on_day(10)
 }
 
+test "an outage that one recount found gives its allowance to the next that absorbs it" {
+  var state = after_fix_of(["menu", "settings"])
+  routes: List<Route> = [Route { name: "by-both", steps: ["menu", "settings"] }]
+  allowance = Allowance { blocked_days: 1, detour_days: 2 }
+  state.describe_task("wifi", Task { ..wifi(), routes, allowance }, on_day(3))
+  state.report_failure("b", "a", ["settings"], day: 4)
+  expect state.reader_standing(4) == (on_day(3), on_day(4), 3)
+  state.report_failure("c", "a", ["menu"], day: 4)
+  expect state.reader_standing(4) == (on_day(0), on_day(1), 4)
+}
+
 test "a recount reaches a task that has dropped the method or the step since" {
   var state = after_fix_of(["password"]), task = wifi()
   state.describe_task("vpn", wifi(), on_day(3))
