@@ -13,10 +13,12 @@ pub fn add_routes(edit router: http.Router<Text>) {
   router.read("GET /bugs", list)
   router.read("GET /bugs/:id", show)
 
+  // A recount takes longer as the history grows, so it may use all of a request's time.
+  router.with(http.Options { cpu: 30s }, group => group.write("POST /bugs", report))
+
   // One bug can touch every clock, which at the largest sizes may take longer than a change
   // usually gets.
   router.with(http.Options { cpu: 5s }, group => {
-    group.write("POST /bugs", report)
     group.write("POST /bugs/:id/close", close)
     group.write("POST /bugs/:id/reopen", reopen)
     group.write("POST /bugs/:id/merge", merge)

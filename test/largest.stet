@@ -2,8 +2,8 @@
 // their steps, so that one bug or release changes every clock.
 import exec
 import json
-import settings
 import web
+import ./running { call, expect_items, log_in, start }
 
 const task_count = 500
 const method_count = 16
@@ -15,22 +15,6 @@ const blocks_in_bug = 200
 // It takes this many bugs to block every step once for every method.
 const bugs_in_layer = (step_count * method_count).ceil_div(blocks_in_bug)
 
-fn start() -> exec.Child {
-  program = settings.program("PROGRAM") else panic("PROGRAM isn't set")
-  options = exec.Start {
-    output: :pipe,
-    settings: [
-      exec.EnvVar { name: "ADMIN_NAME", value: "ada" },
-      exec.EnvVar { name: "ADMIN_PASSWORD", value: "a long password" },
-    ],
-    overrides: exec.any_environment(),
-  }
-
-  :started(server) = exec.start(program, options) else panic("the server didn't start")
-  if Exec.stream(server, :output)?.next() is none { panic("the server didn't start") }
-  server
-}
-
 fn long_name(kind: Str, number: Int) -> Text { "{kind}{number}".pad_start(64, 'x') }
 
 fn names(kind: Str, count: Size, number: fn(Int) -> Int) -> List<Text> {
@@ -39,21 +23,6 @@ fn names(kind: Str, count: Size, number: fn(Int) -> Int) -> List<Text> {
 
 data Route is json.Json { name: Text, steps: List<Text>, detour: Bool, only_for: List<Text> }
 data Block is json.Json { step: Text, method: Text }
-
-// Sends a request, which has to succeed, and says so if it was slow.
-fn call(api: web.Client, method: Str, path: Url, body: Str = "") -> json.Doc {
-  started = Clock.monotonic()
-  request = if body == "" {
-    web.Request { method }
-  } else {
-    web.Request { method, body: :bytes("application/json", body) }
-  }
-
-  response = api.request(path, request)
-  taken = Clock.monotonic() - started
-  if taken > 300ms { Console.print("{method} {Str(path)} took {taken}") }
-  json.parse(if response.body.is_empty() { "null".bytes } else { response.body[..] })
-}
 
 fn describe_tasks(api: web.Client) {
   methods = names("method", method_count, i => i)
@@ -74,22 +43,24 @@ fn describe_tasks(api: web.Client) {
   }
 }
 
+fn blocks_of(number: Int) -> List<Block> {
+  first = (number % bugs_in_layer) * blocks_in_bug
+  List.filled_by(min(blocks_in_bug, step_count * method_count - first), i => Block {
+    step: long_name("step", (first + i) / method_count),
+    method: long_name("method", (first + i) % method_count),
+  })
+}
+
 fn report_bugs(api: web.Client) {
   for number in 0..bugs_in_layer * bugs_on_each_step {
-    first = (number % bugs_in_layer) * blocks_in_bug
-    blocks = List.filled_by(min(blocks_in_bug, step_count * method_count - first), i => Block {
-      step: long_name("step", (first + i) / method_count),
-      method: long_name("method", (first + i) % method_count),
-    })
-
     bug = json.object().put("id", long_name("bug", number)).put("title", "t".repeat(400))
-    _ = call(api, "POST", "/bugs", bug.put("blocks", blocks).finish())
+    _ = call(api, "POST", "/bugs", bug.put("blocks", blocks_of(number)).finish())
   }
 }
 
-fn expect_items(api: web.Client, path: Url, wanted: Int) {
-  found = call(api, "GET", path).at("items").items().count()
-  if found != wanted { panic("a list has {found} items, and not {wanted}") }
+fn report_failed_fix(api: web.Client) {
+  bug = json.object().put("id", "again").put("title", "t").put("failed_fix_of", long_name("bug", 1))
+  _ = call(api, "POST", "/bugs", bug.put("blocks", blocks_of(1)).finish())
 }
 
 // A page of items this large ends early, so it takes several to get 50.
@@ -103,11 +74,8 @@ fn read_fifty(api: web.Client, list: Str) {
 }
 
 fn main() {
-  url = settings.url("URL") else panic("URL isn't set")
-  var api = web.Client { site: web.site(url) }, server = start()
-  token =
-    call(api, "POST", "/login", `{"name":"ada","password":"a long password"}`).at("token").text()
-  api.auth = web.bearer_from_secret(copy token, url)
+  var server = start()
+  api = log_in()
   describe_tasks(api)
   report_bugs(api)
 
@@ -134,5 +102,7 @@ fn main() {
   }
 
   expect_items(api, "/clocks", 0)
+  report_failed_fix(api)
+  expect_items(api, "/tasks/{task}/outages/{long_name("method", 0)}", 1)
   if exec.stop(server, :term, 30s) is not :exited(0) { panic("the server didn't stop cleanly") }
 }
