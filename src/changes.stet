@@ -123,6 +123,22 @@ pub fn State.report_failed_fix(
   shipped: Name,
   now: Moment,
 ) {
+  claim succeeds
+    == ((old self).can_report(id, blocks) and (old self).can_have_failed(shipped, blocks, now))
+  claim if fails { identical(self, old self) }
+  claim if succeeds {
+    @bugs.differs_only_at(old @bugs, id)
+      and @bugs.row(id)?.failed_fix_of == shipped
+      and every block: Block { bug_blocks(@bugs, id, block) == blocks.has(block) }
+  }
+
+  claim if succeeds and (old self).clocks_are_right() { @clocks_are_right() }
+
+  // Whatever the history holds, nobody loses anything by the report.
+  claim if succeeds {
+    @eases_none(old @clocks) and @keeps_all_time(old @clocks, now)
+  }
+
   @check_report(id, blocks)
   fix = @recountable_fix(shipped, blocks, now)
 
@@ -160,6 +176,8 @@ fn State.check_report(self, id: Name, blocks: [Block]) {
 
 // Fails unless this bug's fix can still be reported to have failed for these blocks.
 fn State.recountable_fix(self, shipped: Name, blocks: [Block], now: Moment) -> ShippedFix {
+  claim succeeds == @can_have_failed(shipped, blocks, now)
+
   bug = @unmerged_bug(shipped)
   :shipped(shipment) =
     bug.stage else fail error.conflict("That bug's fix hasn't shipped.", code: "not_shipped")

@@ -170,6 +170,8 @@ pub fn RepairClock.with_status(
 
 // Returns the clock once its outage has absorbed one that had this allowance.
 pub fn RepairClock.absorbing(self, allowance: Allowance) -> RepairClock {
+  claim result.status() == @status() and not result.is_due_after(self)
+
   var outage = @outage else return self
   outage.allowance = Allowance {
     blocked_days: min(outage.allowance.blocked_days, allowance.blocked_days),

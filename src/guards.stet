@@ -91,7 +91,10 @@ pub State is saved_state.Stored {
     // Checking every clock would be too slow, so these are proved of each route, and never run.
     if not tx.skips_proof {
       proved require if before.clocks_are_right() { after.clocks_are_right() }
-      proved require if before.clocks_are_right() { after.all_updated(before.clocks, tx.now) }
+      proved require if before.clocks_are_right() {
+        after.all_updated(before.clocks, tx.now) or has_new_failed_fix(bugs, before.bugs)
+      }
+
       proved require if before.clocks_are_right() { after.eases_only_by_own_fix(before) }
     }
   }

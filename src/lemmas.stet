@@ -46,6 +46,22 @@ spec fn State.eases_none(self, was: ClockTable) -> Bool {
   }
 }
 
+spec fn State.has_clocks_only_for_tasks(self) -> Bool {
+  every id: Name {
+    every method: Name {
+      @tasks.row(id) is not none or clock_in(@clocks, id, method).status() is :open
+    }
+  }
+}
+
+spec fn State.keeps_clocks_apart_from(self, was: ClockTable, id: Name) -> Bool {
+  every other: Name {
+    every method: Name {
+      other == id or @clocks.row((other, method)) == was.row((other, method))
+    }
+  }
+}
+
 proof fn more_blocks_never_help(before: State, after: State) {
   require identical(after.tasks, before.tasks)
   require every block: Block {

@@ -46,6 +46,9 @@ type Recount {
 
 // Call this once the history has these blocks as lasting from the change `release` until now.
 fn State.recount_clocks(edit self, blocks: [Block], release: Int, now: Moment) {
+  claim if (old self).has_clocks_only_for_tasks() { @clocks_are_right() }
+  claim @eases_none(old @clocks) and @keeps_all_time(old @clocks, now)
+
   var failed = BlockedSteps()
   failed.add(blocks)
   methods = Set.of(blocks.map(block => block.method))
@@ -55,6 +58,17 @@ fn State.recount_clocks(edit self, blocks: [Block], release: Int, now: Moment) {
   ids = Set.of(@tasks.all().keys())
   blocked = @blocked_among(@steps_of(ids))
   for id in ids {
+    invariant @eases_none(old @clocks) and @keeps_all_time(old @clocks, now)
+    invariant every other: Name {
+      every method: Name {
+        if ids.has(other) and not _rest.has(other) {
+          clock_in(@clocks, other, method).status() == @true_status(other, method)
+        } else {
+          @clocks.row((other, method)) == (old @clocks).row((other, method))
+        }
+      }
+    }
+
     @recount_clocks_of(id, edit recount, now)
     task = @known_task(id)
     if @would_ease_a_clock(id, task, blocked)
@@ -65,8 +79,14 @@ fn State.recount_clocks(edit self, blocks: [Block], release: Int, now: Moment) {
 }
 
 fn State.recount_clocks_of(edit self, id: Name, edit recount: Recount, now: Moment) {
+  claim @eases_none(old @clocks) and @keeps_all_time(old @clocks, now)
+  claim @keeps_clocks_apart_from(old @clocks, id)
+
   descriptions = @descriptions_of(id)
   for method in recount.methods {
+    invariant @eases_none(old @clocks) and @keeps_all_time(old @clocks, now)
+    invariant @keeps_clocks_apart_from(old @clocks, id)
+
     is_affected = descriptions.any(description => {
       description.span.until > recount.release
         and recount.failed.close_a_route(description.task, method, with_detours: true)

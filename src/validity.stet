@@ -87,6 +87,20 @@ spec fn State.can_report(self, id: Name, blocks: [Block]) -> Bool {
   }
 }
 
+spec fn State.can_have_failed(self, shipped: Name, blocks: [Block], now: Moment) -> Bool {
+  @bugs.row(shipped) is some(bug)
+    and bug.stage is :shipped(shipment)
+    and now - shipment.at <= 24h * 90
+    and @history.fixes.row(shipped) is some(fix)
+    and every block in blocks { bug.blocks.has(block) and not fix.failed.has(block) }
+}
+
+spec fn has_new_failed_fix(bugs: BugTable, was: BugTable) -> Bool {
+  any id: Name {
+    was.row(id) is none and bugs.row(id)?.failed_fix_of is not none
+  }
+}
+
 // Whether describing the task this way would give it a milder status than its clock has.
 spec fn State.is_milder_with(self, id: Name, task: Task, method: Name) -> Bool {
   status = if task.methods.has(method) { status_given(@bugs, task, method) } else { Status.open }
@@ -146,6 +160,16 @@ spec fn is_reopened(bugs: BugTable, was: BugTable, route: Route, method: Name) -
 spec fn is_no_easier(later: RepairClock, earlier: RepairClock) -> Bool {
   later.status().severity >= earlier.status().severity
     and if earlier.deadline() is some(was_due) { later.deadline() is some(due) and due <= was_due }
+}
+
+spec fn State.keeps_all_time(self, was: ClockTable, now: Moment) -> Bool {
+  every id: Name {
+    every method: Name {
+      (was.row((id, method)) is none or @clocks.row((id, method)) is not none)
+        and clock_in(@clocks, id, method).time_blocked(now)
+          >= clock_in(was, id, method).time_blocked(now)
+    }
+  }
 }
 
 // A clock only stops or gets more time if its status improves, because a shipped fix has reopened
