@@ -14,6 +14,15 @@ Only a fix that ships in a release stops a clock. Closing or merging a report do
 
 The service can't tell whether two reports with the same blocks are one bug. If they're merged, shipping the survivor counts as fixing both, so merge only true duplicates.
 
+## When a fix didn't work
+
+A tester reports a new bug with `failed_fix_of`, the shipped bug's id, and those of its blocks that are still there. The clocks are then *recounted*, as if those blocks had never been lifted. A clock's list of outages shows where its days came from.
+
+- The service can't tell a failed fix from one that worked and broke again. The tester decides, and reports the latter as an ordinary bug.
+- A recount can't be undone.
+- The fix has to have shipped in the last 90 days, and since the service was upgraded to have recounts.
+- Data from before that upgrade keeps every clock's start, deadline and days. Its running outages are listed, and its finished ones aren't. Once a task, a report or a release is saved after the upgrade, an older build won't open the data.
+
 ## Run it
 
     stet build
@@ -48,14 +57,15 @@ Each role can do all that the ones before it can: `newcomer`, `engineer`, `teste
 | `GET /people`, `PUT /people/:name/role` | admin | Lists people, or sets a `role`, even another admin's. Setting one's own gets 403 `outranked` |
 | `PUT /tasks/:id` | lead | Describes a task, as above. A route may be `"only_for":[methods]`, and a task may have `"allowance":{"blocked_days":3,"detour_days":14}`. An edit that would worsen the status of a method that the task already has gets 409 `would_worsen`, which names those methods. `?confirm=true` saves it, and then only a release can undo it |
 | `GET /tasks`, `GET /tasks/:id` | engineer | Lists tasks, or shows one |
-| `POST /bugs` | tester | Reports a bug, as above |
-| `GET /bugs`, `GET /bugs/:id` | engineer | Shows each bug's `stage` and `deadline` |
+| `POST /bugs` | tester | Reports a bug, as above. With `failed_fix_of`, it may also get 404, 409 `already_merged`, `not_shipped` or `too_old`, 400 `not_in_fix` or 409 `already_failed` |
+| `GET /bugs`, `GET /bugs/:id` | engineer | Shows each bug's `stage`, `failed_fix_of` and `deadline` |
 | `POST /bugs/:id/close` | engineer | Takes a `reason`: `fixed`, `wont_fix`, `cannot_reproduce` or `invalid`. `POST /bugs/:id/reopen` undoes it |
 | `POST /bugs/:id/merge` | engineer | Merges it `into` another bug, and returns that one. Unless that already has all of its blocks, anyone but a lead or an admin gets 403 `needs_lead` |
 | `POST /releases/:id/fixes` | lead | Records that a release has shipped fixes for these `bugs` |
 | `GET /overdue`, `GET /clocks` | engineer | Lists overdue or all running clocks, earliest deadline first, each with its `days_blocked` and `best_fix` |
 | `GET /tasks/:id/clocks` | engineer | Shows the task's clock for each method |
 | `GET /tasks/:id/fixes/:method` | engineer | Lists the bugs to fix together for each closed route, best first |
+| `GET /tasks/:id/outages/:method` | engineer | Lists a clock's outages, newest first, each with `started_at`, `ended_at`, `days_blocked` and the `release` that ended it. `ended_at` is null while it runs, and so is `release`, which stays null if a recount ends it at an edit |
 | `GET /healthz` | anyone | Says that the server is up |
 
 A list is in `items`. If its `next` isn't null, pass that as `?from=` for the following page. `?limit=` is 1 to 50. An error has an `error` code and a `message`. A write with an `idempotency-key` header is safe to retry.
@@ -64,21 +74,23 @@ A list is in `items`. If its `next` isn't null, pass that as `?from=` for the fo
 
 **Proved of every request that saves anything,** including any that's added later:
 - Each saved clock has the status that its task and the unshipped bugs give it: blocked exactly when no complete route remains for the method, and open exactly when a main route does.
-- A clock changes only when its status does, at the time of that request, and as "Deadlines and days" says below.
+- Unless the request reports a failed fix, a clock changes only when its status does, at the time of that request, and as "Deadlines and days" says below.
 - A clock stops, or gets a milder status or a later deadline, only if its status improves, and a fix shipped by that request has reopened one of its own task's routes for its own method.
 - The time blocked, as the machine's clock gives it at that request, is never reduced. That clock is trusted, so days can still be lost if it's set back: a fix that's recorded while it's 8 days behind turns 10 blocked days into 2, for good.
 - A step is unblocked only by a shipped fix. A report never loses a block, and a merge's survivor gets them all.
 - Only a lead or an admin adds a block to an existing report, by a merge or in any other way.
 - No task or report is removed, and a merged or shipped report never changes.
 
-The first three hold of a new store, and each request keeps them. The server won't start on a damaged journal, but nothing checks the clocks then, so they don't cover data that another program saved. A "shipped fix" is a report that a lead listed in a release, with whatever was merged into it.
+The first three hold of a new store, and each request keeps them. The server won't start on a damaged journal, but nothing checks the clocks then, so they don't cover data that another program saved. A "shipped fix" is a report that a lead listed in a release, with whatever was merged into it. A recount keeps its statuses right, and no milder, by a check on every call: if the history disagreed with the unfixed bugs, it would get 500 and save nothing.
 
 **Proved of the functions that the requests call:**
 - *Deadlines and days.* A clock starts with the short deadline if the task is blocked, and the long one on a detour. It saves its start and both allowances. Going between the two restarts neither, and a change of status neither loses nor adds blocked time. `days_blocked` is the whole days of that time. As long as the machine's clock goes forward, time is counted exactly while a task is blocked, and a clock is overdue exactly when it's past the long allowance, or blocked and past the short one.
 - *Fixes.* Every closed route has a fix, which lists all the bugs on it and no others. If nothing changes first, shipping those bugs is accepted, reopens the route, and gives the `status_after` that was shown. A fix of over 100 bugs takes several requests, which that leaves out.
 - *The best fix.* There's one exactly when shipping some bugs would improve the status. No set of bugs that would is smaller, or is as small and leaves a better status.
 - *A bug's deadline* is the earliest among the clocks that it keeps running, and is none if there are none.
-- *Reports.* One is accepted exactly when its id is new, and each of its blocks is in some task and has fewer than 100 bugs. It then blocks just what it listed. Any unfixed report can be closed or reopened, which changes just its stage. Closing, reopening and merging leave every clock and blocked step as it was, and a merge's survivor has both reports' blocks and the earlier date. An engineer's or a tester's merge is accepted exactly when it's of two different unfixed reports, and the survivor already has all of the other's blocks.
+- *Reports.* An ordinary one is accepted exactly when its id is new, and each of its blocks is in some task and has fewer than 100 bugs. It then blocks just what it listed. Any unfixed report can be closed or reopened, which changes just its stage. Closing, reopening and merging leave every clock and blocked step as it was, and a merge's survivor has both reports' blocks and the earlier date. An engineer's or a tester's merge is accepted exactly when it's of two different unfixed reports, and the survivor already has all of the other's blocks.
+- *Failed fixes.* Reporting one never stops a clock, moves a deadline later or reduces the time blocked, whatever times the history holds. It's accepted exactly when an ordinary report would be, the named bug shipped at most 90 days ago with each of the blocks, and the history has that fix with none of them marked as failed. Keeping that history is only tested. A refusal changes nothing.
+- *Outages.* Those in a clock's list never overlap, and one is running exactly when the clock is.
 - *Tasks.* A description that's well formed is saved, unless it would ease a clock, be the 501st, or worsen an existing method's status without being confirmed. Given that the saved clocks are right, an edit that isn't confirmed leaves no task with a worse status for a method that it already had. Each method that a description lists has a main route.
 
 All of these take the store's word for what its tables and indexes hold, and say nothing of a request that panics or runs out of time.
@@ -86,9 +98,10 @@ All of these take the store's word for what its tables and indexes hold, and say
 **Checked on every change, which isn't saved otherwise:** only leads describe tasks and record releases, and only testers and leads report bugs. Whoever lowers a role is an admin afterward, so there's always one left. The last five rules of the first list are checked as well as proved.
 
 **Only tested:**
+- That a recount gives the start, deadline and days that the blocks would have given had they never been lifted, and which outages are listed, with their dates, days, releases and pages. src/model.tests compares these with a slow model that lives through everything again.
 - What `/clocks`, `/overdue` and a task's clocks show, with their order and pages, and the order of the fixes after the first. src/model.tests compares these, and every status, deadline and count of days, with a slow model that counts in steps of six hours.
 - That each handler passes on what it was sent, including `confirm`, the JSON and messages, which descriptions are well formed, when a lead's merge is refused, and which refusal comes first.
 - Which names are accepted, logging in, and changing a password, which ends every earlier token.
 - Who may read, and that no reply to a stranger or a newcomer depends on the tasks and bugs.
-- That a request isn't slowed by bugs that are fixed, merged or in other tasks, and doesn't go through the tasks once for each block. A change still reads every unfixed bug in the tasks that it touches.
-- Races, crashes and a bad disk. test/largest.stet runs the built server with 500 tasks of the largest size.
+- That a request isn't slowed by bugs that are fixed, merged or in other tasks, and doesn't go through the tasks once for each block. A change still reads every unfixed bug in the tasks that it touches. A recount and a list of outages are exceptions: they replay the whole history, which is never trimmed, and a recount reads every task's unfixed bugs. With 500 tasks of the largest size, and a thousand reports and releases that each changed every clock, a recount was measured at 2 s, during which other writes wait, and a list at 10 ms. A recount may take up to 30 s.
+- Races, crashes and a bad disk. test/largest.stet runs the built server with 500 tasks of the largest size, and test/long_history.stet recounts 500 small ones after a thousand reports.

@@ -1,4 +1,5 @@
-// Every edit of the State. Each one that can change a task's status updates its clocks too.
+// Every edit of the State, apart from recount.stet's. Each one that can change a task's status
+// updates its clocks and the history too.
 part of state
 
 const max_tasks = 500
