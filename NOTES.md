@@ -1,5 +1,9 @@
 # Notes
 
+## Open questions
+- Should a lead be able to put off a running deadline by raising an allowance? The ticket on allowances gives each running clock the deadline of the new ones, but rule 3 lets only a release move a deadline later, and the ticket doesn't name that rule. So the rule is kept: the edit is saved, and a deadline that it would move later is held where it was. That also means that a mistaken cut can't be undone by another edit.
+- Should a raised allowance count in a recount? It doesn't: a recounted outage still takes the smallest allowances, now among all of its edits. Replaying a raise could give a later deadline than the clock had, against rules 10 and 11.
+
 ## Rules that must always hold
 1. My task counts as blocked exactly when no complete route remains for my way of using the computer, however many bugs it takes together.
 2. If I have no route, the repair gets the short deadline, less the time that I've already been blocked. If I have only a detour, it gets the longer one.
@@ -13,6 +17,8 @@
 10. A fix that didn't work buys no time: once that's reported, I have the days blocked that I'd have had if those blocks had never been lifted, and a deadline no later.
 11. Reporting a failed fix never stops a clock, improves a status, moves a deadline later or reduces the time blocked.
 12. A clock's outages never overlap, and one is running exactly when the clock is.
+13. Once a lead has saved my task, its repair is due no later than the saved allowances would make it. A save from before allowances applied at once has to be repeated.
+14. An edit of the allowances alone changes no status, start, days blocked or list of outages, and no other task's clocks.
 
 ## Other rules
 - A step's name means the same step in every task, so one bug can block many tasks. The same goes for a method's name.
@@ -21,7 +27,7 @@
 - A report's `failed_fix_of` names a bug that shipped at most 90 days ago, and the report lists some or all of that bug's blocks. Each can be listed once for that bug. A block that a report gains by a merge doesn't count as listed, and a survivor keeps its own `failed_fix_of`.
 - Such a report is refused as any other is, and then with 404, `already_merged` or `not_shipped`, then `too_old`, `not_in_fix` and `already_failed`. So a block that no task has any longer gets `unknown_step`.
 - A *recount* takes those blocks to have lasted from the request that shipped the fix. Other reports and releases count from when they were recorded, and earlier recounts stand. Each moment goes by the task's description then, so an outage can end at an edit.
-- Outages that a recount leaves with no open stretch between them become one. For each allowance, it takes the smallest among the task's at its start and those of the outages that it absorbs.
+- Outages that a recount leaves with no open stretch between them become one. For each allowance, a recounted outage takes the smallest that the task had at any time during it, even by an edit that an older build saved. It keeps those until the task is saved again.
 - Changes count in the order that they were saved, even at the same instant. So a release and then an ordinary report make two outages, however close together.
 - Only a release eases a clock, even after a mistaken report or an overlooked route. So a lead has to list an invalid report in a release, and an edit that would improve a status is refused, even if it's confirmed or puts back a dropped route.
 - A new task or a newly listed method needs no confirmation, even a method that an earlier edit dropped. A `confirm` that can't be read as true or false gets 400.
@@ -33,7 +39,10 @@
 - A release that opens only a detour moves the task to the longer deadline, counted from the outage's start.
 - `days_blocked` is the whole days with no route, over all of a clock's outages.
 - The allowances are 7 and 30 days, unless the task sets others.
-- A task's new allowance applies from its next outage. Allowances are 1 to 3,650 days, and the short one has to be shorter.
+- Saving a task, even unchanged, gives its allowances to its running clocks, as if their outages had begun with them. That needs no confirmation, even if it makes a clock overdue.
+- If that would move a deadline later, the deadline is *held*: the clock takes the new allowances, but is due no later than it was until a release improves its status.
+- In older data, a running clock keeps the allowances that it had until its task is saved or it's recounted. An ordinary report or a release doesn't apply the task's.
+- Allowances are 1 to 3,650 days, and the short one has to be shorter.
 - Each of a task's methods needs a main route. A method can't be dropped while its clock runs, and a task is never removed.
 - A bug's deadline is the earliest among the clocks that it keeps running: any that's blocked with the bug on a route, or on a detour with the bug on a main route. Other bugs have none.
 - The best fix is the one with the fewest bugs among those that improve the status. A tie goes to the one that opens a main route. An open task has none.
