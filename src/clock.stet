@@ -168,8 +168,8 @@ pub fn RepairClock.with_status(
   RepairClock { ..self, outage }
 }
 
-// Returns the clock once its outage has absorbed one that had this allowance.
-pub fn RepairClock.absorbing(self, allowance: Allowance) -> RepairClock {
+// Returns the clock with neither of its allowances longer than these.
+pub fn RepairClock.limited_to(self, allowance: Allowance) -> RepairClock {
   claim result.status() == @status() and not result.is_due_after(self)
 
   var outage = @outage else return self

@@ -118,10 +118,6 @@ fn History.described_by(self, id: Name) -> Int {
   number
 }
 
-pub fn History.began_under(self, id: Name, method: Name) -> Set<Int> {
-  @clocks.get((id, method))?.began_under else Set()
-}
-
 // It's none if the clock hasn't changed since the history began.
 pub fn History.first_clock(self, id: Name, method: Name) -> RepairClock? {
   @clocks.get((id, method))?.first

@@ -946,3 +946,32 @@ test "whatever fails while two testers report one failed fix, it's recounted onc
     expect standing(testers[0]).0 == if saved.has(true) { "blocked" } else { "open" }
   })
 }
+
+// ## New allowances
+
+fn allowing(blocked_days: Int, detour_days: Int, task: Task = with_first_routes(2)) -> Task {
+  Task { ..task, allowance: Allowance { blocked_days, detour_days } }
+}
+
+fn sets(blocked_days: Int, detour_days: Int) {
+  expect log_in("lena")
+      .put("/tasks/wifi", json.encode(allowing(blocked_days, detour_days)))
+      .status()
+    == 200
+}
+
+test "a recount applies the allowances that were set during its outage" with scenarios {
+  with_server(() => {
+    story = Story()
+    reports("a", "password/reader")
+    story.go_to(1)
+    ships("r1", "a")
+    story.go_to(2)
+    sets(3, 14)
+    expect story.clock() == ("open", none, none, 1)
+
+    story.go_to(5)
+    expect report_failure("b", "a", "password/reader").status() == 201
+    expect story.clock() == ("blocked", 0, 3, 5) and story.outages() == [(0, none, 5, none)]
+  })
+}

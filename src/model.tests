@@ -168,8 +168,10 @@ fn Model.running(self) -> List<ClockView> {
     .map(((id, method)) => @view(id, method))
 }
 
+fn smallest(a: (Int, Int), b: (Int, Int)) -> (Int, Int) { (min(a.0, b.0), min(a.1, b.1)) }
+
 // In a recount, `absorbed` has the counters as they were at this point before.
-fn Model.pass(edit self, ticks: Int, release: Name? = none, absorbed: Counters = Map()) {
+fn Model.pass(edit self, ticks: Int, release: Name? = none, absorbed: Counters? = none) {
   now = on_tick(@ticks)
   @ticks += ticks
   for id in @tasks.keys() {
@@ -177,9 +179,14 @@ fn Model.pass(edit self, ticks: Int, release: Name? = none, absorbed: Counters =
       status = @status(id, method)
       var counter = @counters.get((id, method)) else Counter {}
       Description { short, extra, .. } = @tasks[id]
-      own = counter.allowances else (short * ticks_in_day, (short + extra) * ticks_in_day)
-      other = absorbed.get((id, method))?.allowances else own
-      counter.allowances = (min(own.0, other.0), min(own.1, other.1))
+      described = (short * ticks_in_day, (short + extra) * ticks_in_day)
+      var own: (Int, Int) = counter.allowances else described
+      if absorbed is some(earlier) {
+        other = earlier.get((id, method))?.allowances else own
+        own = smallest(own, smallest(other, described))
+      }
+
+      counter.allowances = own
       for _ in 0..ticks {
         counter.age += 1
         if status is :blocked {

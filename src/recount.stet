@@ -98,7 +98,6 @@ fn State.recount_clocks_of(edit self, id: Name, edit recount: Recount, now: Mome
     (clock, replayed) =
       (@clock(id, method), @replay(id, method, descriptions, recount.changes, edit blocked))
     @history.record_outages(id, method, clock, replayed.began_under)
-    merged = replayed.with_absorbed_allowances(descriptions, @history.began_under(id, method))
-    @clocks.put((id, method), clock.recounted(merged, now))
+    @clocks.put((id, method), clock.recounted(replayed.with_smallest_allowances(descriptions), now))
   }
 }

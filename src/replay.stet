@@ -110,18 +110,12 @@ pub fn Replay.follow(
   }
 }
 
-// Returns the clock with the smallest allowances of the outages that its running one has absorbed.
-// Those are all that ever began after it did, and each got the allowance of its description.
-pub fn Replay.with_absorbed_allowances(
-  self,
-  descriptions: [Description],
-  began_under: Set<Int>,
-) -> RepairClock {
+// Returns the clock with the smallest allowances that its task has had during the running outage.
+// That takes in those of every outage that it has absorbed, so it's due no later than any of them.
+pub fn Replay.with_smallest_allowances(self, descriptions: [Description]) -> RepairClock {
   var clock = @clock
   for description in descriptions {
-    if description.span.until > @started_by and began_under.has(description.span.from) {
-      clock = clock.absorbing(description.task.allowance)
-    }
+    if description.span.until > @started_by { clock = clock.limited_to(description.task.allowance) }
   }
 
   clock

@@ -441,11 +441,41 @@ fn State.set_allowance(edit self, allowance: Allowance, day: Int) {
   @describe_task("wifi", Task { ..wifi(), allowance }, on_day(day))
 }
 
-test "a recount takes no allowance from a description that no outage began under" {
+test "a recount takes an allowance that was saved while the task seemed open" {
   var state = after_fix_of(["password"])
   state.set_allowance(Allowance { blocked_days: 1, detour_days: 2 }, day: 3)
+  if each(false, true) { state.set_allowance(Allowance {}, day: 3) }
+  state.report_failure("b", "a", ["password"], day: 4)
+  expect state.reader_clock().deadline() == on_day(1)
+}
+
+test "a recount takes no allowance that was replaced before its outage began" {
+  var state = with_wifi()
+  state.set_allowance(Allowance { blocked_days: 1, detour_days: 2 }, day: 0)
+  state.set_allowance(Allowance {}, day: 0)
+  state.report("a", ["password"])
+  state.ship("r1", ["a"], on_day(2))
   state.report_failure("b", "a", ["password"], day: 4)
   expect state.reader_clock().deadline() == on_day(7)
+}
+
+// "a" blocks the password on day 0. On day 1, an older build saves allowances of 3 and 14, and
+// leaves the clock alone. It may be one that kept no history.
+fn with_unapplied_allowance() -> State {
+  var state = with_wifi()
+  state.report("a", ["password"])
+  allowance = Allowance { blocked_days: 3, detour_days: 14 }
+  state.history.record_edit("wifi", wifi(), on_day(1))
+  state.tasks.put("wifi", Task { ..wifi(), allowance })
+  if each(false, true) { state.history = History() }
+  state
+}
+
+test "a recount takes an allowance that an older build saved" {
+  var state = with_unapplied_allowance()
+  state.ship("r1", ["a"], on_day(2))
+  state.report_failure("b", "a", ["password"], day: 4)
+  expect state.reader_standing(4) == (on_day(0), on_day(3), 4)
 }
 
 test "an absorbed outage's smaller allowance lasts through the next recount" {
