@@ -41,13 +41,9 @@ pub History is store.Tables { may edit }
 
 data Replaced { task: Task? }
 
-data ClockPast {
-  first: RepairClock,  // This is the clock as it was when the history began.
-
-  // The descriptions under which an outage has ever begun, each by the change that saved it. They
-  // give the allowances of outages that a recount has absorbed, which a replay no longer finds.
-  began_under: Set<Int> = Set(),
-}
+// `first` is the clock as it was when the history began.
+data ClockPast { first: RepairClock }
+ClockPast is store.Row { removed = ["began_under"] }
 
 pub fn History.new() -> History { History {} }
 
@@ -93,29 +89,9 @@ pub fn History.record_failed_fix(edit self, shipped: Name, blocks: [Block]) {
   }
 }
 
-// Call this with a clock whose status is about to change.
+// Call this with a clock that's about to change.
 pub fn History.record_clock(edit self, id: Name, method: Name, clock: RepairClock) {
-  began_under: List<Int> = if clock.status() is :open { [@described_by(id)] } else { [] }
-  @record_outages(id, method, clock, began_under)
-}
-
-// Call this with a clock that's about to change, and the descriptions that its outages begin under.
-pub fn History.record_outages(
-  edit self,
-  id: Name,
-  method: Name,
-  clock: RepairClock,
-  began_under: [Int],
-) {
-  saved = @clocks.get((id, method))
-  var past = saved else ClockPast { first: clock }
-  past.began_under.extend(began_under)
-  if saved != past { @clocks.put((id, method), past) }
-}
-
-fn History.described_by(self, id: Name) -> Int {
-  (_, number) = @past_tasks.all().under(id).reversed().limit(1).keys().first() else return 0
-  number
+  if not @clocks.has((id, method)) { @clocks.insert((id, method), ClockPast { first: clock }) }
 }
 
 // It's none if the clock hasn't changed since the history began.

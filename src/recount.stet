@@ -97,7 +97,7 @@ fn State.recount_clocks_of(edit self, id: Name, edit recount: Recount, now: Mome
     edit blocked = recount.blocked.get_or_insert(method, BlockedSpans())
     (clock, replayed) =
       (@clock(id, method), @replay(id, method, descriptions, recount.changes, edit blocked))
-    @history.record_outages(id, method, clock, replayed.began_under)
+    @history.record_clock(id, method, clock)
     @clocks.put((id, method), clock.recounted(replayed.with_smallest_allowances(descriptions), now))
   }
 }

@@ -64,8 +64,7 @@ pub data EndedOutage { span: Span, started_at: Moment, days_blocked: Int }
 pub data Replay {
   clock: RepairClock,
   ended: List<EndedOutage> = [],
-  started_by: Int = 0,          // This is the change that began the latest outage.
-  began_under: List<Int> = [],  // These saved the descriptions that outages began under.
+  started_by: Int = 0,  // This is the change that began the latest outage.
 }
 
 // Takes the clock through each change that was made while the task had this description.
@@ -96,10 +95,7 @@ pub fn Replay.follow(
     number = description.span.from + at
     now = changes[number - 1].at
     match @clock.started_at() {
-      none => {
-        @started_by = number
-        @began_under.push_unique(description.span.from)
-      }
+      none => @started_by = number
       some(started_at) => if status is :open {
         span = Span { from: @started_by, until: number }
         @ended.push(EndedOutage { span, started_at, days_blocked: @clock.days_in_outage(now) })
