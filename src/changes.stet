@@ -6,8 +6,8 @@ const max_tasks = 500
 const max_bugs_on_step = 100
 const max_days_to_recount = 90
 
-// Adds a task, or replaces its description. Only a release can undo an edit that worsens a status,
-// so that has to be confirmed.
+// Adds a task, or replaces its description, and gives its allowances to its running clocks. Only a
+// release can undo an edit that worsens a status, so that has to be confirmed.
 pub fn State.describe_task(
   edit self,
   id: Name,
@@ -64,7 +64,19 @@ pub fn State.describe_task(
   replaced = @tasks.get(id)
   if replaced != task { @history.record_edit(id, replaced, now) }
   @tasks.put(id, task)
+  @apply_allowance(id, task)
   @update_clocks_of(id, blocked, now)
+}
+
+fn State.apply_allowance(edit self, id: Name, task: Task) {
+  for method in task.methods {
+    clock = @clock(id, method)
+    edited = clock.with_allowance(task.allowance)
+    if edited != clock {
+      @history.record_clock(id, method, clock)
+      @clocks.put((id, method), edited)
+    }
+  }
 }
 
 fn State.would_ease_a_clock(self, id: Name, task: Task, blocked: BlockedSteps) -> Bool {

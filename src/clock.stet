@@ -7,12 +7,13 @@ const day = 24h
 type Elapsed = Duration where it >= 0s
 
 // An unbroken stretch of time with no main route. It may go back and forth between a detour and
-// being blocked, and it keeps the allowance that it began with.
+// being blocked, and it keeps its allowance until the task is saved or the clock is recounted.
 data Outage {
   started_at: Moment,
   allowance: Allowance,
   blocked_since: Moment? = none,  // It's none while there's a detour.
   blocked_earlier: Elapsed = 0s,
+  held_deadline: Moment? = none,  // This is the one that a raised allowance would have put off.
 }
 
 // It runs while there's an outage.
@@ -26,6 +27,12 @@ fn Outage.time_blocked(self, now: Moment) -> Elapsed {
 
   // If the machine's clock has been set back, that mustn't take away what was already counted.
   @blocked_earlier + max(now - since, 0s)
+}
+
+fn Outage.end_of_allowance(self) -> Moment {
+  long = @started_at + day * @allowance.detour_days
+  since = @blocked_since else return long
+  min(long, since + (day * @allowance.blocked_days - @blocked_earlier))
 }
 
 pub fn RepairClock.status(self) -> Status {
@@ -81,9 +88,8 @@ pub fn RepairClock.deadline(self) -> Moment? {
   claim (result is none) == (@status() is :open)
 
   outage = try @outage
-  long = outage.started_at + day * outage.allowance.detour_days
-  since = outage.blocked_since else return long
-  min(long, since + (day * outage.allowance.blocked_days - outage.blocked_earlier))
+  held = outage.held_deadline else return outage.end_of_allowance()
+  min(held, outage.end_of_allowance())
 }
 
 pub fn RepairClock.is_overdue(self, now: Moment) -> Bool {
@@ -165,6 +171,21 @@ pub fn RepairClock.with_status(
   var outage = @outage else Outage { started_at: now, allowance }
   outage.blocked_earlier = outage.time_blocked(now)
   outage.blocked_since = if status is :blocked { now } else { none }
+  if status is :detour { outage.held_deadline = none }
+  RepairClock { ..self, outage }
+}
+
+// Returns the clock as if its outage had begun with `allowance`. But only a release may put off a
+// repair, so if that would move the deadline later, it's held until the status improves.
+pub fn RepairClock.with_allowance(self, allowance: Allowance) -> RepairClock {
+  var outage = @outage else return self
+  outage.allowance = allowance
+  outage.held_deadline = if @deadline() is some(due) and due < outage.end_of_allowance() {
+    due
+  } else {
+    none
+  }
+
   RepairClock { ..self, outage }
 }
 

@@ -44,3 +44,29 @@ test "setting the machine's clock back takes away no days that were saved" {
   clock = clock_after([(10, :blocked), (14, :detour), (15, :blocked), (2, :open)])
   expect clock.days_blocked(on_day(2)) == 4
 }
+
+const raised = Allowance { blocked_days: 14, detour_days: 60 }
+
+test "a raised allowance puts off a deadline only once a route reopens" {
+  held = clock_after([(0, :blocked)]).with_allowance(raised)
+  expect held.deadline() == on_day(7) and held.is_overdue(on_day(8))
+  expect held.with_allowance(raised) == held
+
+  on_detour = held.with_status(:detour, raised, on_day(2))
+  expect on_detour.deadline() == on_day(60)
+  expect on_detour.with_status(:blocked, raised, on_day(5)).deadline() == on_day(17)
+}
+
+test "losing the detour gives a raised short allowance, as far as the held deadline" {
+  held = clock_after([(0, :detour)]).with_allowance(raised)
+  expect held.deadline() == on_day(30)
+  expect held.with_status(:blocked, raised, on_day(5)).deadline() == on_day(19)
+  expect held.with_status(:blocked, raised, on_day(25)).deadline() == on_day(30)
+}
+
+test "another edit can't undo a cut, and can cut further" {
+  cut = clock_after([(0, :blocked)]).with_allowance(Allowance { blocked_days: 3, detour_days: 60 })
+  restored = cut.with_allowance(Allowance {})
+  expect cut.deadline() == on_day(3) and restored.deadline() == on_day(3)
+  expect restored.with_allowance(Allowance { blocked_days: 2 }).deadline() == on_day(2)
+}

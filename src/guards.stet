@@ -13,7 +13,7 @@ pub State is saved_state.Stored {
     kept_tasks = tx.keeps_rule("a task is never removed", tasks_stay)
     proved require kept_tasks
 
-    // A proof can't see that `tx` has the role that a route's caller needed. So the next three
+    // A proof can't see that `tx` has the role that a route's caller needed. So the next four
     // rules are only checked.
     is_lead = tx.role >= Role.lead.rank
     tx.guard_rule(
@@ -32,6 +32,12 @@ pub State is saved_state.Stored {
       (_, earlier, later) => is_shipped(earlier) or not is_shipped(later),
     )
     tx.guard_rule("only a lead records a release", none_shipped or is_lead)
+
+    // Saving a task again can move its deadlines, and yet leave its row as it was.
+    tx.guard_rule(
+      "only a lead or a report changes a clock",
+      is_lead or not none_reported or clocks.all_changes(before.clocks, (_, _, _) => false),
+    )
 
     blocks_stay = bugs.all_changes(
       before.bugs,

@@ -28,6 +28,7 @@ type Description { ways: List<Way>, only_for: Method?, short: Days, extra: Days 
 // flaws to list, or all of them. The Bool says whether an edit is confirmed.
 type Action =
   | describe(TaskId, [Step; 2], Description, Bool)
+  | set_allowances(TaskId, Days, Days)
   | report(Flaw, Flaw)
   | close(u8)
   | reopen(u8)
@@ -37,11 +38,12 @@ type Action =
   | pass(Ticks)
 
 // These count ticks. `age` and `blocked` are for the current outage, and so are the short and long
-// `allowances`.
+// `allowances`. `promised` is the deadline before the last edit, until a release helps.
 type Counter {
   age: Int = 0,
   blocked: Int = 0,
   allowances: (Int, Int)? = none,
+  promised: Moment? = none,
   ever_blocked: Int = 0,
 }
 
@@ -77,6 +79,10 @@ fn Description.methods(self) -> List<Method> {
   Method.all.filter(method => (@only_for else method) == method)
 }
 
+fn Description.allowances(self) -> (Int, Int) {
+  (@short * ticks_in_day, (@short + @extra) * ticks_in_day)
+}
+
 fn Model.ways(self, id: TaskId, method: Method) -> List<Way> {
   if not @tasks[id].methods().has(method) { return [] }
   @tasks[id].ways.filter(way => (way.only_for else method) == method)
@@ -105,12 +111,14 @@ fn Model.deadline(self, id: TaskId, method: Method) -> Moment? {
   (short, long) = try counter.allowances
   var left = long - counter.age
   if @status(id, method) is :blocked { left = min(left, short - counter.blocked) }
-  on_tick(@ticks + left)
+  due = on_tick(@ticks + left)
+  min(due, counter.promised else due)
 }
 
 fn Model.is_overdue(self, id: TaskId, method: Method) -> Bool {
   counter = @counters[(id, method)]
   (short, long) = counter.allowances else return false
+  if counter.promised is some(due) and on_tick(@ticks) > due { return true }
   counter.age > long or (@status(id, method) is :blocked and counter.blocked > short)
 }
 
@@ -178,8 +186,7 @@ fn Model.pass(edit self, ticks: Int, release: Name? = none, absorbed: Counters? 
     for method in Method.all {
       status = @status(id, method)
       var counter = @counters.get((id, method)) else Counter {}
-      Description { short, extra, .. } = @tasks[id]
-      described = (short * ticks_in_day, (short + extra) * ticks_in_day)
+      described = @tasks[id].allowances()
       var own: (Int, Int) = counter.allowances else described
       if absorbed is some(earlier) {
         other = earlier.get((id, method))?.allowances else own
@@ -283,6 +290,12 @@ fn describe(
     expect state.describe_task(id.name, task, now) fails error.Error { code: "would_worsen", .. }
   } else {
     state.describe_task(id.name, task, now, is_confirmed)
+    for method in Method.all {
+      edit counter = edited.counters.get((id, method)) else continue
+      counter.promised = model.deadline(id, method)
+      if counter.promised is not none { counter.allowances = description.allowances() }
+    }
+
     model = edited
   }
 }
@@ -342,6 +355,13 @@ fn fail_fix(edit model: Model, edit state: State, which: Size, only: u8?) {
 fn ship(edit model: Model, edit state: State, bugs: [Name]) {
   (frame, release) = (model.frames.size, Name("r{model.frames.size}"))
   state.ship(release, bugs, on_tick(model.ticks))
+  fixed = bugs.map(bug => "{bug}")
+  for (id, method) in model.counters.keys() {
+    if model.status(id, method, fixed) != model.status(id, method) {
+      model.counters[(id, method)].promised = none
+    }
+  }
+
   for bug in bugs {
     flaws = model.unfixed.swap_remove(bug) else continue
     model.shipped.push(Shipped { bug, flaws, frame, tick: model.ticks })
@@ -370,6 +390,10 @@ fn act(edit model: Model, edit state: State, action: Action) {
       var ways: List<Way> = [Way { steps, is_detour: false, only_for: none }]
       ways.extend(description.ways.first_items(3))
       describe(edit model, edit state, id, Description { ..description, ways }, is_confirmed)
+    }
+    :set_allowances(id, short, extra) => {
+      description = model.tasks.get(id) else return
+      describe(edit model, edit state, id, Description { ..description, short, extra })
     }
     :report(first, second) => report(edit model, edit state, [first, second])
     :close(choice) => state.close_bug(model.pick(choice) else return, :invalid)
@@ -489,6 +513,27 @@ test "they agree after many outages, and fixes that fail again and again" (
 
     for choice in failures { actions.extend([:fail_fix(choice, none), :pass(1)]) }
     actions.push(:ship(0, [1]))
+  }
+
+  play(actions)
+}
+
+// Here, one outage goes back and forth between a detour and being blocked, with an edit each time.
+test "they agree as allowances go up and down during an outage" (
+  rounds: [([(Days, Days); 2], Ticks, u8?); 4],
+) {
+  (menu, settings) =
+    (Flaw { step: :menu, method: :reader }, Flaw { step: :settings, method: :reader })
+  var actions: List<Action> = [:report(menu, menu)]
+  for ([on_detour, blocked], ticks, failure) in rounds {
+    actions.extend([:set_allowances(:wifi, on_detour.0, on_detour.1), :report(settings, settings)])
+    actions.extend([
+      :pass(ticks),
+      :set_allowances(:wifi, blocked.0, blocked.1),
+      :ship(1, []),
+      :pass(1),
+    ])
+    if failure is some(choice) { actions.push(:fail_fix(choice, none)) }
   }
 
   play(actions)

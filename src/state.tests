@@ -178,7 +178,7 @@ test "a lead can't describe a running clock away" {
   ) fails error.Error { code: "clock_running", .. }
 }
 
-test "a new allowance doesn't move a running clock's deadline" {
+test "a raised allowance doesn't move a running clock's deadline" {
   var state = blocked_by_two_bugs()
   allowance = Allowance { blocked_days: 90, detour_days: 365 }
   state.describe_task("wifi", Task { ..wifi(), allowance }, on_day(1))
@@ -469,6 +469,33 @@ fn with_unapplied_allowance() -> State {
   state.tasks.put("wifi", Task { ..wifi(), allowance })
   if each(false, true) { state.history = History() }
   state
+}
+
+test "an allowance that an older build saved applies once the task is saved again" {
+  var state = with_unapplied_allowance()
+  state.report("x", ["password"], day: 2)
+  state.ship("r1", ["x"], on_day(2))
+  state.describe_task("vpn", state.known_task("wifi"), on_day(2))
+  expect state.reader_standing(2) == (on_day(0), on_day(7), 2)
+
+  state.describe_task("wifi", state.known_task("wifi"), on_day(2))
+  expect state.reader_standing(2) == (on_day(0), on_day(3), 2)
+  expect state.reader_outages(2) == [(on_day(0), none, 2)]
+}
+
+test "only a lead saves a task again" {
+  expect broken_rule(with_unapplied_allowance(), :tester, state => {
+    state.describe_task("wifi", state.known_task("wifi"), on_day(3))
+  }) == "only a lead or a report changes a clock"
+}
+
+test "a failed fix doesn't free a deadline that was held" {
+  var state = blocked_by_two_bugs()
+  state.set_allowance(Allowance { blocked_days: 14, detour_days: 60 }, day: 1)
+  state.ship("r1", ["b"], on_day(2))
+  expect state.reader_clock().deadline() == on_day(60)
+  state.report_failure("c", "b", ["settings"], day: 4)
+  expect state.reader_standing(4) == (on_day(0), on_day(7), 4)
 }
 
 test "a recount takes an allowance that an older build saved" {
