@@ -975,3 +975,140 @@ test "a recount applies the allowances that were set during its outage" with sce
     expect story.clock() == ("blocked", 0, 3, 5) and story.outages() == [(0, none, 5, none)]
   })
 }
+
+fn Story.deadline_of(self, bug: Str) -> Int? { @day_at(look_up("/bugs/{bug}"), "deadline") }
+
+// Each clock in /clocks or /overdue, as in "wifi/reader", and the day that it's due.
+fn Story.listed(self, path: Str) -> List<(Text, Int?)> {
+  reply = look_up(path)
+  List.filled_by(reply.int_at("items.size"), i => {
+    (task, method) = (reply.text_at("items.{i}.task"), reply.text_at("items.{i}.method"))
+    ("{task}/{method}", @day_at(reply, "items.{i}.deadline"))
+  })
+}
+
+test "a cut allowance moves a blocked task's deadline, and its bug's" with scenarios {
+  with_server(() => {
+    story = Story()
+    reports("a", "password/reader")
+    story.go_to(1)
+    sets(3, 14)
+    expect story.clock() == ("blocked", 0, 3, 1) and story.deadline_of("a") == 3
+    expect story.clock(method: "voice") == ("open", none, none, 0)
+    story.go_to(4)
+    expect story.listed("/overdue") == [("wifi/reader", 3)]
+  })
+}
+
+test "a cut allowance can make a task overdue at once, and outlasts a restart" with scenarios {
+  with_server(() => {
+    story = Story()
+    reports("a", "menu/reader")
+    story.go_to(11)
+    reports("v", "password/voice")
+    story.go_to(12)
+    sets(2, 10)
+    if each(false, true) {
+      power_loss()
+      start([])
+    }
+
+    expect story.clock() == ("detour", 0, 10, 0) and story.outages() == [(0, none, 0, none)]
+    expect story.clock(method: "voice") == ("blocked", 11, 13, 1)
+    expect story.listed("/overdue") == [("wifi/reader", 10)]
+  })
+}
+
+test "a new allowance goes on applying as the detour comes and goes" with scenarios {
+  with_server(() => {
+    story = Story()
+    reports("a", "menu/reader")
+    reports("s", "settings/reader")
+    story.go_to(2)
+    ships("r1", "s")
+    story.go_to(3)
+    sets(4, 30)
+    expect story.clock() == ("detour", 0, 30, 2)
+    story.go_to(5)
+    reports("t", "settings/reader")
+    expect story.clock() == ("blocked", 0, 7, 2)
+    story.go_to(6)
+    ships("r2", "t")
+    expect story.clock() == ("detour", 0, 30, 3)
+  })
+}
+
+test "a new allowance reorders the clocks, and leaves another task's alone" with scenarios {
+  with_server(() => {
+    story = Story()
+    describes("vpn", allowing(5, 20, with_one_step("password", ["reader"])))
+    reports("a", "password/reader")
+    expect story.listed("/clocks") == [("vpn/reader", 5), ("wifi/reader", 7)]
+    expect story.deadline_of("a") == 5
+    story.go_to(1)
+    sets(2, 10)
+    expect story.listed("/clocks") == [("wifi/reader", 2), ("vpn/reader", 5)]
+    expect story.deadline_of("a") == 2
+  })
+}
+
+test "an edit's allowances don't apply until it's accepted" with scenarios {
+  with_server(() => {
+    story = Story()
+    reports("a", "menu/reader")
+    story.go_to(4)
+    cut = json.encode(allowing(2, 10, with_first_routes(1)))
+    expect log_in("tess").put("/tasks/wifi", cut).status() == 403
+    expect refusal(log_in("lena").put("/tasks/wifi", cut)) == (409, "would_worsen")
+    expect story.clock() == ("detour", 0, 30, 0)
+    expect log_in("lena").put("/tasks/wifi?confirm=true", cut).status() == 200
+    expect story.clock() == ("blocked", 0, 6, 0)
+  })
+}
+
+test "a description with no allowance gives running clocks 7 and 30 days" with scenarios {
+  with_server(() => {
+    story = Story()
+    sets(14, 60)
+    reports("a", "menu/reader")
+    expect story.clock() == ("detour", 0, 60, 0)
+    story.go_to(1)
+    body = json.encode(with_first_routes(2))
+      .replace(`,"allowance":{"blocked_days":7,"detour_days":30}`, "")
+    expect not body.contains("allowance")
+    expect log_in("lena").put("/tasks/wifi", body).status() == 200
+    expect story.clock() == ("detour", 0, 30, 0)
+  })
+}
+
+test "a raised allowance is saved, and an overdue task stays so until a release" with scenarios {
+  with_server(() => {
+    story = Story()
+    reports("a", "menu/reader")
+    reports("s", "settings/reader")
+    story.go_to(8)
+    sets(14, 60)
+    power_loss()
+    start([])
+    expect look_up("/tasks/wifi").int_at("allowance.blocked_days") == 14
+    expect story.listed("/overdue") == [("wifi/reader", 7)]
+    ships("r1", "s")
+    expect story.clock() == ("detour", 0, 60, 8)
+  })
+}
+
+test "whatever fails while two leads cut and raise an allowance at once, a saved cut holds"
+    with scenarios {
+  with_server(() => {
+    story = Story()
+    reports("a", "password/reader")
+    (leads, edits) = ([log_in("lena"), log_in("ada")], [allowing(3, 14), allowing(14, 60)])
+    replies =
+      simulate(() => tasks.map_index(2, i => leads[i].put("/tasks/wifi", json.encode(edits[i]))))
+
+    due = story.day_at(leads[0].get("/clocks"), "items.0.deadline")
+    if replies[0].end is :status(200) { expect due == 3 }
+    saved = leads[0].get("/tasks/wifi").int_at("allowance.blocked_days")
+    if saved == 14 { expect due == 3 or due == 7 } else { expect due == saved }
+  })
+}
