@@ -24,7 +24,7 @@ fn names(kind: Str, count: Size, number: fn(Int) -> Int) -> List<Text> {
 data Route is json.Json { name: Text, steps: List<Text>, detour: Bool, only_for: List<Text> }
 data Block is json.Json { step: Text, method: Text }
 
-fn describe_tasks(api: web.Client) {
+fn describe_tasks(api: web.Client, count: Int, blocked_days: Int) {
   methods = names("method", method_count, i => i)
   routes = List.filled_by(route_count, route => Route {
     name: long_name("route", route),
@@ -37,8 +37,9 @@ fn describe_tasks(api: web.Client) {
     .put("title", "t".repeat(400))
     .put("methods", methods)
     .put("routes", routes)
+    .object("allowance", json.object().put("blocked_days", blocked_days))
     .finish()
-  for number in 0..task_count {
+  for number in 0..count {
     _ = call(api, "PUT", "/tasks/{long_name("task", number)}", task)
   }
 }
@@ -73,10 +74,14 @@ fn read_fifty(api: web.Client, list: Str) {
   }
 }
 
+fn first_deadline(api: web.Client) -> Moment {
+  call(api, "GET", "/clocks?limit=1").at("items").item(0).at("deadline").decode<Moment>()
+}
+
 fn main() {
   var server = start()
   api = log_in()
-  describe_tasks(api)
+  describe_tasks(api, task_count, blocked_days: 7)
   report_bugs(api)
 
   _ = exec.stop(server, :kill, 0s)
@@ -89,6 +94,14 @@ fn main() {
   expect_items(api, "/tasks/{task}/clocks", method_count)
   expect_items(api, "/tasks/{task}/fixes/{long_name("method", 0)}", route_count)
   read_fifty(api, "bugs")
+
+  due = first_deadline(api)
+  for blocked_days in [1, 20] {
+    describe_tasks(api, 10, blocked_days)
+    if first_deadline(api) != due - 24h * 6 {
+      panic("the first deadline isn't the cut allowance's")
+    }
+  }
 
   (duplicate, survivor) = (long_name("bug", 0), long_name("bug", bugs_in_layer))
   _ = call(api, "POST", "/bugs/{duplicate}/merge", json.object().put("into", survivor).finish())
