@@ -36,8 +36,30 @@ pub fn State.describe_task(
     @tasks.row(id) == task and @tasks.differs_only_at(old @tasks, id)
   }
 
-  claim if succeeds and (old self).clocks_are_right() { @all_updated(old @clocks, now) }
+  claim if succeeds and (old self).clocks_are_right() {
+    @clocks_are_right() and @is_after_saving(old @clocks, id, now)
+  }
+
   claim if succeeds and (old self).clocks_are_right() { @eases_none(old @clocks) }
+  claim if succeeds { @keeps_all_time(old @clocks, now) }
+  claim if fails { identical(self, old self) }
+
+  // No repair is due later than the saved allowances would make it.
+  claim if succeeds and (old self).clocks_are_right() {
+    every method: Name {
+      clock = clock_in(@clocks, id, method)
+      is_no_later(clock.deadline(), clock.deadline_under(task.allowance))
+    }
+  }
+
+  // An edit of the allowances alone changes no status, start or days blocked.
+  claim if (old self).clocks_are_right()
+      and (old @tasks).row(id) is some(saved)
+      and task == (Task { ..saved, allowance: task.allowance }) {
+    every method: Name {
+      clock_in(@clocks, id, method).has_same_past(clock_in(old @clocks, id, method))
+    }
+  }
 
   task.validate()
   if not @tasks.has(id) and @tasks.size() >= max_tasks {
@@ -69,7 +91,11 @@ pub fn State.describe_task(
 }
 
 fn State.apply_allowance(edit self, id: Name, task: Task) {
-  for method in task.methods {
+  claim @has_applied(old @clocks, id, task.methods, task.allowance)
+
+  for at, method in task.methods {
+    invariant @has_applied(old @clocks, id, task.methods[..at], task.allowance)
+
     clock = @clock(id, method)
     edited = clock.with_allowance(task.allowance)
     if edited != clock {

@@ -84,6 +84,24 @@ pub proof fn days_blocked_never_go_down(
   claim clock.with_status(status, allowance, now).days_blocked(then) >= clock.days_blocked(now)
 }
 
+// The deadline that it would have if its outage had had this allowance all along.
+pub spec fn RepairClock.deadline_under(self, allowance: Allowance) -> Moment? {
+  outage = try @outage
+  long = outage.started_at + 24h * allowance.detour_days
+  if outage.blocked_since is some(since) {
+    min(long, since + (24h * allowance.blocked_days - outage.blocked_earlier))
+  } else {
+    long
+  }
+}
+
+pub spec fn RepairClock.has_same_past(self, other: RepairClock) -> Bool {
+  @status() == other.status() and @started_at() == other.started_at() and every now: Moment {
+    @time_blocked(now) == other.time_blocked(now)
+      and @days_in_outage(now) == other.days_in_outage(now)
+  }
+}
+
 pub fn RepairClock.deadline(self) -> Moment? {
   claim (result is none) == (@status() is :open)
 
@@ -93,11 +111,13 @@ pub fn RepairClock.deadline(self) -> Moment? {
 }
 
 pub fn RepairClock.is_overdue(self, now: Moment) -> Bool {
-  // A task is overdue once its outage has used up either allowance.
+  // A task is overdue once its outage has used up either allowance, or passed a deadline that's
+  // held.
   claim if now >= Moment.epoch() {
     if @outage is some(outage) and now >= (outage.blocked_since else now) {
       result
         == (now - outage.started_at > 24h * outage.allowance.detour_days
+          or (outage.held_deadline is some(held) and now > held)
           or (@status() is :blocked
             and outage.time_blocked(now) > 24h * outage.allowance.blocked_days))
     }
@@ -127,20 +147,26 @@ pub fn RepairClock.with_status(
 
   // An outage begins now, with all of both allowances, whichever of them applies first.
   claim if @status() is :open and result.outage is some(outage) {
-    outage.started_at == now and outage.allowance == allowance and outage.blocked_earlier == 0s
+    outage.started_at == now
+      and outage.allowance == allowance
+      and outage.blocked_earlier == 0s
+      and outage.held_deadline is none
   }
 
   claim if status is :blocked and @status() is not :blocked { result.outage?.blocked_since == now }
 
-  // Losing the detour leaves what's left of the short allowance, unless the long one ends sooner.
+  // Losing the detour leaves what's left of the short allowance, unless it was due sooner.
   claim if @outage is some(outage) and @status() is :detour and status is :blocked {
+    long = outage.started_at + 24h * outage.allowance.detour_days
     result.deadline() == min(
-      outage.started_at + 24h * outage.allowance.detour_days,
+      min(long, outage.held_deadline else long),
       now + (24h * outage.allowance.blocked_days - outage.time_blocked(now)),
     )
   }
 
-  claim if @outage is some(outage) and status is :detour {
+  claim if @outage is some(outage)
+      and status is :detour
+      and (@status() is :blocked or outage.held_deadline is none) {
     result.deadline() == outage.started_at + 24h * outage.allowance.detour_days
   }
 
@@ -148,6 +174,8 @@ pub fn RepairClock.with_status(
   claim if @outage is some(earlier) and result.outage is some(later) {
     later.started_at == earlier.started_at
       and later.allowance == earlier.allowance
+      and later.held_deadline
+        == (if status.severity < @status().severity { none } else { earlier.held_deadline })
       and later.time_blocked(now) == earlier.time_blocked(now)
   }
 
@@ -178,6 +206,17 @@ pub fn RepairClock.with_status(
 // Returns the clock as if its outage had begun with `allowance`. But only a release may put off a
 // repair, so if that would move the deadline later, it's held until the status improves.
 pub fn RepairClock.with_allowance(self, allowance: Allowance) -> RepairClock {
+  claim result.has_same_past(self)
+  claim if @status() is :open { result == self } else { result.outage?.allowance == allowance }
+  claim if @deadline() is some(was_due) {
+    @deadline_under(allowance) is some(due) and result.deadline() == min(was_due, due)
+  }
+
+  // Nothing else is held, so later changes of status go by the new allowance.
+  claim if result.outage?.held_deadline is some(held) {
+    @deadline() == held and @deadline_under(allowance) is some(due) and held < due
+  }
+
   var outage = @outage else return self
   outage.allowance = allowance
   outage.held_deadline = if @deadline() is some(due) and due < outage.end_of_allowance() {

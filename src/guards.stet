@@ -98,7 +98,10 @@ pub State is saved_state.Stored {
     if not tx.skips_proof {
       proved require if before.clocks_are_right() { after.clocks_are_right() }
       proved require if before.clocks_are_right() {
-        after.all_updated(before.clocks, tx.now) or has_new_failed_fix(bugs, before.bugs)
+        after.all_updated(before.clocks, tx.now)
+          or has_new_failed_fix(bugs, before.bugs)
+          or (identical(bugs, before.bugs)
+            and any id: Name { after.is_after_saving(before.clocks, id, tx.now) })
       }
 
       proved require if before.clocks_are_right() { after.eases_only_by_own_fix(before) }

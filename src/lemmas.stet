@@ -62,6 +62,24 @@ spec fn State.keeps_clocks_apart_from(self, was: ClockTable, id: Name) -> Bool {
   }
 }
 
+spec fn State.has_applied(
+  self,
+  was: ClockTable,
+  id: Name,
+  methods: [Name],
+  allowance: Allowance,
+) -> Bool {
+  every other: Name {
+    every method: Name {
+      if other == id and methods.has(method) and was.row((other, method)) is some(clock) {
+        @clocks.row((other, method)) == clock.with_allowance(allowance)
+      } else {
+        @clocks.row((other, method)) == was.row((other, method))
+      }
+    }
+  }
+}
+
 proof fn more_blocks_never_help(before: State, after: State) {
   require identical(after.tasks, before.tasks)
   require every block: Block {

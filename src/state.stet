@@ -10,7 +10,7 @@ import ./bugs {
   Block, BlockedSteps, Blocks, Bug, Closure, distinct_blocks, Merger, Reason, Shipment, Stage,
 }
 import ./clock { RepairClock }
-import ./essential { Route, Status, Task }
+import ./essential { Allowance, Route, Status, Task }
 import ./fixes { Blocker, Fix, fixes_for, reopens, status_once_fixed }
 import ./history { Change, History, ShippedFix }
 import ./names { Name, Title }

@@ -74,6 +74,23 @@ spec fn State.all_updated(self, was: ClockTable, now: Moment) -> Bool {
   }
 }
 
+// Whether the clocks are what saving this task at `now` should make of those in `was`. Its own get
+// its allowance and then their status, and the rest are left alone.
+spec fn State.is_after_saving(self, was: ClockTable, id: Name, now: Moment) -> Bool {
+  @tasks.row(id) is some(task) and every other: Name {
+    every method: Name {
+      if other == id {
+        clock_in(@clocks, id, method)
+          == clock_in(was, id, method)
+            .with_allowance(task.allowance)
+            .with_status(@true_status(id, method), task.allowance, now)
+      } else {
+        @clocks.row((other, method)) == was.row((other, method))
+      }
+    }
+  }
+}
+
 spec fn State.has_route_through(self, id: Name, block: Block) -> Bool {
   @tasks.row(id) is some(task)
     and task.methods.has(block.method)
