@@ -14,12 +14,21 @@ Only a fix that ships in a release stops a clock. Closing or merging a report do
 
 The service can't tell whether two reports with the same blocks are one bug. If they're merged, shipping the survivor counts as fixing both, so merge only true duplicates.
 
+## When a task's allowances change
+
+The 7 and 30 days are *allowances*, and a task may set others. Saving a task applies its allowances to its running clocks at once, as if their outages had begun with them. That can make a task overdue, and needs no confirmation.
+
+- **No edit moves a running deadline later,** even one that puts back a mistaken cut. A raised allowance is saved, but a deadline that it would put off is *held* until a release improves the status. So raising 7 and 30 to 14 and 60 leaves a blocked task due on day 7, and a release that opens a detour then makes it day 60.
+- Opening older data moves no deadline. To apply allowances that an older build saved, save the task again, even unchanged. Back the data up before upgrading, since an older build may refuse it afterward.
+
 ## When a fix didn't work
 
 A tester reports a new bug with `failed_fix_of`, the shipped bug's id, and those of its blocks that are still there. The clocks are then *recounted*, as if those blocks had never been lifted. A clock's list of outages shows where its days came from.
 
 - The service can't tell a failed fix from one that worked and broke again. The tester decides, and reports the latter as an ordinary bug.
 - A recount can't be undone.
+- For each allowance, a recounted outage takes the smallest that the task had during it.
+- A failed fix for a step that no task has any longer is refused with `unknown_step`, so the days that it hid stay uncounted.
 - The fix has to have shipped in the last 90 days, and since the service was upgraded to have recounts.
 - Data from before that upgrade keeps every clock's start, deadline and days. Its running outages are listed, and its finished ones aren't. Once a task, a report or a release is saved after the upgrade, an older build won't open the data.
 
@@ -55,7 +64,7 @@ Each role can do all that the ones before it can: `newcomer`, `engineer`, `teste
 | `POST /join`, `POST /login` | anyone | Takes `name` and `password`, and returns a `token`. `POST /logout` ends it |
 | `POST /password` | newcomer | Takes `old_password` and `new_password`, ends all of the caller's tokens, and returns a new `token` |
 | `GET /people`, `PUT /people/:name/role` | admin | Lists people, or sets a `role`, even another admin's. Setting one's own gets 403 `outranked` |
-| `PUT /tasks/:id` | lead | Describes a task, as above. A route may be `"only_for":[methods]`, and a task may have `"allowance":{"blocked_days":3,"detour_days":14}`. An edit that would worsen the status of a method that the task already has gets 409 `would_worsen`, which names those methods. `?confirm=true` saves it, and then only a release can undo it |
+| `PUT /tasks/:id` | lead | Describes a task, as above. A route may be `"only_for":[methods]`, and a task may have `"allowance":{"blocked_days":3,"detour_days":14}`, which applies to its running clocks too. Leaving that out sets 7 and 30. An edit that would worsen the status of a method that the task already has gets 409 `would_worsen`, which names those methods. `?confirm=true` saves it, and then only a release can undo it |
 | `GET /tasks`, `GET /tasks/:id` | engineer | Lists tasks, or shows one |
 | `POST /bugs` | tester | Reports a bug, as above. With `failed_fix_of`, it may also get 404, 409 `already_merged`, `not_shipped` or `too_old`, 400 `not_in_fix` or 409 `already_failed` |
 | `GET /bugs`, `GET /bugs/:id` | engineer | Shows each bug's `stage`, `failed_fix_of` and `deadline` |
@@ -74,7 +83,7 @@ A list is in `items`. If its `next` isn't null, pass that as `?from=` for the fo
 
 **Proved of every request that saves anything,** including any that's added later:
 - Each saved clock has the status that its task and the unshipped bugs give it: blocked exactly when no complete route remains for the method, and open exactly when a main route does.
-- Unless the request reports a failed fix, a clock changes only when its status does, at the time of that request, and as "Deadlines and days" says below.
+- Unless the request reports a failed fix, a clock changes only when its status does, at the time of that request, or by taking its task's allowances, which a request does for one task at most. "Deadlines and days" and "New allowances" below say how.
 - A clock stops, or gets a milder status or a later deadline, only if its status improves, and a fix shipped by that request has reopened one of its own task's routes for its own method.
 - The time blocked, as the machine's clock gives it at that request, is never reduced. That clock is trusted, so days can still be lost if it's set back: a fix that's recorded while it's 8 days behind turns 10 blocked days into 2, for good.
 - A step is unblocked only by a shipped fix. A report never loses a block, and a merge's survivor gets them all.
@@ -84,7 +93,8 @@ A list is in `items`. If its `next` isn't null, pass that as `?from=` for the fo
 The first three hold of a new store, and each request keeps them. The server won't start on a damaged journal, but nothing checks the clocks then, so they don't cover data that another program saved. A "shipped fix" is a report that a lead listed in a release, with whatever was merged into it. A recount keeps its statuses right, and no milder, by a check on every call: if the history disagreed with the unfixed bugs, it would get 500 and save nothing.
 
 **Proved of the functions that the requests call:**
-- *Deadlines and days.* A clock starts with the short deadline if the task is blocked, and the long one on a detour. It saves its start and both allowances. Going between the two restarts neither, and a change of status neither loses nor adds blocked time. `days_blocked` is the whole days of that time. As long as the machine's clock goes forward, time is counted exactly while a task is blocked, and a clock is overdue exactly when it's past the long allowance, or blocked and past the short one.
+- *Deadlines and days.* A clock starts with the short deadline if the task is blocked, and the long one on a detour. It saves its start and both allowances. Going between the two restarts neither, and a change of status neither loses nor adds blocked time. `days_blocked` is the whole days of that time. As long as the machine's clock goes forward, time is counted exactly while a task is blocked, and a clock is overdue exactly when it's past the long allowance, or a held deadline, or is blocked and past the short allowance.
+- *New allowances.* Given that the saved clocks are right, saving a task gives its allowances to each of its running clocks, and then their new statuses. Taking an allowance gives a clock the deadline that it would have had all along, or the one that it has if that's sooner. So after the save, none is due later than those allowances would make it. An edit of the allowances alone changes no status, start or days blocked. No edit changes another task's clocks, and a refused one changes nothing.
 - *Fixes.* Every closed route has a fix, which lists all the bugs on it and no others. If nothing changes first, shipping those bugs is accepted, reopens the route, and gives the `status_after` that was shown. A fix of over 100 bugs takes several requests, which that leaves out.
 - *The best fix.* There's one exactly when shipping some bugs would improve the status. No set of bugs that would is smaller, or is as small and leaves a better status.
 - *A bug's deadline* is the earliest among the clocks that it keeps running, and is none if there are none.
@@ -95,10 +105,10 @@ The first three hold of a new store, and each request keeps them. The server won
 
 All of these take the store's word for what its tables and indexes hold, and say nothing of a request that panics or runs out of time.
 
-**Checked on every change, which isn't saved otherwise:** only leads describe tasks and record releases, and only testers and leads report bugs. Whoever lowers a role is an admin afterward, so there's always one left. The last five rules of the first list are checked as well as proved.
+**Checked on every change, which isn't saved otherwise:** only leads describe tasks and record releases, and only testers and leads report bugs. Nobody below a lead changes a clock, except by reporting a bug. Whoever lowers a role is an admin afterward, so there's always one left. The last five rules of the first list are checked as well as proved.
 
 **Only tested:**
-- That a recount gives the start, deadline and days that the blocks would have given had they never been lifted, and which outages are listed, with their dates, days, releases and pages. src/model.tests compares these with a slow model that lives through everything again.
+- That a recount gives the start, deadline and days that the blocks would have given had they never been lifted, with the smallest allowances. Which outages are listed, with their dates, days, releases and pages, and that an edit of the allowances leaves that list alone. src/model.tests compares these with a slow model that lives through everything again.
 - What `/clocks`, `/overdue` and a task's clocks show, with their order and pages, and the order of the fixes after the first. src/model.tests compares these, and every status, deadline and count of days, with a slow model that counts in steps of six hours.
 - That each handler passes on what it was sent, including `confirm`, the JSON and messages, which descriptions are well formed, when a lead's merge is refused, and which refusal comes first.
 - Which names are accepted, logging in, and changing a password, which ends every earlier token.
