@@ -26,7 +26,7 @@
 - Reports and releases take effect when they're recorded, and can't be undone. Only a failed fix's blocks are backdated.
 - A report's `failed_fix_of` names a bug that shipped at most 90 days ago, and the report lists some or all of that bug's blocks. Each can be listed once for that bug. A block that a report gains by a merge doesn't count as listed, and a survivor keeps its own `failed_fix_of`.
 - Such a report is refused as any other is, and then with 404, `already_merged` or `not_shipped`, then `too_old`, `not_in_fix` and `already_failed`. So a block that no task has any longer gets `unknown_step`.
-- A *recount* takes those blocks to have lasted from the request that shipped the fix. Other reports and releases count from when they were recorded, and earlier recounts stand. Each moment goes by the task's description then, so an outage can end at an edit.
+- A *recount* takes those blocks to have lasted from the request that shipped the fix. Other reports and releases count from when they were recorded, and earlier recounts stand. Each moment goes by the task's description then, so an outage can end at an edit. It covers just the clocks that have had one of those blocks on a route since that release.
 - Outages that a recount leaves with no open stretch between them become one. For each allowance, a recounted outage takes the smallest that the task had at any time during it, even by an edit that an older build saved. It keeps those until the task is saved again.
 - Changes count in the order that they were saved, even at the same instant. So a release and then an ordinary report make two outages, however close together.
 - Only a release eases a clock, even after a mistaken report or an overlooked route. So a lead has to list an invalid report in a release, and an edit that would improve a status is refused, even if it's confirmed or puts back a dropped route.

@@ -237,6 +237,18 @@ fn Model.recount(edit self, bug: Text, flaws: List<Flaw>, since: Int) {
     again.pass(frame.ticks, frame.release, absorbed: frame.counters)
   }
 
+  // A clock whose routes never had one of the flaws isn't recounted, so it keeps its allowances.
+  for (id, method), counter in @counters {
+    is_touched = @frames[since..].any(frame => {
+      frame.tasks.has(id) and Model { tasks: frame.tasks }.ways(id, method)
+        .any(way => { way.steps.any(step => flaws.has(Flaw { step, method })) })
+    })
+
+    if is_touched { continue }
+    again.counters[(id, method)].allowances = counter.allowances
+    again.counters[(id, method)].promised = counter.promised
+  }
+
   self = again
 }
 
@@ -537,4 +549,21 @@ test "they agree as allowances go up and down during an outage" (
   }
 
   play(actions)
+}
+
+test "they agree that one method's failed fix leaves another's raised allowance alone" {
+  (spoken, menu, password) = (
+    Flaw { step: :settings, method: :voice },
+    Flaw { step: :menu, method: :reader },
+    Flaw { step: :password, method: :reader },
+  )
+  play([
+    :report(spoken, spoken),
+    :ship(0, []),
+    :report(password, password),
+    :report(menu, menu),
+    :set_allowances(:wifi, 4, 2),
+    :fail_fix(0, none),
+    :ship(0, []),
+  ])
 }
