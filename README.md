@@ -82,35 +82,45 @@ A list is in `items`. If its `next` isn't null, pass that as `?from=` for the fo
 ## How it's checked
 
 **Proved of every request that saves anything,** including any that's added later:
-- Each saved clock has the status that its task and the unshipped bugs give it: blocked exactly when no complete route remains for the method, and open exactly when a main route does.
-- Unless the request reports a failed fix, a clock changes only when its status does, at the time of that request, or by taking its task's allowances, which a request does for one task at most. "Deadlines and days" and "New allowances" below say how.
-- A clock stops, or gets a milder status or a later deadline, only if its status improves, and a fix shipped by that request has reopened one of its own task's routes for its own method.
-- The time blocked, as the machine's clock gives it at that request, is never reduced. That clock is trusted, so days can still be lost if it's set back: a fix that's recorded while it's 8 days behind turns 10 blocked days into 2, for good.
-- A step is unblocked only by a shipped fix. A report never loses a block, and a merge's survivor gets them all.
-- Only a lead or an admin adds a block to an existing report, by a merge or in any other way.
+- A task is blocked for a method exactly when no complete route remains, and open exactly when a main route does.
+- A clock changes only when its status changes, its task is saved, or a failed fix is reported. A change of status counts from the time of its request.
+- A clock stops, or gets a milder status or a later deadline, only when a shipped fix reopens one of its own routes and improves its status.
+- No request reduces the time blocked.
+- Only a shipped fix unblocks a step. A report never loses a block, and a merge's survivor gets them all.
+- Only a lead or an admin adds a block to an existing report.
 - No task or report is removed, and a merged or shipped report never changes.
 
-The first three hold of a new store, and each request keeps them. The server won't start on a damaged journal, but nothing checks the clocks then, so they don't cover data that another program saved. A "shipped fix" is a report that a lead listed in a release, with whatever was merged into it. A recount keeps its statuses right, and no milder, by a check on every call: if the history disagreed with the unfixed bugs, it would get 500 and save nothing.
+A "shipped fix" is a report that a lead listed in a release, with whatever was merged into it.
 
 **Proved of the functions that the requests call:**
-- *Deadlines and days.* A clock starts with the short deadline if the task is blocked, and the long one on a detour. It saves its start and both allowances. Going between the two restarts neither, and a change of status neither loses nor adds blocked time. `days_blocked` is the whole days of that time. As long as the machine's clock goes forward, time is counted exactly while a task is blocked, and a clock is overdue exactly when it's past the long allowance, or a held deadline, or is blocked and past the short allowance.
-- *New allowances.* Given that the saved clocks are right, saving a task gives its allowances to each of its running clocks, and then their new statuses. Taking an allowance gives a clock the deadline that it would have had all along, or the one that it has if that's sooner. So after the save, none is due later than those allowances would make it. An edit of the allowances alone changes no status, start or days blocked. No edit changes another task's clocks, and a refused one changes nothing.
-- *Fixes.* Every closed route has a fix, which lists all the bugs on it and no others. If nothing changes first, shipping those bugs is accepted, reopens the route, and gives the `status_after` that was shown. A fix of over 100 bugs takes several requests, which that leaves out.
-- *The best fix.* There's one exactly when shipping some bugs would improve the status. No set of bugs that would is smaller, or is as small and leaves a better status.
+- *Deadlines.* A clock starts with the short deadline if the task is blocked, and the long one on a detour. Going between the two restarts neither. A clock is overdue exactly when it's past the long allowance or a held deadline, or is blocked and has used up the short allowance.
+- *Days.* Time is counted exactly while a task is blocked, and a change of status neither loses nor adds any. `days_blocked` is the whole days of that time.
+- *New allowances.* Saving a task gives its allowances to each of its running clocks. Each gets the deadline that it would have had with them all along, or keeps its own if that's sooner. Any change of status comes after that. An edit of the allowances alone changes no status, start or days blocked.
+- *Tasks.* A well-formed description is saved, unless it would improve a status, drop a running clock, be the 501st task, or worsen an existing method's status without being confirmed. So an unconfirmed edit never worsens one. No edit changes another task's clocks, and a refused one changes nothing. Each of a task's methods has a main route.
+- *Fixes.* Every closed route has a fix, which lists all the bugs on it and no others. If nothing changes first, shipping those bugs in one request is accepted, reopens the route, and gives the `status_after` that was shown. A fix of over 100 bugs takes several requests, and isn't covered.
+- *The best fix.* There's one exactly when shipping some bugs would improve the status. No other set of bugs improves it with fewer, or improves it more with as many.
 - *A bug's deadline* is the earliest among the clocks that it keeps running, and is none if there are none.
-- *Reports.* An ordinary one is accepted exactly when its id is new, and each of its blocks is in some task and has fewer than 100 bugs. It then blocks just what it listed. Any unfixed report can be closed or reopened, which changes just its stage. Closing, reopening and merging leave every clock and blocked step as it was, and a merge's survivor has both reports' blocks and the earlier date. An engineer's or a tester's merge is accepted exactly when it's of two different unfixed reports, and the survivor already has all of the other's blocks.
-- *Failed fixes.* Reporting one never stops a clock, moves a deadline later or reduces the time blocked, whatever times the history holds. It's accepted exactly when an ordinary report would be, the named bug shipped at most 90 days ago with each of the blocks, and the history has that fix with none of them marked as failed. Keeping that history is only tested. A refusal changes nothing.
-- *Outages.* Those in a clock's list never overlap, and one is running exactly when the clock is.
-- *Tasks.* A description that's well formed is saved, unless it would ease a clock, be the 501st, or worsen an existing method's status without being confirmed. Given that the saved clocks are right, an edit that isn't confirmed leaves no task with a worse status for a method that it already had. Each method that a description lists has a main route.
+- *Reports.* An ordinary one is accepted exactly when its id is new, and each of its blocks is in some task and has fewer than 100 unfixed bugs. It then blocks just what it listed.
+- *Closing and merging* change no clock and unblock no step. Any unfixed report can be closed or reopened, which changes just its stage. A merge's survivor has both reports' blocks and the earlier date. An engineer or a tester can merge two different unfixed reports exactly when the survivor already has all of the other's blocks.
+- *Failed fixes.* Reporting one never moves a deadline later or reduces the time blocked, and a refusal changes nothing. It's accepted exactly when an ordinary report would be, the named bug shipped at most 90 days ago with each of the blocks, and the history has that fix with none of them marked as failed. Keeping that history is only tested, and so is that the recount gives back the hidden days.
+- *Outages.* Those in a clock's list never overlap, and one is running exactly when the clock is. That they're the right outages, with the right dates, is only tested.
 
-All of these take the store's word for what its tables and indexes hold, and say nothing of a request that panics or runs out of time.
+**What the proofs rely on:**
+- *The machine's clock.* If it's set back, days can be lost: a fix that's recorded while it's 8 days behind turns 10 blocked days into 2.
+- *The stored data.* The proofs start from an empty store, and take its word for what it holds. Nothing checks the clocks at startup, so data that another program saved isn't covered. The server refuses a journal that's damaged, with one exception: if it's cut short after a crash, the server logs that and starts without the missing writes.
+- *The request finishing.* Where a request is said to be accepted, it could still panic or run out of time.
 
-**Checked on every change, which isn't saved otherwise:** only leads describe tasks and record releases, and only testers and leads report bugs. Nobody below a lead changes a clock, except by reporting a bug. Whoever lowers a role is an admin afterward, so there's always one left. The last five rules of the first list are checked as well as proved.
+**Checked on every change, which isn't saved otherwise:**
+- Only leads describe tasks and record releases, and only testers and leads report bugs.
+- Nobody below a lead changes a clock, except by reporting a bug.
+- Whoever lowers a role is an admin afterward, so there's always one left.
+- A recount leaves each status right and no milder, so it never stops a clock. The rules above rely on this check. If the history disagreed with the unfixed bugs, the report would get 500.
+- The last five rules of the first list, which are checked as well as proved.
 
 **Only tested:**
-- That a recount gives the start, deadline and days that the blocks would have given had they never been lifted, with the smallest allowances. Which outages are listed, with their dates, days, releases and pages, and that an edit of the allowances leaves that list alone. src/model.tests compares these with a slow model that lives through everything again.
+- That a recount gives the start, deadline and days that the blocks would have given had they never been lifted, with the smallest allowances, and that it leaves other clocks alone. Which outages are listed, with their dates, days, releases and pages, and that an edit of the allowances leaves that list alone. src/model.tests compares these with a slow model that lives through everything again.
 - What `/clocks`, `/overdue` and a task's clocks show, with their order and pages, and the order of the fixes after the first. src/model.tests compares these, and every status, deadline and count of days, with a slow model that counts in steps of six hours.
-- That each handler passes on what it was sent, including `confirm`, the JSON and messages, which descriptions are well formed, when a lead's merge is refused, and which refusal comes first.
+- That each handler passes on what it was sent, including `confirm`. The JSON and messages, the default 7 and 30 days, which descriptions are well formed, when a lead's merge is refused, and which refusal comes first.
 - Which names are accepted, logging in, and changing a password, which ends every earlier token.
 - Who may read, and that no reply to a stranger or a newcomer depends on the tasks and bugs.
 - That a request isn't slowed by bugs that are fixed, merged or in other tasks, and doesn't go through the tasks once for each block. A change still reads every unfixed bug in the tasks that it touches. A recount and a list of outages are exceptions: they replay the whole history, which is never trimmed, and a recount reads every task's unfixed bugs. With 500 tasks of the largest size, and a thousand reports and releases that each changed every clock, a recount was measured at 2 s, during which other writes wait, and a list at 10 ms. A recount may take up to 30 s.
