@@ -24,3 +24,44 @@ Earlier tickets accepted these, which are still so:
 - An engineer may merge two different bugs that have the same blocks, and shipping one then stops the clock. A failed fix of the survivor gets the days back.
 - A lead can restart an overdue clock without its bug being fixed: swap its route for one that another bug blocks, ship that bug, and put the route back. Day 7 became day 17.
 - A release recorded with the machine's clock 8 days behind turned 10 days blocked into 2.
+
+## 2027-01-08, at 5df101f: one bug, which takes thousands of edits
+
+This looked where the review above didn't.
+
+### Bug: once one task has been edited often enough, no failed fix can be reported for any task
+**Input.** As a lead, on a new server with its default settings:
+1. Describe the ticket's `wifi`.
+2. Save a task `big` 1,800 times, with another title each time. It has 16 methods, and 16 routes of 32 steps, each `only_for` all 16 methods, with 64 different steps and names of 64 bytes. It shares no step or method with `wifi`.
+3. Report `a`, which blocks password/reader, and ship it.
+4. Report `b` for password/reader, with `failed_fix_of` `a`.
+
+**The right answer** is 201, with `wifi` blocked for reader since `a` was reported. Every input is within NOTES.md's limits, none of which is on edits. README.md says that such a report is accepted, and rule 10 says that a fix that didn't work buys no time. README.md warns only that a recount can be slow or panic, and this is refused in a quarter of a second, because of a task that the fix never touched.
+
+**What it did.** It answered 413 `over_memory`, "nothing was saved, so ask for less at once", though the report has one block. `wifi` stayed open. `GET /tasks/big/outages/:method?limit=1` got 507 `over_memory`. Cutting `big` down to one step and restarting didn't help, and a task can't be removed, so I found no way back. An ordinary report is still accepted, but it starts a new deadline and leaves the hidden days uncounted.
+
+**How likely it is.** Nobody would get there by hand, but a script that keeps tasks up to date could, if each save differs, as by a build number in the title.
+
+| The edited task | Still worked after | Failed after |
+|-|-|-|
+| The largest, as above | 1,700 saves | 1,800 |
+| 16 routes of 32 steps, names of 16 bytes | 5,000 | 5,500 |
+| 6 routes of 12 steps, names of 20 bytes | 20,000 | 22,000 |
+
+Edits that were spread out did no harm: with 500 small tasks saved 365 times each, a recount took 1.6 s.
+
+### What else was tried
+All of it was run on the built server, and showed nothing wrong.
+- 120 random histories of 110 steps, against a new model, with the date set from outside. It compared exact deadlines after recounts, every list of fixes, `best_fix`, each bug's `deadline`, outages, small pages and the refusals of edits and reports. Half began on the first release, and were upgraded through two more builds to this one.
+- 60 more in which the machine's clock kept going back. No request reduced the days blocked or put off a deadline without a release, and no outages overlapped.
+- Accounts: names that differ by case or punctuation, a name sent twice, a form, a `role` sent to `/join`, pages of `/people`, logging out, 30 wrong passwords, and an `ADMIN_NAME` that a stranger had already taken, who stayed a newcomer.
+- Three callers reading clocks and outages while four made 9,880 reports, releases and recounts. A `would_worsen` retried with `confirm` under the same `idempotency-key`. A task sent back as it was read, and titles with control characters.
+- Data reached through a link, and a data folder that was replaced while in use, after which writes got 503.
+- Other large shapes: 500 of the largest tasks with no step in common, where a release of 100 bugs with 200 blocks each took 0.9 s; 6,400 unfixed bugs on one task; and 100,000 reports with a release each, after which a recount took 1.3 s. The slowest read was a page of `/bugs` at 1.8 s, for bugs on a spare detour of 500 tasks.
+
+### For the owner to decide
+These follow README.md and NOTES.md, but could hurt someone. The task is `wifi`, and the method is `reader`.
+
+1. **Renaming a step drops its unfixed bugs with no warning, if the status stays the same.** `s` blocks `settings` on day 0, while the task is open. On day 1 the lead renames that step `preferences`: 200. On day 2 a bug blocks `menu`, so no route really remains. On day 20 the task shows a detour, due on day 32, with 0 days blocked, and `s` has no deadline. Without the rename it would be overdue since day 9, with 18 days. Putting the name back gives day 27 and 0 days.
+2. **A machine's clock that's briefly ahead does lasting harm too,** though README.md's example is of one that's behind. A report recorded while it was a year ahead left the task due on day 372, and after 40 real days it had 0 days blocked and wasn't in `/overdue`. A release recorded that way turned 2 days blocked into 366, for good.
+3. **A slip in a task's id makes a second task for good.** `PUT /tasks/wfii` got 201 with no confirmation, started its own clock from the same bug, and was later in `/overdue` beside `wifi`. It can't be removed, and counts toward the 500.
