@@ -1112,3 +1112,74 @@ test "whatever fails while two leads cut and raise an allowance at once, a saved
     if saved == 14 { expect due == 3 or due == 7 } else { expect due == saved }
   })
 }
+
+// ## Edits that drop bugs
+
+fn with_detour_by(step: Name) -> Task {
+  var task = with_first_routes(2)
+  task.routes[1].steps = [step, "password"]
+  task
+}
+
+fn save(task: Task, query: Str = "") -> Reply {
+  log_in("lena").put("/tasks/wifi{query}", json.encode(task))
+}
+
+test "an unconfirmed edit is refused for a dropped bug, which goes on counting" with scenarios {
+  with_server(() => {
+    story = Story()
+    reports("s", "settings/reader")
+    expect log_in("eli").post("/bugs/s/close", `{"reason":"wont_fix"}`).status() == 200
+    story.go_to(1)
+    var for_voice = with_first_routes(2)
+    for_voice.routes[1].only_for = ["voice"]
+    without_reader = Task { ..with_first_routes(2), methods: ["speech", "voice"] }
+    for task in [with_detour_by("preferences"), without_reader, for_voice] {
+      warning = save(task)
+      expect refusal(warning) == (409, "would_drop_bugs")
+      expect warning.text_at("message").contains("1 unfixed bug from the task: s.")
+    }
+
+    expect look_up("/tasks/wifi").body == json.encode(with_first_routes(2))
+    story.go_to(2)
+    reports("a", "menu/reader")
+    story.go_to(20)
+    expect story.clock() == ("blocked", 2, 9, 18)
+  })
+}
+
+test "one warning tells of a worse status and a dropped bug, and a lead can confirm a drop"
+    with scenarios {
+  with_server(() => {
+    story = Story()
+    reports("s", "settings/reader")
+    reports("v", "menu/voice")
+    warning = save(with_first_routes(1))
+    expect refusal(warning) == (409, "would_worsen")
+    expect warning.text_at("message").contains("the status for voice.")
+    expect warning.text_at("message").contains("1 unfixed bug from the task: s.")
+
+    expect save(with_detour_by("preferences"), "?confirm=true").status() == 200
+    expect story.clock().0 == "open" and story.clock(method: "voice").0 == "detour"
+    reports("p", "preferences/reader")
+    ships("r1", "p")
+    expect save(with_detour_by("options")).status() == 200
+  })
+}
+
+test "the warning counts each dropped bug once, and names the first ten by id" with scenarios {
+  with_server(() => {
+    (lead, count) = (lead_with_wifi(), each(10, 11))
+    ids = List.filled_by(count, i => i.zero_pad(64))
+    for id in reverse ids {
+      expect report_blocks(lead, id, blocks_from("settings/reader settings/voice")).status() == 201
+    }
+
+    expect report(lead, "0-merged", "settings").status() == 201
+    expect merge(lead, "0-merged", into: ids[0]).status() == 200
+    named = ids[..10].join(", ") + (if count == 10 { "." } else { " and 1 more." })
+    expect save(with_detour_by("preferences"))
+      .text_at("message")
+      .contains("{count} unfixed bugs from the task: {named}")
+  })
+}
