@@ -32,6 +32,17 @@ pub fn State.describe_task(
     }
   }
 
+  // Nor does a slip take an unfixed bug off a task, even one that's not yet in anyone's way.
+  claim if not is_confirmed {
+    every other: Name {
+      every block: Block {
+        if some_bug_blocks(old @bugs, block) and (old self).has_route_through(other, block) {
+          some_bug_blocks(@bugs, block) and @has_route_through(other, block)
+        }
+      }
+    }
+  }
+
   claim if succeeds {
     @tasks.row(id) == task and @tasks.differs_only_at(old @tasks, id)
   }
