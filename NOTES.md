@@ -19,6 +19,7 @@
 12. A clock's outages never overlap, and one is running exactly when the clock is.
 13. Once a lead has saved my task, its repair is due no later than the saved allowances would make it. A save from before allowances applied at once has to be repeated.
 14. An edit of the allowances alone changes no status, start, days blocked or list of outages, and no other task's clocks.
+15. No edit takes an unfixed bug off my task unless it was confirmed.
 
 ## Other rules
 - A step's name means the same step in every task, so one bug can block many tasks. The same goes for a method's name.
@@ -31,7 +32,8 @@
 - Changes count in the order that they were saved, even at the same instant. So a release and then an ordinary report make two outages, however close together.
 - Only a release eases a clock, even after a mistaken report or an overlooked route. So a lead has to list an invalid report in a release, and an edit that would improve a status is refused, even if it's confirmed or puts back a dropped route.
 - A new task or a newly listed method needs no confirmation, even a method that an earlier edit dropped. A `confirm` that can't be read as true or false gets 400.
-- Leads are trusted with edits that keep the status, even one that swaps which bug is in the way.
+- Leads are trusted with confirmed edits that keep the status, even one that swaps which bug is in the way.
+- A bug counts as dropped even if its other blocks stay on the task, or another task has the step. Its report doesn't change, and it blocks the task again if the step is put back.
 - A task's clock starts no earlier than its description, even if its bugs were reported before.
 - A day is 24 hours by the machine's clock, which is trusted. Setting it back shortens a blocked stretch that's still running, but none that has ended. A report or a release that's recorded while it's wrong keeps that time.
 - If the machine's clock was set back, a recount keeps the time blocked and the deadline that a clock had, wherever the recorded times would ease them. The list of outages then cuts each one's dates short, so that none overlap, and its days may not add up to the clock's.

@@ -14,6 +14,13 @@ Only a fix that ships in a release stops a clock. Closing or merging a report do
 
 The service can't tell whether two reports with the same blocks are one bug. If they're merged, shipping the survivor counts as fixing both, so merge only true duplicates.
 
+## When an edit drops a bug
+
+An edit *drops* a bug that's neither shipped nor merged if one of its blocks was on one of the task's routes for that method, and would be on none. Renaming or removing a step or a method can do that. The service can't tell a rename from a replacement, so it warns the lead.
+
+- Without `?confirm=true`, the edit gets 409 `would_drop_bugs`, after every other refusal, and changes nothing. The message counts the dropped bugs, and names the first ten by id. If the edit also worsens a status, it gets `would_worsen`, whose message tells of both.
+- **A dropped bug has to be reported again under the new name.** Until then, that step counts as working.
+
 ## When a task's allowances change
 
 The 7 and 30 days are *allowances*, and a task may set others. Saving a task applies its allowances to its running clocks at once, as if their outages had begun with them. That can make a task overdue, and needs no confirmation.
@@ -64,7 +71,7 @@ Each role can do all that the ones before it can: `newcomer`, `engineer`, `teste
 | `POST /join`, `POST /login` | anyone | Takes `name` and `password`, and returns a `token`. `POST /logout` ends it |
 | `POST /password` | newcomer | Takes `old_password` and `new_password`, ends all of the caller's tokens, and returns a new `token` |
 | `GET /people`, `PUT /people/:name/role` | admin | Lists people, or sets a `role`, even another admin's. Setting one's own gets 403 `outranked` |
-| `PUT /tasks/:id` | lead | Describes a task, as above. A route may be `"only_for":[methods]`, and a task may have `"allowance":{"blocked_days":3,"detour_days":14}`, which applies to its running clocks too. Leaving that out sets 7 and 30. An edit that would worsen the status of a method that the task already has gets 409 `would_worsen`, which names those methods. `?confirm=true` saves it, and then only a release can undo it |
+| `PUT /tasks/:id` | lead | Describes a task, as above. A route may be `"only_for":[methods]`, and a task may have `"allowance":{"blocked_days":3,"detour_days":14}`, which applies to its running clocks too. Leaving that out sets 7 and 30. An edit that would worsen the status of a method that the task already has gets 409 `would_worsen`, which names those methods. `?confirm=true` saves it, and then only a release can undo it. One that drops a bug has to be confirmed too |
 | `GET /tasks`, `GET /tasks/:id` | engineer | Lists tasks, or shows one |
 | `POST /bugs` | tester | Reports a bug, as above. With `failed_fix_of`, it may also get 404, 409 `already_merged`, `not_shipped` or `too_old`, 400 `not_in_fix` or 409 `already_failed` |
 | `GET /bugs`, `GET /bugs/:id` | engineer | Shows each bug's `stage`, `failed_fix_of` and `deadline` |
@@ -96,7 +103,7 @@ A "shipped fix" is a report that a lead listed in a release, with whatever was m
 - *Deadlines.* A clock starts with the short deadline if the task is blocked, and the long one on a detour. Going between the two restarts neither. A clock is overdue exactly when it's past the long allowance or a held deadline, or is blocked and has used up the short allowance.
 - *Days.* Time is counted exactly while a task is blocked, and a change of status neither loses nor adds any. `days_blocked` is the whole days of that time.
 - *New allowances.* Saving a task gives its allowances to each of its running clocks. Each gets the deadline that it would have had with them all along, or keeps its own if that's sooner. Any change of status comes after that. An edit of the allowances alone changes no status, start or days blocked.
-- *Tasks.* A well-formed description is saved, unless it would improve a status, drop a running clock, be the 501st task, or worsen an existing method's status without being confirmed. So an unconfirmed edit never worsens one. No edit changes another task's clocks, and a refused one changes nothing. Each of a task's methods has a main route.
+- *Tasks.* A well-formed description is saved, unless it would improve a status, drop a running clock, be the 501st task, or, without being confirmed, worsen an existing method's status or drop a bug. So an unconfirmed edit never worsens one, and never takes an unfixed bug's block off a task. No edit changes another task's clocks, and a refused one changes nothing. Each of a task's methods has a main route.
 - *Fixes.* Every closed route has a fix, which lists all the bugs on it and no others. If nothing changes first, shipping those bugs in one request is accepted, reopens the route, and gives the `status_after` that was shown. A fix of over 100 bugs takes several requests, and isn't covered.
 - *The best fix.* There's one exactly when shipping some bugs would improve the status. No other set of bugs improves it with fewer, or improves it more with as many.
 - *A bug's deadline* is the earliest among the clocks that it keeps running, and is none if there are none.

@@ -5,9 +5,11 @@ part of state
 const max_tasks = 500
 const max_bugs_on_step = 100
 const max_days_to_recount = 90
+const max_bugs_in_warning = 10
 
 // Adds a task, or replaces its description, and gives its allowances to its running clocks. Only a
-// release can undo an edit that worsens a status, so that has to be confirmed.
+// release can undo an edit that worsens a status, so that has to be confirmed. So does one that
+// drops a bug, since a step that was only renamed is still blocked.
 pub fn State.describe_task(
   edit self,
   id: Name,
@@ -19,7 +21,8 @@ pub fn State.describe_task(
     == ((task.validate() succeeds)
       and ((old @tasks).has(id) or (old @tasks).size() < 500)
       and every method: Name { not (old self).is_milder_with(id, task, method) }
-      and (is_confirmed or every method: Name { not (old self).is_worse_with(id, task, method) }))
+      and (is_confirmed or every method: Name { not (old self).is_worse_with(id, task, method) })
+      and (is_confirmed or every bug: Name { not (old self).is_dropped_with(id, task, bug) }))
 
   // Nobody who relies on a task is left worse off by a slip.
   claim if not is_confirmed and (old self).clocks_are_right() {
@@ -85,13 +88,8 @@ pub fn State.describe_task(
     )
   }
 
-  worsened = @worsened_methods(id, task, blocked)
-  if not is_confirmed and not worsened.is_empty() {
-    fail error.with_sentence(
-      error.conflict(code: "would_worsen"),
-      `That would worsen the status for {methods}. Only a release could undo it. To save it anyway, add ?confirm=true.`,
-      [("methods", worsened.join(", "))],
-    )
+  if not is_confirmed {
+    check_no_warning(@worsened_methods(id, task, blocked), @dropped_bugs(id, task))
   }
 
   replaced = @tasks.get(id)
@@ -99,6 +97,45 @@ pub fn State.describe_task(
   @tasks.put(id, task)
   @apply_allowance(id, task)
   @update_clocks_of(id, blocked, now)
+}
+
+// Fails if an edit would worsen any methods or drop any bugs, and tells the lead which.
+fn check_no_warning(worsened: [Name], dropped: Set<Name>) {
+  claim succeeds == (worsened.is_empty() and dropped.is_empty())
+
+  if worsened.is_empty() and dropped.is_empty() { return }
+  refusal = if worsened.is_empty() {
+    error.conflict(code: "would_drop_bugs")
+  } else {
+    error.conflict(code: "would_worsen")
+  }
+
+  fail error.with_sentence(refusal, `{warning} To save it anyway, add ?confirm=true.`, [
+    ("warning", warning_of(worsened, dropped)),
+  ])
+}
+
+fn warning_of(worsened: [Name], dropped: Set<Name>) -> Text {
+  var sentences = List<Text>()
+  if not worsened.is_empty() {
+    sentences.push("That would worsen the status for {worsened.join(", ")}.")
+    sentences.push("Only a release could undo it.")
+  }
+
+  if not dropped.is_empty() {
+    var ids = dropped.keys().sorted().first_items(max_bugs_in_warning).join(", ")
+    if dropped.size > max_bugs_in_warning {
+      ids += " and {dropped.size - max_bugs_in_warning} more"
+    }
+
+    noun = if dropped.size == 1 { "bug" } else { "bugs" }
+    sentences.push("That would drop {dropped.size} unfixed {noun} from the task: {ids}.")
+    sentences.push(
+      "If a step or a method is only renamed, report its bugs again under the new name."
+    )
+  }
+
+  sentences.join(" ")
 }
 
 fn State.apply_allowance(edit self, id: Name, task: Task) {
@@ -143,6 +180,14 @@ fn State.worsened_methods(self, id: Name, task: Task, blocked: BlockedSteps) -> 
     saved.methods.has(method)
       and blocked.status_of(task, method).severity > @clock(id, method).status().severity
   })
+}
+
+// Returns the unfixed bugs with a block that's on the saved task's routes, and not on `task`'s.
+fn State.dropped_bugs(self, id: Name, task: Task) -> Set<Name> {
+  claim every bug: Name { result.has(bug) == @is_dropped_with(id, task, bug) }
+
+  saved = @tasks.get(id) else return Set()
+  @bugs_with_any(dropped_blocks(saved, task))
 }
 
 pub fn State.report_bug(edit self, id: Name, title: Title, blocks: Blocks, now: Moment) {

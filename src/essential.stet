@@ -88,6 +88,19 @@ pub fn Task.steps(self) -> Set<Name> {
   steps
 }
 
+pub fn Task.steps_for(self, method: Name) -> Set<Name> {
+  claim every step: Name {
+    result.has(step) == any route in @routes { route.serves(method) and route.steps.has(step) }
+  }
+
+  var steps = Set<Name>()
+  for route in @routes {
+    if route.serves(method) { steps.extend(route.steps) }
+  }
+
+  steps
+}
+
 // Whether this method has a route through one of these steps.
 pub fn Task.uses_any(self, steps: Set<Name>, method: Name, with_detours: Bool) -> Bool {
   claim result

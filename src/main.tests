@@ -637,6 +637,10 @@ fn set_up_team(name: Str) -> Customer {
   password = "{name}-newcomer password"  // It stays the same, so that this request can be replayed.
   newcomer = joined.with_login(change_password(joined, password, password))
 
+  // No bug is on this task, so made-up edits of it drop none.
+  printing = with_one_step("print", ["reader"])
+  expect lead.put("/tasks/print-{name}", json.encode(printing)).status() == 201
+
   var task = wifi()
   task.routes[0].only_for = ["reader", "voice"]
   expect lead.put("/tasks/wifi-{name}", json.encode(task)).status() == 201

@@ -88,6 +88,10 @@ fn Model.ways(self, id: TaskId, method: Method) -> List<Way> {
   @tasks[id].ways.filter(way => (way.only_for else method) == method)
 }
 
+fn Model.is_on(self, flaw: Flaw, id: TaskId) -> Bool {
+  @tasks.has(id) and @ways(id, flaw.method).any(way => way.steps.has(flaw.step))
+}
+
 fn Model.bugs_on(self, way: Way, method: Method) -> List<Text> {
   @unfixed.keys().sorted().filter(bug => {
     way.steps.any(step => @unfixed[bug].has(Flaw { step, method }))
@@ -286,6 +290,10 @@ fn describe(
       | (:detour, :blocked)
   })
 
+  drops = model.unfixed.any((_, flaws) => {
+    flaws.any(flaw => model.is_on(flaw, id) and not edited.is_on(flaw, id))
+  })
+
   (task, now) = (as_task(description), on_tick(model.ticks))
   methods = description.methods()
   if description.ways.any(way => way.only_for is some(method) and not methods.has(method)) {
@@ -300,6 +308,8 @@ fn describe(
     }
   } else if worsens and not is_confirmed {
     expect state.describe_task(id.name, task, now) fails error.Error { code: "would_worsen", .. }
+  } else if drops and not is_confirmed {
+    expect state.describe_task(id.name, task, now) fails error.Error { code: "would_drop_bugs", .. }
   } else {
     state.describe_task(id.name, task, now, is_confirmed)
     for method in Method.all {

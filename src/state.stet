@@ -7,7 +7,8 @@ import server/saved_state { Tx }
 import server/store
 import ./access { Role }
 import ./bugs {
-  Block, BlockedSteps, Blocks, Bug, Closure, distinct_blocks, Merger, Reason, Shipment, Stage,
+  Block, BlockedSteps, Blocks, Bug, Closure, distinct_blocks, dropped_blocks, Merger, Reason,
+  Shipment, Stage,
 }
 import ./clock { RepairClock }
 import ./essential { Allowance, Route, Status, Task }
@@ -142,6 +143,23 @@ fn State.bugs_on(self, steps: Set<Name>) -> Set<Name> {
     }
 
     ids.extend(@bugs.all_with_key(it => it.step, step).keys())
+  }
+
+  ids
+}
+
+fn State.bugs_with_any(self, blocks: [Block]) -> Set<Name> {
+  claim every id: Name {
+    result.has(id) == any block in blocks { bug_blocks(@bugs, id, block) }
+  }
+
+  var ids = Set<Name>()
+  for at, block in blocks {
+    invariant every id: Name {
+      ids.has(id) == any done in blocks[..at] { bug_blocks(@bugs, id, done) }
+    }
+
+    ids.extend(@bugs.all_with_key(it => it.blocking, (block.step, block.method)).keys())
   }
 
   ids

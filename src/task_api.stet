@@ -10,7 +10,7 @@ import ./pages { Page, PageQuery }
 import ./state { database }
 
 pub fn add_routes(edit router: http.Router<Text>) {
-  router.with_errors(name_worsened_methods, group => {
+  router.with_errors(show_warning, group => {
     // allow(mass-assignment): a Task is only what its lead wrote.
     group.write("PUT /tasks/:id", describe)
   })
@@ -31,10 +31,10 @@ fn describe(lead: Lead, request: Request, id: Name, query: EditQuery, task: Task
 
 // An error's own message is logged, and so can't hold names that a caller chose. They're in its
 // sentence, which the server's usual reply leaves out.
-fn name_worsened_methods(_: Request, failure: error.Error) -> Response {
-  if failure.client_code() != "would_worsen" { fail failure }
+fn show_warning(_: Request, failure: error.Error) -> Response {
+  if failure.client_code() is not ("would_worsen" | "would_drop_bugs") { fail failure }
 
-  (sentence, values) = failure.sentence() else panic("would_worsen has no sentence")
+  (sentence, values) = failure.sentence() else panic("a warning has no sentence")
   var message = sentence
   for (name, value) in values { message = message.replace("\{{name}}", value) }
   http.json(

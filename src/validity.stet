@@ -92,9 +92,7 @@ spec fn State.is_after_saving(self, was: ClockTable, id: Name, now: Moment) -> B
 }
 
 spec fn State.has_route_through(self, id: Name, block: Block) -> Bool {
-  @tasks.row(id) is some(task)
-    and task.methods.has(block.method)
-    and any route in task.routes { route.serves(block.method) and route.steps.has(block.step) }
+  @tasks.row(id) is some(task) and block.is_on(task)
 }
 
 spec fn State.can_report(self, id: Name, blocks: [Block]) -> Bool {
@@ -133,6 +131,13 @@ spec fn State.is_worse_with(self, id: Name, task: Task, method: Name) -> Bool {
   @has_method(id, method)
     and task.methods.has(method)
     and status_given(@bugs, task, method).severity > clock_in(@clocks, id, method).status().severity
+}
+
+// Whether it would take one of this unfixed bug's blocks off the task's routes.
+spec fn State.is_dropped_with(self, id: Name, task: Task, bug: Name) -> Bool {
+  any block: Block {
+    bug_blocks(@bugs, bug, block) and @has_route_through(id, block) and not block.is_on(task)
+  }
 }
 
 spec fn same_blocks(bugs: BugTable, was: BugTable) -> Bool {
