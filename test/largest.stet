@@ -3,42 +3,20 @@
 import exec
 import json
 import web
+import ./largest_task { long_name, method_count, names, route_count, step_count }
 import ./running { call, expect_items, log_in, start }
 
 const task_count = 500
-const method_count = 16
-const route_count = 16
-const step_count = 64
 const bugs_on_each_step = 100
 const blocks_in_bug = 200
 
 // It takes this many bugs to block every step once for every method.
 const bugs_in_layer = (step_count * method_count).ceil_div(blocks_in_bug)
 
-fn long_name(kind: Str, number: Int) -> Text { "{kind}{number}".pad_start(64, 'x') }
-
-fn names(kind: Str, count: Size, number: fn(Int) -> Int) -> List<Text> {
-  List.filled_by(count, i => long_name(kind, number(i)))
-}
-
-data Route is json.Json { name: Text, steps: List<Text>, detour: Bool, only_for: List<Text> }
 data Block is json.Json { step: Text, method: Text }
 
 fn describe_tasks(api: web.Client, count: Int, blocked_days: Int) {
-  methods = names("method", method_count, i => i)
-  routes = List.filled_by(route_count, route => Route {
-    name: long_name("route", route),
-    steps: names("step", 32, i => (route * 4 + i) % step_count),
-    detour: route >= route_count / 2,
-    only_for: methods,
-  })
-
-  task = json.object()
-    .put("title", "t".repeat(400))
-    .put("methods", methods)
-    .put("routes", routes)
-    .object("allowance", json.object().put("blocked_days", blocked_days))
-    .finish()
+  task = largest_task.description("t".repeat(400), blocked_days)
   for number in 0..count {
     _ = call(api, "PUT", "/tasks/{long_name("task", number)}", task)
   }
