@@ -1,4 +1,5 @@
 import runtime
+import tasks
 import server/members
 import ./essential { Allowance, Route }
 import ./history { Span }
@@ -668,4 +669,33 @@ test "no request goes through the tasks once for each of a bug's blocks" {
   blocks = sixteen_methods().map(method => Block { step: "menu", method })
   (for_one, for_sixteen) = (work_for_bug([blocks[0]]), work_for_bug(blocks))
   for i, work in for_sixteen { expect work < 2 * for_one[i] }
+}
+
+type Edited = title | allowance | steps | methods
+
+// The sample task, with this part different for each number.
+fn version_of_wifi(edited: Edited, number: Int) -> Task {
+  var task = wifi()
+  match edited {
+    :title => task.title = "Build {number}"
+    :allowance => task.allowance = Allowance { detour_days: 30 + number % 2 }
+    :steps => task.routes[0].steps = ["menu{number}", "password"]
+    :methods => task.methods = ["reader", "voice", "switch{number}"]
+  }
+
+  task
+}
+
+// It measures the list of outages, which runs the same replay as a recount. A change can't be
+// measured here, since outside a store a copy of the State takes memory for every row.
+test "a replay keeps under 32 bytes in memory for each edit" {
+  (edited, id, edit_count) = (each(Edited.all), Name(each("wifi", "vpn")), 8_000)
+  var state = after_fix_of(["password"])
+  for number in 0..edit_count {
+    state.describe_task(id, version_of_wifi(edited, number), on_day(3))
+  }
+
+  state.report_failure("b", "a", ["password"], day: 4)
+  limits = tasks.Limits { memory: 32 * edit_count }
+  expect tasks.isolated(limits, () => state.reader_outages(4)) == [(on_day(0), none, 4)]
 }
