@@ -56,4 +56,5 @@
 - A new account's name is 1 to 64 ASCII letters, digits, dots, hyphens and underscores, and doesn't begin with a dot. Older accounts keep working, whatever their names.
 - Ids and names of things are up to 64 lower-case letters, digits, dots, hyphens and underscores, and don't begin with a dot. Titles are up to 400 bytes.
 - There can be 500 tasks, each with 16 methods, 16 routes of 32 steps, and 64 different steps. A bug can have 200 blocks, and 100 unfixed bugs can block one step for one method.
+- There's no limit on edits, and the history is never trimmed. Having many doesn't get a failed fix or a list of outages refused.
 - A request records up to 100 fixes. For more, send another for the same release.

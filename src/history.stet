@@ -19,7 +19,7 @@ pub data Span { from: Int, until: Int }
 pub data ShippedFix { change: Int, failed: List<Block> = [] }
 
 pub type History {
-  pub readonly changes: store.Table<Int, Change> = store.Table(),
+  changes: store.Table<Int, Change> = store.Table(),
 
   // The key is a shipped bug.
   pub readonly fixes: store.Table<Name, ShippedFix> = store.Table(),
@@ -48,6 +48,10 @@ ClockPast is store.Row { removed = ["began_under"] }
 pub fn History.new() -> History { History {} }
 
 fn History.next_number(self) -> Int { @changes.size() + 1 }
+
+pub fn History.change(self, number: Int) -> Change {
+  @changes.get(number) else panic("that change wasn't recorded")
+}
 
 fn History.add(edit self, change: Change) -> Int {
   number = @next_number()
@@ -104,6 +108,9 @@ fn History.start_of(self, block: Block) -> Int {
   @blocked_since.get((block.step, block.method)) else 0
 }
 
+// Whether a release has unblocked this step for any method.
+pub fn History.has_lifted(self, step: Name) -> Bool { @past_blocks.count_under(step) > 0 }
+
 // Returns when this step was blocked, oldest first and with no overlaps. `is_blocked` says whether
 // it is now.
 pub fn History.spans_of(self, block: Block, is_blocked: Bool) -> List<Span> {
@@ -129,15 +136,18 @@ fn add_span(edit spans: List<Span>, take span: Span) {
   spans.push(span)
 }
 
-// Returns each description that a task has had, and when, oldest first.
-pub fn History.descriptions_of(self, id: Name, take current: Task) -> List<(Task, Span)> {
-  var descriptions = List<(Task, Span)>(), from = 0
+// Visits each description that a task has had, and when, oldest first. There may be far too many
+// for a request to hold them all.
+pub fn History.visit_descriptions(self, id: Name, current: Task, visit: fn(Task, Span)) {
+  var from = 0
   for row in @past_tasks.all().under(id) {
     (_, until) = row.key()
-    if row.value().task is some(task) { descriptions.push((task, Span { from, until })) }
+    row.read(replaced => {
+      if replaced.task is some(task) { visit(task, Span { from, until }) }
+    })
+
     from = until
   }
 
-  descriptions.push((current, Span { from, until: @next_number() }))
-  descriptions
+  visit(current, Span { from, until: @next_number() })
 }

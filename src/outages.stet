@@ -1,7 +1,7 @@
 // The list of a clock's outages.
 import json { Json }
 import ./clock { RepairClock }
-import ./history { Change }
+import ./history { Change, History }
 import ./names { Name }
 import ./replay { Replay }
 
@@ -15,7 +15,7 @@ pub data ListedOutage { started_by: Int, view: OutageView }
 pub fn list_outages(
   clock: RepairClock,
   replay: Replay,
-  changes: [Change],
+  history: History,
   now: Moment,
 ) -> List<ListedOutage> {
   claim (clock.status() is not :open) == (result.size > 0 and result[0].view.ended_at is none)
@@ -29,7 +29,7 @@ pub fn list_outages(
   }
 
   for ended in reverse replay.ended {
-    Change { at, release } = changes[ended.span.until - 1]
+    Change { at, release } = history.change(ended.span.until)
 
     // If the machine's clock was set back, the recorded times can be out of order.
     ended_at = min(at, outages.last()?.view.started_at else at)

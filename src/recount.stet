@@ -3,45 +3,58 @@ part of state
 
 // Returns a clock's outages, newest first.
 pub fn State.outages(self, id: Name, method: Name, now: Moment) -> List<ListedOutage> {
-  changes = @history.changes.all().values()
-  var blocked = BlockedSpans()
-  replayed = @replay(id, method, @descriptions_of(id), changes, edit blocked)
-  list_outages(@clock(id, method), replayed, changes, now)
+  var lookups = Lookups { methods: [method] }
+  replays = @replay(id, [method], edit lookups)
+  list_outages(@clock(id, method), replays[0], @history, now)
 }
 
-fn State.descriptions_of(self, id: Name) -> List<Description> {
-  @history.descriptions_of(id, @known_task(id)).map(((task, span)) => Description(task, span))
+// Runs the task's clocks for these methods together, so that each description is read only once.
+fn State.replay(self, id: Name, methods: [Name], edit lookups: Lookups) -> List<Replay> {
+  if methods.is_empty() { return [] }
+
+  var replays = methods.map(method => Replay {
+    method,
+    clock: @history.first_clock(id, method) else @clock(id, method),
+  })
+
+  @history.visit_descriptions(id, @known_task(id), (task, span) => {
+    description = Description(task, span, @look_up_steps(task, edit lookups))
+    for edit replayed in replays { replayed.follow(description, @history, edit lookups) }
+  })
+
+  replays
 }
 
-// `blocked` has the steps that have been read for this method, so that tasks can share them.
-fn State.replay(
-  self,
-  id: Name,
-  method: Name,
-  descriptions: [Description],
-  changes: [Change],
-  edit blocked: BlockedSpans,
-) -> Replay {
-  var replayed = Replay { clock: @history.first_clock(id, method) else @clock(id, method) }
-  for description in descriptions {
-    for step in description.steps {
-      if blocked.has(step) { continue }
-      blocked[step] = @history.spans_of(Block { step, method }, @is_blocked(step, method))
+// Returns those of the task's steps that have ever been blocked, and adds them to `lookups`.
+fn State.look_up_steps(self, task: Task, edit lookups: Lookups) -> List<Name> {
+  var steps = List<Name>()
+  for step in task.steps() {
+    if not lookups.blocked.has(step) {
+      if @bugs.count_by(it => it.step, step) == 0 and not @history.has_lifted(step) { continue }
+      lookups.blocked[step] = @blocked_spans(step, lookups.methods)
     }
 
-    replayed.follow(description, method, blocked, changes)
+    steps.push(step)
   }
 
-  replayed
+  steps
+}
+
+fn State.blocked_spans(self, step: Name, methods: [Name]) -> BlockedSpans {
+  var blocked = BlockedSpans()
+  for method in methods {
+    spans = @history.spans_of(Block { step, method }, @is_blocked(step, method))
+    if not spans.is_empty() { blocked[method] = spans }
+  }
+
+  blocked
 }
 
 // What the clocks of one recount share.
 type Recount {
   failed: BlockedSteps,
-  methods: Set<Name>,
   release: Int,  // This is the change that shipped the fix.
-  changes: List<Change>,
-  blocked: Map<Name, BlockedSpans> = Map(),
+  lookups: Lookups,
 }
 
 // Call this once the history has these blocks as lasting from the change `release` until now.
@@ -51,8 +64,8 @@ fn State.recount_clocks(edit self, blocks: [Block], release: Int, now: Moment) {
 
   var failed = BlockedSteps()
   failed.add(blocks)
-  methods = Set.of(blocks.map(block => block.method))
-  var recount = Recount { failed, methods, release, changes: @history.changes.all().values() }
+  methods = Set.of(blocks.map(block => block.method)).keys()
+  var recount = Recount { failed, release, lookups: Lookups { methods } }
 
   // The index by step would miss a task that has dropped the step since.
   ids = Set.of(@tasks.all().keys())
@@ -82,22 +95,29 @@ fn State.recount_clocks_of(edit self, id: Name, edit recount: Recount, now: Mome
   claim @eases_none(old @clocks) and @keeps_all_time(old @clocks, now)
   claim @keeps_clocks_apart_from(old @clocks, id)
 
-  descriptions = @descriptions_of(id)
-  for method in recount.methods {
+  replays = @replay(id, @affected_methods(id, recount), edit recount.lookups)
+  for replayed in replays {
     invariant @eases_none(old @clocks) and @keeps_all_time(old @clocks, now)
     invariant @keeps_clocks_apart_from(old @clocks, id)
 
-    is_affected = descriptions.any(description => {
-      description.span.until > recount.release
-        and recount.failed.close_a_route(description.task, method, with_detours: true)
-    })
-
-    if not is_affected { continue }
-
-    edit blocked = recount.blocked.get_or_insert(method, BlockedSpans())
-    (clock, replayed) =
-      (@clock(id, method), @replay(id, method, descriptions, recount.changes, edit blocked))
+    (method, clock) = (replayed.method, @clock(id, replayed.method))
     @history.record_clock(id, method, clock)
-    @clocks.put((id, method), clock.recounted(replayed.with_smallest_allowances(descriptions), now))
+    @clocks.put((id, method), clock.recounted(replayed.clock, now))
   }
+}
+
+// Returns the methods that have had one of the failed blocks on a route since the release.
+fn State.affected_methods(self, id: Name, recount: Recount) -> List<Name> {
+  var affected = Set<Name>()
+  @history.visit_descriptions(id, @known_task(id), (task, span) => {
+    if span.until <= recount.release { return }
+    for method in recount.lookups.methods {
+      if not affected.has(method)
+          and recount.failed.close_a_route(task, method, with_detours: true) {
+        _ = affected.add(method)
+      }
+    }
+  })
+
+  affected.keys()
 }

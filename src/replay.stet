@@ -2,29 +2,35 @@
 // begin or end 8,000 of them, and a recount would have to rewrite every one.
 import ./clock { RepairClock }
 import ./essential { Status, Task }
-import ./history { Change, Span }
+import ./history { History, Span }
 import ./names { Name }
 
-// When each step was blocked for one method, oldest first and with no overlaps.
+// When one step was blocked for each method, oldest first and with no overlaps.
 pub type BlockedSpans = Map<Name, List<Span>>
 
-// A task as it was described during `span`. A task has at most 64 steps, so a set of them is a u64
-// with a bit for each of `steps`. That lets a recount work out millions of statuses.
-pub type Description {
-  pub readonly task: Task,
-  pub readonly span: Span,
-  pub readonly steps: List<Name>,
-  route_bits: List<u64>,
+// What has been read from the history, so that the clocks of one request can share it. It has only
+// steps that were blocked, and the times of changes of status, so other edits add nothing to it.
+pub data Lookups {
+  methods: List<Name>,  // Only these methods' clocks can be replayed.
+  blocked: Map<Name, BlockedSpans> = Map(),
+  times: Map<Int, Moment> = Map(),
 }
 
-pub fn Description.new(take task: Task, span: Span) -> Description {
-  steps = task.steps().keys()
+// A task as it was described during `span`. `steps` are those of its steps that have ever been
+// blocked. There are at most 64, so a set of them is a u64 with a bit for each. That lets a recount
+// work out millions of statuses.
+pub type Description { task: read Task, span: Span, steps: List<Name>, route_bits: List<u64> }
+
+pub fn Description.new(task: Task, span: Span, take steps: List<Name>) -> Description {
   var bits = Map<Name, u64>()
   for at, step in steps { bits[step] = bit(at) }
 
   route_bits = task.routes.map(route => {
     var taken: u64 = 0
-    for step in route.steps { taken |= bits[step] }
+    for step in route.steps {
+      if bits.get(step) is some(own) { taken |= own }
+    }
+
     taken
   })
 
@@ -44,11 +50,11 @@ fn Description.routes_for(self, method: Name, detour: Bool) -> List<u64> {
 
 // Returns, for each change in the span, the steps that it blocked or unblocked. The first has all
 // that were blocked by then.
-fn Description.flips(self, blocked: BlockedSpans) -> List<u64> {
+fn Description.flips(self, method: Name, lookups: Lookups) -> List<u64> {
   Span { from, until } = @span
   var flips = List.filled(until - from, u64(0))
   for at, step in @steps {
-    spans = blocked[step]
+    spans = lookups.blocked[step].get(method) else continue
     for span in spans[spans.partition_point(earlier => earlier.until <= from)..] {
       if span.from >= until { break }
       flips[max(span.from, from) - from] ^= bit(at)
@@ -62,24 +68,20 @@ fn Description.flips(self, blocked: BlockedSpans) -> List<u64> {
 pub data EndedOutage { span: Span, started_at: Moment, days_blocked: Int }
 
 pub data Replay {
+  method: Name,
   clock: RepairClock,
   ended: List<EndedOutage> = [],
   started_by: Int = 0,  // This is the change that began the latest outage.
 }
 
 // Takes the clock through each change that was made while the task had this description.
-pub fn Replay.follow(
-  edit self,
-  description: Description,
-  method: Name,
-  blocked: BlockedSpans,
-  changes: [Change],
-) {
-  (main_routes, detours) =
-    (description.routes_for(method, detour: false), description.routes_for(method, detour: true))
-  is_listed = description.task.methods.has(method)
+pub fn Replay.follow(edit self, description: Description, history: History, edit lookups: Lookups) {
+  main_routes = description.routes_for(@method, detour: false)
+  detours = description.routes_for(@method, detour: true)
+  is_listed = description.task.methods.has(@method)
+  @clock = @clock.limited_to(description.task.allowance)
   var steps: u64 = 0
-  for at, flipped in description.flips(blocked) {
+  for at, flipped in description.flips(@method, lookups) {
     if at > 0 and flipped == 0 { continue }
     steps ^= flipped
     status: Status = if not is_listed or main_routes.any(route => (route & steps) == 0) {
@@ -93,7 +95,7 @@ pub fn Replay.follow(
     if status == @clock.status() { continue }
 
     number = description.span.from + at
-    now = changes[number - 1].at
+    now = lookups.times.get_or_insert_by(number, () => history.change(number).at)
     match @clock.started_at() {
       none => @started_by = number
       some(started_at) => if status is :open {
@@ -104,15 +106,4 @@ pub fn Replay.follow(
 
     @clock = @clock.with_status(status, description.task.allowance, now)
   }
-}
-
-// Returns the clock with the smallest allowances that its task has had during the running outage.
-// That takes in those of every outage that it has absorbed, so it's due no later than any of them.
-pub fn Replay.with_smallest_allowances(self, descriptions: [Description]) -> RepairClock {
-  var clock = @clock
-  for description in descriptions {
-    if description.span.until > @started_by { clock = clock.limited_to(description.task.allowance) }
-  }
-
-  clock
 }

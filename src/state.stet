@@ -13,10 +13,10 @@ import ./bugs {
 import ./clock { RepairClock }
 import ./essential { Allowance, Route, Status, Task }
 import ./fixes { Blocker, Fix, fixes_for, reopens, status_once_fixed }
-import ./history { Change, History, ShippedFix }
+import ./history { History, ShippedFix }
 import ./names { Name, Title }
 import ./outages { list_outages, ListedOutage }
-import ./replay { BlockedSpans, Description, Replay }
+import ./replay { BlockedSpans, Description, Lookups, Replay }
 
 data TaskIndexes { step: store.Index<Name> }
 

@@ -334,7 +334,9 @@ test "the history has each description, and ignores an edit that changes nothing
   edited = Task { ..wifi(), title: "Get online" }
   state.report("a", ["menu"])
   for _ in 0..2 { state.describe_task("wifi", edited, on_day(0)) }
-  expect state.history.descriptions_of("wifi", edited)
+  var descriptions = List<(Task, Span)>()
+  state.history.visit_descriptions("wifi", edited, (task, span) => descriptions.push((task, span)))
+  expect descriptions
     == [(wifi(), Span { from: 1, until: 3 }), (edited, Span { from: 3, until: 4 })]
 }
 
