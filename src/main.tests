@@ -1070,18 +1070,35 @@ test "an edit's allowances don't apply until it's accepted" with scenarios {
   })
 }
 
-test "a description with no allowance gives running clocks 7 and 30 days" with scenarios {
+// The story's task with a new title, and with this JSON as its `allowance`, or without one.
+fn retitled(allowance: Str?) -> Text {
+  json.encode(Task { ..with_first_routes(2), title: "Get online" }).replace(
+    `,"allowance":{"blocked_days":7,"detour_days":30}`,
+    if allowance is some(given) { ",\"allowance\":{given}" } else { "" },
+  )
+}
+
+fn allowance_in(reply: Reply) -> (Int, Int) {
+  (reply.int_at("allowance.blocked_days"), reply.int_at("allowance.detour_days"))
+}
+
+test "an allowance that's left out keeps its saved value" with scenarios {
   with_server(() => {
     story = Story()
     sets(14, 60)
     reports("a", "menu/reader")
-    expect story.clock() == ("detour", 0, 60, 0)
-    story.go_to(1)
-    body = json.encode(with_first_routes(2))
-      .replace(`,"allowance":{"blocked_days":7,"detour_days":30}`, "")
-    expect not body.contains("allowance")
-    expect log_in("lena").put("/tasks/wifi", body).status() == 200
-    expect story.clock() == ("detour", 0, 30, 0)
+    story.go_to(40)
+    lead = log_in("lena")
+    expect allowance_in(lead.put("/tasks/wifi", retitled(none))) == (14, 60)
+    expect story.clock() == ("detour", 0, 60, 0) and story.listed("/overdue").is_empty()
+
+    expect allowance_in(lead.put("/tasks/wifi", retitled(`{"blocked_days":10}`))) == (10, 60)
+    for bad in [`{"detour_days":9}`, `{"detour_days":10}`, `{"detour_days":null}`, "null"] {
+      expect refusal(lead.put("/tasks/wifi", retitled(bad))) == (400, "bad_request")
+    }
+
+    expect allowance_in(lead.get("/tasks/wifi")) == (10, 60)
+    expect allowance_in(lead.put("/tasks/vpn", retitled(none))) == (7, 30)
   })
 }
 
