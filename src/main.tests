@@ -1102,6 +1102,40 @@ test "an allowance that's left out keeps its saved value" with scenarios {
   })
 }
 
+type SomeDays = Int where 1 <= it <= 40
+
+test "each save changes just the allowances that it gives" (saves: [(SomeDays?, SomeDays?)?; 5])
+    with scenarios {
+  with_server(() => {
+    lead = log_in("ada")
+    var saved: (Int, Int)? = none
+    for given in saves {
+      var wanted = saved else (7, 30), allowance = json.object()
+      if given is some((some(days), _)) {
+        wanted.0 = days
+        allowance = allowance.put("blocked_days", days)
+      }
+
+      if given is some((_, some(days))) {
+        wanted.1 = days
+        allowance = allowance.put("detour_days", days)
+      }
+
+      body = if given is none { retitled(none) } else { retitled(allowance.finish()) }
+      reply = lead.put("/tasks/wifi", body)
+      if wanted.0 < wanted.1 {
+        expect allowance_in(reply) == wanted
+        saved = wanted
+      } else {
+        expect refusal(reply) == (400, "bad_request") and reply.text_at("field") == "allowance"
+      }
+
+      shown = lead.get("/tasks/wifi")
+      expect saved == if shown.status() == 404 { none } else { allowance_in(shown) }
+    }
+  })
+}
+
 test "a raised allowance is saved, and an overdue task stays so until a release" with scenarios {
   with_server(() => {
     story = Story()
