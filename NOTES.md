@@ -20,6 +20,7 @@
 13. Once a lead has saved my task, its repair is due no later than the saved allowances would make it. A save from before allowances applied at once has to be repeated.
 14. An edit of the allowances alone changes no status, start, days blocked or list of outages, and no other task's clocks.
 15. No edit takes an unfixed bug off my task unless it was confirmed.
+16. An edit that leaves out an allowance never changes it.
 
 ## Other rules
 - A step's name means the same step in every task, so one bug can block many tasks. The same goes for a method's name.
@@ -44,7 +45,7 @@
 - Saving a task, even unchanged, gives its allowances to its running clocks, as if their outages had begun with them. That needs no confirmation, even if it makes a clock overdue.
 - If that would move a deadline later, the deadline is *held*: the clock takes the new allowances, but is due no later than it was until a release improves its status.
 - In older data, a running clock keeps the allowances that it had until its task is saved or it's recounted. An ordinary report or a release doesn't apply the task's.
-- Allowances are 1 to 3,650 days, and the short one has to be shorter.
+- Allowances are 1 to 3,650 days, and the short one has to be shorter. A null doesn't count as left out, and gets 400.
 - Each of a task's methods needs a main route. A method can't be dropped while its clock runs, and a task is never removed.
 - A bug's deadline is the earliest among the clocks that it keeps running: any that's blocked with the bug on a route, or on a detour with the bug on a main route. Other bugs have none.
 - The best fix is the one with the fewest bugs among those that improve the status. A tie goes to the one that opens a main route. An open task has none.

@@ -71,7 +71,7 @@ Each role can do all that the ones before it can: `newcomer`, `engineer`, `teste
 | `POST /join`, `POST /login` | anyone | Takes `name` and `password`, and returns a `token`. `POST /logout` ends it |
 | `POST /password` | newcomer | Takes `old_password` and `new_password`, ends all of the caller's tokens, and returns a new `token` |
 | `GET /people`, `PUT /people/:name/role` | admin | Lists people, or sets a `role`, even another admin's. Setting one's own gets 403 `outranked` |
-| `PUT /tasks/:id` | lead | Describes a task, as above. A route may be `"only_for":[methods]`, and a task may have `"allowance":{"blocked_days":3,"detour_days":14}`, which applies to its running clocks too. Leaving that out sets 7 and 30. An edit that would worsen the status of a method that the task already has gets 409 `would_worsen`, which names those methods. `?confirm=true` saves it, and then only a release can undo it. One that drops a bug has to be confirmed too |
+| `PUT /tasks/:id` | lead | Describes a task, as above. A route may be `"only_for":[methods]`, and a task may have `"allowance":{"blocked_days":3,"detour_days":14}`, which applies to its running clocks too. If that or one of its numbers is left out, the task keeps its saved value, and a new task gets 7 and 30. If the short allowance then isn't the shorter, that gets 400. The reply shows what was saved. An edit that would worsen the status of a method that the task already has gets 409 `would_worsen`, which names those methods. `?confirm=true` saves it, and then only a release can undo it. One that drops a bug has to be confirmed too |
 | `GET /tasks`, `GET /tasks/:id` | engineer | Lists tasks, or shows one |
 | `POST /bugs` | tester | Reports a bug, as above. With `failed_fix_of`, it may also get 404, 409 `already_merged`, `not_shipped` or `too_old`, 400 `not_in_fix` or 409 `already_failed` |
 | `GET /bugs`, `GET /bugs/:id` | engineer | Shows each bug's `stage`, `failed_fix_of` and `deadline` |
@@ -102,7 +102,7 @@ A "shipped fix" is a report that a lead listed in a release, with whatever was m
 **Proved of the functions that the requests call:**
 - *Deadlines.* A clock starts with the short deadline if the task is blocked, and the long one on a detour. Going between the two restarts neither. A clock is overdue exactly when it's past the long allowance or a held deadline, or is blocked and has used up the short allowance.
 - *Days.* Time is counted exactly while a task is blocked, and a change of status neither loses nor adds any. `days_blocked` is the whole days of that time.
-- *New allowances.* Saving a task gives its allowances to each of its running clocks. Each gets the deadline that it would have had with them all along, or keeps its own if that's sooner. Any change of status comes after that. An edit of the allowances alone changes no status, start or days blocked.
+- *New allowances.* A save keeps each allowance that it leaves out, and a new task gets 7 and 30 for those. Saving a task gives its allowances to each of its running clocks. Each gets the deadline that it would have had with them all along, or keeps its own if that's sooner. Any change of status comes after that. An edit of the allowances alone changes no status, start or days blocked.
 - *Tasks.* A well-formed description is saved, unless it would improve a status, drop a running clock, be the 501st task, or, without being confirmed, worsen an existing method's status or drop a bug. So an unconfirmed edit never worsens one, and never takes an unfixed bug's block off a task. No edit changes another task's clocks, and a refused one changes nothing. Each of a task's methods has a main route.
 - *Fixes.* Every closed route has a fix, which lists all the bugs on it and no others. If nothing changes first, shipping those bugs in one request is accepted, reopens the route, and gives the `status_after` that was shown. A fix of over 100 bugs takes several requests, and isn't covered.
 - *The best fix.* There's one exactly when shipping some bugs would improve the status. No other set of bugs improves it with fewer, or improves it more with as many.
@@ -127,7 +127,7 @@ A "shipped fix" is a report that a lead listed in a release, with whatever was m
 **Only tested:**
 - That a recount gives the start, deadline and days that the blocks would have given had they never been lifted, with the smallest allowances, and that it leaves other clocks alone. Which outages are listed, with their dates, days, releases and pages, and that an edit of the allowances leaves that list alone. src/model.tests compares these with a slow model that lives through everything again.
 - What `/clocks`, `/overdue` and a task's clocks show, with their order and pages, and the order of the fixes after the first. src/model.tests compares these, and every status, deadline and count of days, with a slow model that counts in steps of six hours.
-- That each handler passes on what it was sent, including `confirm`. The JSON and messages, the default 7 and 30 days, which descriptions are well formed, when a lead's merge is refused, and which refusal comes first.
+- That each handler passes on what it was sent, including `confirm`. The JSON and messages, which descriptions and allowances are well formed, when a lead's merge is refused, and which refusal comes first.
 - Which names are accepted, logging in, and changing a password, which ends every earlier token.
 - Who may read, and that no reply to a stranger or a newcomer depends on the tasks and bugs.
 - That a request isn't slowed by bugs that are fixed, merged or in other tasks, and doesn't go through the tasks once for each block. A change still reads every unfixed bug in the tasks that it touches. A recount and a list of outages are exceptions: they replay the whole history, which is never trimmed, and a recount reads every task's unfixed bugs. With 500 tasks of the largest size, and a thousand reports and releases that each changed every clock, a recount was measured at 2 s, during which other writes wait, and a list at 10 ms. A recount may take up to 30 s.

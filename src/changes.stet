@@ -7,6 +7,33 @@ const max_bugs_on_step = 100
 const max_days_to_recount = 90
 const max_bugs_in_warning = 10
 
+// Describes a task by what a lead sent, and returns what was saved.
+pub fn State.save_draft(
+  edit self,
+  id: Name,
+  draft: TaskDraft,
+  now: Moment,
+  is_confirmed: Bool,
+) -> Task {
+  spec saved = (old @tasks).row(id)?.allowance
+  claim if succeeds {
+    @tasks.row(id) == result
+      and (result.title, result.methods, result.routes)
+        == (draft.title, draft.methods, draft.routes)
+  }
+
+  // An allowance that's left out never changes.
+  claim if succeeds {
+    result.allowance.blocked_days == (draft.allowance.blocked_days else saved?.blocked_days else 7)
+      and result.allowance.detour_days
+        == (draft.allowance.detour_days else saved?.detour_days else 30)
+  }
+
+  task = draft.completed(@tasks.read(id, current => current.allowance) else Allowance {})
+  @describe_task(id, task, now, is_confirmed)
+  task
+}
+
 // Adds a task, or replaces its description, and gives its allowances to its running clocks. Only a
 // release can undo an edit that worsens a status, so that has to be confirmed. So does one that
 // drops a bug, since a step that was only renamed is still blocked.

@@ -32,6 +32,32 @@ pub data Task is Json {
   where 1 <= methods.size <= max_methods, "must have 1 to 16 methods",
     1 <= routes.size <= max_routes, "must have 1 to 16 routes"
 
+// A task as a lead sends it, which may leave out either allowance.
+pub data TaskDraft is Json {
+  title: Title,
+  methods: List<Name>,
+  routes: List<Route>,
+  allowance: AllowanceDraft = AllowanceDraft {},
+}
+  where 1 <= methods.size <= max_methods, "must have 1 to 16 methods",
+    1 <= routes.size <= max_routes, "must have 1 to 16 routes"
+
+pub data AllowanceDraft { blocked_days: Days? = none, detour_days: Days? = none }
+pub AllowanceDraft is Json { null_is_none = false }
+
+// Takes what was left out from `current`, and fails with 400 if the two don't fit together.
+pub fn TaskDraft.completed(self, current: Allowance) -> Task {
+  blocked_days = @allowance.blocked_days else current.blocked_days
+  detour_days = @allowance.detour_days else current.detour_days
+  allowance = error.check_field(
+    "allowance",
+    if blocked_days < detour_days { Allowance { blocked_days, detour_days } } else { none },
+    "must have fewer blocked_days than detour_days",
+  )
+
+  Task { title: @title, methods: @methods, routes: @routes, allowance }
+}
+
 // How a task stands for one access method.
 pub table Status | severity: Int {
   open           | 0

@@ -1136,6 +1136,18 @@ test "each save changes just the allowances that it gives" (saves: [(SomeDays?, 
   })
 }
 
+test "when two leads each set one allowance at once, both are kept" with scenarios {
+  with_server(() => {
+    (leads, given) =
+      ([lead_with_wifi(), log_in("ada")], [`{"blocked_days":3}`, `{"detour_days":9}`])
+    _ = simulate(
+      only: [],
+      () => tasks.map_index(2, i => leads[i].put("/tasks/wifi", retitled(given[i]))),
+    )
+    expect allowance_in(leads[0].get("/tasks/wifi")) == (3, 9)
+  })
+}
+
 test "a raised allowance is saved, and an overdue task stays so until a release" with scenarios {
   with_server(() => {
     story = Story()

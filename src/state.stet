@@ -11,7 +11,7 @@ import ./bugs {
   Shipment, Stage,
 }
 import ./clock { RepairClock }
-import ./essential { Allowance, Route, Status, Task }
+import ./essential { Allowance, Route, Status, Task, TaskDraft }
 import ./fixes { Blocker, Fix, fixes_for, reopens, status_once_fixed }
 import ./history { History, ShippedFix }
 import ./names { Name, Title }

@@ -4,27 +4,29 @@ import json { Json }
 import server/http { Request, Response, SignedIn }
 import server/verbs { Verbs }
 import ./access { Engineer, Lead }
-import ./essential { Task }
+import ./essential { Task, TaskDraft }
 import ./names { Name, Title }
 import ./pages { Page, PageQuery }
 import ./state { database }
 
 pub fn add_routes(edit router: http.Router<Text>) {
-  router.with_errors(show_warning, group => {
-    // allow(mass-assignment): a Task is only what its lead wrote.
-    group.write("PUT /tasks/:id", describe)
-  })
-
+  router.with_errors(show_warning, group => group.write("PUT /tasks/:id", describe))
   router.read("GET /tasks", list)
   router.read("GET /tasks/:id", show)
 }
 
 data EditQuery is http.Query { confirm: Bool = false }
 
-fn describe(lead: Lead, request: Request, id: Name, query: EditQuery, task: Task) -> Response {
+fn describe(
+  lead: Lead,
+  request: Request,
+  id: Name,
+  query: EditQuery,
+  draft: TaskDraft,
+) -> Response {
   database.write(request, lead.caller, (state, tx) => {
     is_new = not state.tasks.has(id)
-    state.describe_task(id, task, tx.now, is_confirmed: query.confirm)
+    task = state.save_draft(id, draft, tx.now, is_confirmed: query.confirm)
     http.json_of(if is_new { 201 } else { 200 }, task)
   })
 }
