@@ -1250,3 +1250,84 @@ test "the warning counts each dropped bug once, and names the first ten by id" w
       .contains("{count} unfixed bugs from the task: {named}")
   })
 }
+
+// ## Recounts after a raise
+
+// The lead saves the story's task with a second detour, and these allowances.
+fn sets_with_spare(blocked_days: Int, detour_days: Int) {
+  var task = allowing(blocked_days, detour_days)
+  task.routes.push(Route { name: "by-spare", steps: ["spare"], detour: true })
+  describes("wifi", task)
+}
+
+test "after a raise, a failed fix that changes no status moves no deadline" with scenarios {
+  with_server(() => {
+    story = Story()
+    sets_with_spare(7, 30)
+    reports("a", "menu/reader")
+    reports("s", "settings/reader")
+    reports("p", "spare/reader")
+    story.go_to(1)
+    sets_with_spare(14, 60)
+    story.go_to(2)
+    expect ship(log_in("lena"), ["s", "p"]).status() == 204
+    expect story.clock() == ("detour", 0, 60, 2)
+    story.go_to(3)
+    reports("q", "spare/reader")
+    story.go_to(4)
+    ships("r2", "q")
+
+    story.go_to(40)
+    expect report_failure("f", "q", "spare/reader").status() == 201
+    expect story.clock() == ("detour", 0, 60, 2) and story.listed("/overdue").is_empty()
+  })
+}
+
+test "after a raise, a recount holds the deadline until a release helps" with scenarios {
+  with_server(() => {
+    story = Story()
+    reports("a", "password/reader")
+    story.go_to(1)
+    ships("r1", "a")
+    story.go_to(2)
+    sets(14, 60)
+    story.go_to(5)
+    expect report_failure("b", "a", "password/reader").status() == 201
+    expect story.clock() == ("blocked", 0, 7, 5)
+
+    story.go_to(6)
+    reports("m", "menu/reader")
+    ships("r2", "b")
+    expect story.clock() == ("detour", 0, 60, 6)
+  })
+}
+
+test "after a raise, a recount keeps a sooner deadline, and so does the next one" with scenarios {
+  with_server(() => {
+    story = Story()
+    sets_with_spare(7, 30)
+    reports("a", "menu/reader")
+    reports("p", "spare/reader")
+    story.go_to(1)
+    sets_with_spare(14, 60)
+    story.go_to(2)
+    ships("r1", "p")
+    story.go_to(3)
+    reports("s", "settings/reader")
+    story.go_to(5)
+    ships("r2", "s")
+    expect story.clock() == ("detour", 0, 30, 0)
+    story.go_to(6)
+    expect report_failure("f", "p", "spare/reader").status() == 201
+    expect story.clock() == ("detour", 0, 30, 2) and story.outages() == [(0, none, 2, none)]
+
+    // Had this fix never shipped, the deadline would still be day 30.
+    ships("r3", "a")
+    power_loss()
+    start([])
+    expect report_failure("g", "a", "menu/reader").status() == 201
+    expect story.clock() == ("detour", 0, 30, 2)
+    reports("t", "settings/reader")
+    expect story.clock() == ("blocked", 0, 18, 2)
+  })
+}
