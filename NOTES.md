@@ -1,8 +1,7 @@
 # Notes
 
 ## Open questions
-- Should a lead be able to put off a running deadline by raising an allowance? The ticket on allowances gives each running clock the deadline of the new ones, but rule 3 lets only a release move a deadline later, and the ticket doesn't name that rule. So the rule is kept: the edit is saved, and a deadline that it would move later is held where it was. That also means that a mistaken cut can't be undone by another edit.
-- Should a raised allowance count in a recount? It doesn't: a recounted outage still takes the smallest allowances, now among all of its edits. Replaying a raise could give a later deadline than the clock had, against rules 10 and 11.
+- What should an edit do to a deadline if a recount finds that it opened a detour? A running clock would have refused that edit, so the ticket's rule doesn't cover it. It moves the clock to the long deadline, unless a raise or a recount has held one, since only a release ends a hold. So a task that's blocked on day 0 is due on day 30 after such an edit, but on day 7 if its allowances were raised too.
 
 ## Rules that must always hold
 1. My task counts as blocked exactly when no complete route remains for my way of using the computer, however many bugs it takes together.
@@ -21,6 +20,7 @@
 14. An edit of the allowances alone changes no status, start, days blocked or list of outages, and no other task's clocks.
 15. No edit takes an unfixed bug off my task unless it was confirmed.
 16. An edit that leaves out an allowance never changes it.
+17. After a recount, my deadline is the one that I'd have had if those blocks had never been lifted, or the one that I had, whichever is sooner.
 
 ## Other rules
 - A step's name means the same step in every task, so one bug can block many tasks. The same goes for a method's name.
@@ -28,8 +28,9 @@
 - Reports and releases take effect when they're recorded, and can't be undone. Only a failed fix's blocks are backdated.
 - A report's `failed_fix_of` names a bug that shipped at most 90 days ago, and the report lists some or all of that bug's blocks. Each can be listed once for that bug. A block that a report gains by a merge doesn't count as listed, and a survivor keeps its own `failed_fix_of`.
 - Such a report is refused as any other is, and then with 404, `already_merged` or `not_shipped`, then `too_old`, `not_in_fix` and `already_failed`. So a block that no task has any longer gets `unknown_step`.
-- A *recount* takes those blocks to have lasted from the request that shipped the fix. Other reports and releases count from when they were recorded, and earlier recounts stand. Each moment goes by the task's description then, so an outage can end at an edit. It covers just the clocks that have had one of those blocks on a route since that release.
-- Outages that a recount leaves with no open stretch between them become one. For each allowance, a recounted outage takes the smallest that the task had at any time during it, even by an edit that an older build saved. It keeps those until the task is saved again.
+- A *recount* takes those blocks to have lasted from the request that shipped the fix. Other reports and releases count from when they were recorded, and earlier recounts stand, with any deadlines that they held. Each moment goes by the task's description then, so an outage can end at an edit. It covers just the clocks that have had one of those blocks on a route since that release.
+- Outages that a recount leaves with no open stretch between them become one.
+- A recounted clock has the task's saved allowances. Each edit counts as it does for a running clock, even one that an older build saved: a cut applies at once, even if it was undone, and a raise holds the deadline. If the clock was due sooner before the recount, it's held at that.
 - Changes count in the order that they were saved, even at the same instant. So a release and then an ordinary report make two outages, however close together.
 - Only a release eases a clock, even after a mistaken report or an overlooked route. So a lead has to list an invalid report in a release, and an edit that would improve a status is refused, even if it's confirmed or puts back a dropped route.
 - A new task or a newly listed method needs no confirmation, even a method that an earlier edit dropped. A `confirm` that can't be read as true or false gets 400.

@@ -34,7 +34,8 @@ A tester reports a new bug with `failed_fix_of`, the shipped bug's id, and those
 
 - The service can't tell a failed fix from one that worked and broke again. The tester decides, and reports the latter as an ordinary bug.
 - A recount can't be undone.
-- For each allowance, a recounted outage takes the smallest that the task had during it.
+- A recounted clock has the task's saved allowances, and each edit counts as it does for a running clock. So a cut applies at once, even if it was undone, and a raise holds the deadline until a release improves the status.
+- If the clock was due sooner before the recount, it's held at that. Later recounts count that hold too.
 - A failed fix for a step that no task has any longer is refused with `unknown_step`, so the days that it hid stay uncounted.
 - The fix has to have shipped in the last 90 days, and since the service was upgraded to have recounts.
 - Data from before that upgrade keeps every clock's start, deadline and days. Its running outages are listed, and its finished ones aren't. Once a task, a report or a release is saved after the upgrade, an older build won't open the data.
@@ -125,7 +126,7 @@ A "shipped fix" is a report that a lead listed in a release, with whatever was m
 - The last five rules of the first list, which are checked as well as proved.
 
 **Only tested:**
-- That a recount gives the start, deadline and days that the blocks would have given had they never been lifted, with the smallest allowances, and that it leaves other clocks alone. Which outages are listed, with their dates, days, releases and pages, and that an edit of the allowances leaves that list alone. src/model.tests compares these with a slow model that lives through everything again.
+- That a recount gives the start, deadline and days that the blocks would have given had they never been lifted, or a sooner deadline that the clock had, and that it leaves other clocks alone. src/unlifted.tests compares it with a second State, in which the fix never shipped. Which outages are listed, with their dates, days, releases and pages, and that an edit of the allowances leaves that list alone. src/model.tests compares these with a slow model that lives through everything again.
 - What `/clocks`, `/overdue` and a task's clocks show, with their order and pages, and the order of the fixes after the first. src/model.tests compares these, and every status, deadline and count of days, with a slow model that counts in steps of six hours.
 - That each handler passes on what it was sent, including `confirm`. The JSON and messages, which descriptions and allowances are well formed, when a lead's merge is refused, and which refusal comes first.
 - Which names are accepted, logging in, and changing a password, which ends every earlier token.

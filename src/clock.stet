@@ -13,7 +13,7 @@ data Outage {
   allowance: Allowance,
   blocked_since: Moment? = none,  // It's none while there's a detour.
   blocked_earlier: Elapsed = 0s,
-  held_deadline: Moment? = none,  // This is the one that a raised allowance would have put off.
+  held_deadline: Moment? = none,  // This is the one that a raise or a recount would have put off.
 }
 
 // It runs while there's an outage.
@@ -228,21 +228,21 @@ pub fn RepairClock.with_allowance(self, allowance: Allowance) -> RepairClock {
   RepairClock { ..self, outage }
 }
 
-// Returns the clock with neither of its allowances longer than these.
-pub fn RepairClock.limited_to(self, allowance: Allowance) -> RepairClock {
-  claim result.status() == @status() and not result.is_due_after(self)
+pub fn RepairClock.held_deadline(self) -> Moment? { @outage?.held_deadline }
 
+// Returns the clock, due no later than `deadline` until its status improves.
+pub fn RepairClock.held_at(self, deadline: Moment?) -> RepairClock {
+  claim result.has_same_past(self) and result.outage?.allowance == @outage?.allowance
+  claim if @deadline() is some(due) { result.deadline() == min(due, deadline else due) }
+
+  held = deadline else return self
   var outage = @outage else return self
-  outage.allowance = Allowance {
-    blocked_days: min(outage.allowance.blocked_days, allowance.blocked_days),
-    detour_days: min(outage.allowance.detour_days, allowance.detour_days),
-  }
-
+  outage.held_deadline = min(held, outage.held_deadline else held)
   RepairClock { ..self, outage }
 }
 
-// Returns the clock that a recount saves in place of this one. That's `replayed`, unless the
-// machine's clock was set back, so that the recorded times would make it easier.
+// Returns the clock that a recount saves in place of this one. That's `replayed`, held at this
+// one's deadline if that's sooner.
 pub fn RepairClock.recounted(self, replayed: RepairClock, now: Moment) -> RepairClock {
   require replayed.status().severity >= @status().severity
   claim result.status() == replayed.status()
@@ -252,17 +252,30 @@ pub fn RepairClock.recounted(self, replayed: RepairClock, now: Moment) -> Repair
     result == replayed
   }
 
-  sooner = if @outage is some(outage) and replayed.is_due_after(self) {
-    @with_status(replayed.status(), outage.allowance, now)
-  } else {
-    replayed
+  claim result.outage?.allowance == replayed.outage?.allowance
+  claim if replayed.deadline() is some(due) and not replayed.started_after(self) {
+    result.deadline() == min(due, @deadline() else due)
   }
 
+  var sooner = replayed
+  if replayed.is_due_after(self) { sooner = replayed.held_at(@deadline()).started_by(self) }
   sooner.blocked_at_least(max(@time_blocked(now), replayed.time_blocked(now)), now)
 }
 
 pub fn RepairClock.is_due_after(self, other: RepairClock) -> Bool {
   @deadline() is some(own) and other.deadline() is some(due) and own > due
+}
+
+spec fn RepairClock.started_after(self, other: RepairClock) -> Bool {
+  @started_at() is some(own) and other.started_at() is some(start) and own > start
+}
+
+// A replay only starts later, or has less time blocked, if the machine's clock was set back. This
+// and the next function make up for that.
+fn RepairClock.started_by(self, other: RepairClock) -> RepairClock {
+  var outage = @outage else return self
+  outage.started_at = min(outage.started_at, other.started_at() else return self)
+  RepairClock { ..self, outage }
 }
 
 fn RepairClock.blocked_at_least(self, time: Duration, now: Moment) -> RepairClock {

@@ -18,6 +18,8 @@ pub data Span { from: Int, until: Int }
 // reports, which may gain others by a merge.
 pub data ShippedFix { change: Int, failed: List<Block> = [] }
 
+pub data Hold { change: Int, deadline: Moment }
+
 pub type History {
   changes: store.Table<Int, Change> = store.Table(),
 
@@ -35,6 +37,9 @@ pub type History {
 
   // The key is a task and a method. A clock has no row until it first changes.
   clocks: store.Table<(Name, Name), ClockPast> = store.Table(),
+
+  // The key is a task, a method and a failed fix's report, whose recount held this deadline.
+  holds: store.Table<(Name, Name, Int), Moment> = store.Table(),
 }
 
 pub History is store.Tables { may edit }
@@ -96,6 +101,20 @@ pub fn History.record_failed_fix(edit self, shipped: Name, blocks: [Block]) {
 // Call this with a clock that's about to change.
 pub fn History.record_clock(edit self, id: Name, method: Name, clock: RepairClock) {
   if not @clocks.has((id, method)) { @clocks.insert((id, method), ClockPast { first: clock }) }
+}
+
+// Call this if the recount for the latest report keeps a clock's sooner deadline. No later replay
+// could work that out, since it came from a past that the recount has replaced.
+pub fn History.record_hold(edit self, id: Name, method: Name, deadline: Moment) {
+  @holds.put((id, method, @changes.size()), deadline)
+}
+
+// Returns them newest first.
+pub fn History.holds_of(self, id: Name, method: Name) -> List<Hold> {
+  @holds.all()
+    .under((id, method))
+    .reversed()
+    .map(row => Hold { change: row.key().2, deadline: row.value() })
 }
 
 // It's none if the clock hasn't changed since the history began.

@@ -865,7 +865,7 @@ test "a bug that came and went turns out to have blocked the task" with scenario
   })
 }
 
-test "outages that become one take the smaller allowances" with scenarios {
+test "in outages that become one, a cut applies and a raise holds the deadline" with scenarios {
   with_server(() => {
     (allowance, due, recounted_due) = each(
       (Allowance { blocked_days: 2, detour_days: 10 }, 13, 10),

@@ -38,7 +38,8 @@ type Action =
   | pass(Ticks)
 
 // These count ticks. `age` and `blocked` are for the current outage, and so are the short and long
-// `allowances`. `promised` is the deadline before the last edit, until a release helps.
+// `allowances`. `promised` is a deadline that a raise or a recount would have put off, until a
+// release helps.
 type Counter {
   age: Int = 0,
   blocked: Int = 0,
@@ -49,13 +50,15 @@ type Counter {
 
 type Counters = Map<(TaskId, Method), Counter>
 
-// How things stood after an action, and for how many ticks.
+// How things stood after an action, and for how many ticks. `saved` is the task that it saved, and
+// `kept` has the sooner deadlines that it kept, if it was a recount.
 type Frame {
   tasks: Map<TaskId, Description>,
   unfixed: Map<Text, List<Flaw>>,
-  release: Name?,
-  ticks: Int,
-  counters: Counters,
+  saved: TaskId? = none,
+  release: Name? = none,
+  kept: Map<(TaskId, Method), Moment> = Map(),
+  ticks: Int = 0,
 }
 
 type Shipped { bug: Name, flaws: List<Flaw>, frame: Int, tick: Int, failed: List<Flaw> = [] }
@@ -180,24 +183,42 @@ fn Model.running(self) -> List<ClockView> {
     .map(((id, method)) => @view(id, method))
 }
 
-fn smallest(a: (Int, Int), b: (Int, Int)) -> (Int, Int) { (min(a.0, b.0), min(a.1, b.1)) }
+fn Model.frame(self) -> Frame { Frame { tasks: @tasks, unfixed: @unfixed } }
 
-// In a recount, `absorbed` has the counters as they were at this point before.
-fn Model.pass(edit self, ticks: Int, release: Name? = none, absorbed: Counters? = none) {
-  now = on_tick(@ticks)
+fn Model.pass(edit self, ticks: Int) { @live_through(Frame { ..@frame(), ticks }) }
+
+// What an action does to the allowances and promises of the outages that were running.
+fn Model.revise(edit self, frame: Frame) {
+  for key in @counters.keys() {
+    (id, method) = key
+    was_due = @deadline(id, method) else continue
+    if frame.saved == id {
+      @counters[key].allowances = frame.tasks[id].allowances()
+      if @deadline(id, method) is some(due) and due > was_due { @counters[key].promised = was_due }
+    }
+
+    status = Model { tasks: frame.tasks, unfixed: frame.unfixed }.status(id, method)
+    if frame.release is not none and status != @status(id, method) {
+      @counters[key].promised = none
+    }
+
+    if frame.kept.get(key) is some(kept) {
+      @counters[key].promised = min(kept, @counters[key].promised else kept)
+    }
+  }
+}
+
+fn Model.live_through(edit self, frame: Frame) {
+  @revise(frame)
+  (now, ticks, release) = (on_tick(@ticks), frame.ticks, frame.release)
+  @tasks = frame.tasks
+  @unfixed = frame.unfixed
   @ticks += ticks
   for id in @tasks.keys() {
     for method in Method.all {
       status = @status(id, method)
       var counter = @counters.get((id, method)) else Counter {}
-      described = @tasks[id].allowances()
-      var own: (Int, Int) = counter.allowances else described
-      if absorbed is some(earlier) {
-        other = earlier.get((id, method))?.allowances else own
-        own = smallest(own, smallest(other, described))
-      }
-
-      counter.allowances = own
+      counter.allowances = counter.allowances else @tasks[id].allowances()
       for _ in 0..ticks {
         counter.age += 1
         if status is :blocked {
@@ -228,31 +249,27 @@ fn Model.pass(edit self, ticks: Int, release: Name? = none, absorbed: Counters? 
     }
   }
 
-  @frames.push(Frame { tasks: @tasks, unfixed: @unfixed, release, ticks, counters: @counters })
+  @frames.push(frame)
 }
 
 // Lives through everything again, with this bug in place from the frame `since` on.
 fn Model.recount(edit self, bug: Text, flaws: List<Flaw>, since: Int) {
   var again = Model { reported: @reported, shipped: @shipped }
   for i, frame in @frames {
-    again.tasks = frame.tasks
-    again.unfixed = frame.unfixed
-    if i >= since { again.unfixed[bug] = flaws }
-    again.pass(frame.ticks, frame.release, absorbed: frame.counters)
+    var relived = copy frame
+    if i >= since { relived.unfixed[bug] = flaws }
+    again.live_through(relived)
   }
 
-  // A clock whose routes never had one of the flaws isn't recounted, so it keeps its allowances.
-  for (id, method), counter in @counters {
-    is_touched = @frames[since..].any(frame => {
-      frame.tasks.has(id) and Model { tasks: frame.tasks }.ways(id, method)
-        .any(way => { way.steps.any(step => flaws.has(Flaw { step, method })) })
-    })
-
-    if is_touched { continue }
-    again.counters[(id, method)].allowances = counter.allowances
-    again.counters[(id, method)].promised = counter.promised
+  var last = again.frame()
+  for (id, method) in @counters.keys() {
+    was_due = @deadline(id, method) else continue
+    if again.deadline(id, method) is some(due) and due > was_due {
+      last.kept[(id, method)] = was_due
+    }
   }
 
+  again.live_through(last)
   self = again
 }
 
@@ -312,13 +329,7 @@ fn describe(
     expect state.describe_task(id.name, task, now) fails error.Error { code: "would_drop_bugs", .. }
   } else {
     state.describe_task(id.name, task, now, is_confirmed)
-    for method in Method.all {
-      edit counter = edited.counters.get((id, method)) else continue
-      counter.promised = model.deadline(id, method)
-      if counter.promised is not none { counter.allowances = description.allowances() }
-    }
-
-    model = edited
+    model.live_through(Frame { ..edited.frame(), saved: id })
   }
 }
 
@@ -377,19 +388,13 @@ fn fail_fix(edit model: Model, edit state: State, which: Size, only: u8?) {
 fn ship(edit model: Model, edit state: State, bugs: [Name]) {
   (frame, release) = (model.frames.size, Name("r{model.frames.size}"))
   state.ship(release, bugs, on_tick(model.ticks))
-  fixed = bugs.map(bug => "{bug}")
-  for (id, method) in model.counters.keys() {
-    if model.status(id, method, fixed) != model.status(id, method) {
-      model.counters[(id, method)].promised = none
-    }
-  }
-
+  var unfixed = model.unfixed
   for bug in bugs {
-    flaws = model.unfixed.swap_remove(bug) else continue
+    flaws = unfixed.swap_remove(bug) else continue
     model.shipped.push(Shipped { bug, flaws, frame, tick: model.ticks })
   }
 
-  model.pass(0, release)
+  model.live_through(Frame { ..model.frame(), unfixed, release })
 }
 
 fn merge(edit model: Model, edit state: State, bug: Name, into: Name, role: Role) {

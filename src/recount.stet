@@ -15,6 +15,7 @@ fn State.replay(self, id: Name, methods: [Name], edit lookups: Lookups) -> List<
   var replays = methods.map(method => Replay {
     method,
     clock: @history.first_clock(id, method) else @clock(id, method),
+    holds: @history.holds_of(id, method),
   })
 
   @history.visit_descriptions(id, @known_task(id), (task, span) => {
@@ -102,6 +103,10 @@ fn State.recount_clocks_of(edit self, id: Name, edit recount: Recount, now: Mome
 
     (method, clock) = (replayed.method, @clock(id, replayed.method))
     @history.record_clock(id, method, clock)
+    if clock.deadline() is some(deadline) and replayed.clock.is_due_after(clock) {
+      @history.record_hold(id, method, deadline)
+    }
+
     @clocks.put((id, method), clock.recounted(replayed.clock, now))
   }
 }

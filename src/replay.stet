@@ -2,7 +2,7 @@
 // begin or end 8,000 of them, and a recount would have to rewrite every one.
 import ./clock { RepairClock }
 import ./essential { Status, Task }
-import ./history { History, Span }
+import ./history { History, Hold, Span }
 import ./names { Name }
 
 // When one step was blocked for each method, oldest first and with no overlaps.
@@ -70,6 +70,7 @@ pub data EndedOutage { span: Span, started_at: Moment, days_blocked: Int }
 pub data Replay {
   method: Name,
   clock: RepairClock,
+  holds: List<Hold>,  // These are the earlier recounts' that it hasn't reached, newest first.
   ended: List<EndedOutage> = [],
   started_by: Int = 0,  // This is the change that began the latest outage.
 }
@@ -79,7 +80,10 @@ pub fn Replay.follow(edit self, description: Description, history: History, edit
   main_routes = description.routes_for(@method, detour: false)
   detours = description.routes_for(@method, detour: true)
   is_listed = description.task.methods.has(@method)
-  @clock = @clock.limited_to(description.task.allowance)
+
+  // The first change is the edit, and as for a running clock, its allowances come first.
+  @clock = @clock.with_allowance(description.task.allowance).held_at(@clock.held_deadline())
+
   var steps: u64 = 0
   for at, flipped in description.flips(@method, lookups) {
     if at > 0 and flipped == 0 { continue }
@@ -96,6 +100,7 @@ pub fn Replay.follow(edit self, description: Description, history: History, edit
 
     number = description.span.from + at
     now = lookups.times.get_or_insert_by(number, () => history.change(number).at)
+    @apply_holds_before(number)
     match @clock.started_at() {
       none => @started_by = number
       some(started_at) => if status is :open {
@@ -104,6 +109,17 @@ pub fn Replay.follow(edit self, description: Description, history: History, edit
       }
     }
 
-    @clock = @clock.with_status(status, description.task.allowance, now)
+    // In a replay an edit can improve a status, but only a release ends a hold.
+    still_held = if at == 0 { @clock.held_deadline() } else { none }
+    @clock = @clock.with_status(status, description.task.allowance, now).held_at(still_held)
+  }
+
+  @apply_holds_before(description.span.until)
+}
+
+fn Replay.apply_holds_before(edit self, change: Int) {
+  while @holds.last() is some(hold) and hold.change < change {
+    @clock = @clock.held_at(hold.deadline)
+    _ = @holds.pop()
   }
 }

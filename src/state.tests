@@ -501,6 +501,20 @@ test "a failed fix doesn't free a deadline that was held" {
   expect state.reader_standing(4) == (on_day(0), on_day(7), 4)
 }
 
+test "an edit that a recount finds to have opened a detour ends no hold" {
+  var state = after_fix_of(["password"]), task = wifi()
+  is_raised = each(false, true)
+  if is_raised {
+    task.allowance = Allowance { blocked_days: 14, detour_days: 60 }
+  }
+
+  if each(false, true) { state.describe_task("wifi", task, on_day(3)) }
+  task.routes.push(Route { name: "by-code", steps: ["qr-code"], detour: true })
+  state.describe_task("wifi", task, on_day(4))
+  state.report_failure("b", "a", ["password"], day: 5)
+  expect state.reader_standing(5) == (on_day(0), on_day(if is_raised { 7 } else { 30 }), 4)
+}
+
 test "a recount takes an allowance that an older build saved" {
   var state = with_unapplied_allowance()
   state.ship("r1", ["a"], on_day(2))
@@ -508,7 +522,7 @@ test "a recount takes an allowance that an older build saved" {
   expect state.reader_standing(4) == (on_day(0), on_day(3), 4)
 }
 
-test "an absorbed outage's smaller allowance lasts through the next recount" {
+test "a recounted clock has the saved allowances, and not an absorbed outage's" {
   var state = after_fix_of(["menu"])
   state.set_allowance(Allowance { blocked_days: 2, detour_days: 60 }, day: 3)
   state.report("x", ["menu"], day: 3)
@@ -519,7 +533,7 @@ test "an absorbed outage's smaller allowance lasts through the next recount" {
   state.report_failure("c", "b", ["menu"], day: 7)
   expect state.reader_clock().deadline() == on_day(30)
   state.report("s", ["settings"], day: 8)
-  expect state.reader_clock().deadline() == on_day(10)
+  expect state.reader_clock().deadline() == on_day(15)
 }
 
 test "an outage that one recount found gives its allowance to the next that absorbs it" {
