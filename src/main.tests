@@ -1280,6 +1280,7 @@ test "after a raise, a failed fix that changes no status moves no deadline" with
     story.go_to(40)
     expect report_failure("f", "q", "spare/reader").status() == 201
     expect story.clock() == ("detour", 0, 60, 2) and story.listed("/overdue").is_empty()
+    expect held_in("/clocks") == [false]
   })
 }
 
@@ -1293,12 +1294,12 @@ test "after a raise, a recount holds the deadline until a release helps" with sc
     sets(14, 60)
     story.go_to(5)
     expect report_failure("b", "a", "password/reader").status() == 201
-    expect story.clock() == ("blocked", 0, 7, 5)
+    expect story.clock() == ("blocked", 0, 7, 5) and held_in("/clocks") == [true]
 
     story.go_to(6)
     reports("m", "menu/reader")
     ships("r2", "b")
-    expect story.clock() == ("detour", 0, 60, 6)
+    expect story.clock() == ("detour", 0, 60, 6) and held_in("/clocks") == [false]
   })
 }
 
@@ -1316,10 +1317,11 @@ test "after a raise, a recount keeps a sooner deadline, and so does the next one
     reports("s", "settings/reader")
     story.go_to(5)
     ships("r2", "s")
-    expect story.clock() == ("detour", 0, 30, 0)
+    expect story.clock() == ("detour", 0, 30, 0) and held_in("/clocks") == [true]
     story.go_to(6)
     expect report_failure("f", "p", "spare/reader").status() == 201
     expect story.clock() == ("detour", 0, 30, 2) and story.outages() == [(0, none, 2, none)]
+    expect held_in("/clocks") == [true]
 
     // Had this fix never shipped, the deadline would still be day 30.
     ships("r3", "a")
@@ -1329,5 +1331,36 @@ test "after a raise, a recount keeps a sooner deadline, and so does the next one
     expect story.clock() == ("detour", 0, 30, 2)
     reports("t", "settings/reader")
     expect story.clock() == ("blocked", 0, 18, 2)
+  })
+}
+
+// ## Held deadlines
+
+fn held_in(path: Str) -> List<Bool> {
+  reply = look_up(path)
+  List.filled_by(
+    reply.int_at("items.size"),
+    i => json.decode<Bool>(reply.json_at("items.{i}.deadline_held")),
+  )
+}
+
+test "a clock says when its deadline is held" with scenarios {
+  with_server(() => {
+    story = Story()
+    reports("a", "password/reader")
+    expect held_in("/tasks/wifi/clocks") == [false, false]
+    story.go_to(1)
+    sets(14, 60)
+    expect story.clock() == ("blocked", 0, 7, 1) and held_in("/tasks/wifi/clocks") == [true, false]
+
+    story.go_to(8)
+    if each(false, true) {
+      power_loss()
+      start([])
+    }
+
+    expect story.listed("/overdue") == [("wifi/reader", 7)] and held_in("/overdue") == [true]
+    sets(7, 30)
+    expect story.listed("/overdue") == [("wifi/reader", 7)] and held_in("/overdue") == [false]
   })
 }
