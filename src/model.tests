@@ -113,13 +113,21 @@ fn Model.status(self, id: TaskId, method: Method, fixed: [Text] = []) -> Status 
   }
 }
 
-fn Model.deadline(self, id: TaskId, method: Method) -> Moment? {
-  counter = @counters[(id, method)]
-  (short, long) = try counter.allowances
+fn Model.due_with(self, id: TaskId, method: Method, allowances: (Int, Int)) -> Moment {
+  (counter, (short, long)) = (@counters[(id, method)], allowances)
   var left = long - counter.age
   if @status(id, method) is :blocked { left = min(left, short - counter.blocked) }
-  due = on_tick(@ticks + left)
+  on_tick(@ticks + left)
+}
+
+fn Model.deadline(self, id: TaskId, method: Method) -> Moment? {
+  counter = @counters[(id, method)]
+  due = @due_with(id, method, try counter.allowances)
   min(due, counter.promised else due)
+}
+
+fn Model.is_held(self, id: TaskId, method: Method) -> Bool {
+  @deadline(id, method) is some(due) and due < @due_with(id, method, @tasks[id].allowances())
 }
 
 fn Model.is_overdue(self, id: TaskId, method: Method) -> Bool {
@@ -170,6 +178,7 @@ fn Model.view(self, id: TaskId, method: Method) -> ClockView {
     status,
     started_at: if status is :open { none } else { on_tick(@ticks - counter.age) },
     deadline: @deadline(id, method),
+    deadline_held: @is_held(id, method),
     overdue: @is_overdue(id, method),
     days_blocked: counter.ever_blocked / ticks_in_day,
     best_fix: @fixes(id, method).first_where(fix => fix.status_after != status),
