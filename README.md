@@ -26,6 +26,7 @@ An edit *drops* a bug that's neither shipped nor merged if one of its blocks was
 The 7 and 30 days are *allowances*, and a task may set others. Saving a task applies its allowances to its running clocks at once, as if their outages had begun with them. That can make a task overdue, and needs no confirmation.
 
 - **No edit moves a running deadline later,** even one that puts back a mistaken cut. A raised allowance is saved, but a deadline that it would put off is *held* until a release improves the status. So raising 7 and 30 to 14 and 60 leaves a blocked task due on day 7, and a release that opens a detour then makes it day 60.
+- Each clock has `deadline_held`. It's true exactly when the deadline is sooner than the task's saved allowances would make it, and false for an open clock.
 - Opening older data moves no deadline. To apply allowances that an older build saved, save the task again, even unchanged. Back the data up before upgrading, since an older build may refuse it afterward.
 
 ## When a fix didn't work
@@ -79,7 +80,7 @@ Each role can do all that the ones before it can: `newcomer`, `engineer`, `teste
 | `POST /bugs/:id/close` | engineer | Takes a `reason`: `fixed`, `wont_fix`, `cannot_reproduce` or `invalid`. `POST /bugs/:id/reopen` undoes it |
 | `POST /bugs/:id/merge` | engineer | Merges it `into` another bug, and returns that one. Unless that already has all of its blocks, anyone but a lead or an admin gets 403 `needs_lead` |
 | `POST /releases/:id/fixes` | lead | Records that a release has shipped fixes for these `bugs` |
-| `GET /overdue`, `GET /clocks` | engineer | Lists overdue or all running clocks, earliest deadline first, each with its `days_blocked` and `best_fix` |
+| `GET /overdue`, `GET /clocks` | engineer | Lists overdue or all running clocks, earliest deadline first, each with its `deadline_held`, `days_blocked` and `best_fix` |
 | `GET /tasks/:id/clocks` | engineer | Shows the task's clock for each method |
 | `GET /tasks/:id/fixes/:method` | engineer | Lists the bugs to fix together for each closed route, best first |
 | `GET /tasks/:id/outages/:method` | engineer | Lists a clock's outages, newest first, each with `started_at`, `ended_at`, `days_blocked` and the `release` that ended it. `ended_at` is null while it runs, and so is `release`, which stays null if a recount ends it at an edit |
@@ -101,7 +102,7 @@ A list is in `items`. If its `next` isn't null, pass that as `?from=` for the fo
 A "shipped fix" is a report that a lead listed in a release, with whatever was merged into it.
 
 **Proved of the functions that the requests call:**
-- *Deadlines.* A clock starts with the short deadline if the task is blocked, and the long one on a detour. Going between the two restarts neither. A clock is overdue exactly when it's past the long allowance or a held deadline, or is blocked and has used up the short allowance.
+- *Deadlines.* A clock starts with the short deadline if the task is blocked, and the long one on a detour. Going between the two restarts neither. A clock is overdue exactly when it's past the long allowance or a held deadline, or is blocked and has used up the short allowance. It counts as held exactly when it's due sooner than the allowances that it's compared with. That those are the task's is only tested.
 - *Days.* Time is counted exactly while a task is blocked, and a change of status neither loses nor adds any. `days_blocked` is the whole days of that time.
 - *New allowances.* A save keeps each allowance that it leaves out, and a new task gets 7 and 30 for those. Saving a task gives its allowances to each of its running clocks. Each gets the deadline that it would have had with them all along, or keeps its own if that's sooner. Any change of status comes after that. An edit of the allowances alone changes no status, start or days blocked.
 - *Tasks.* A well-formed description is saved, unless it would improve a status, drop a running clock, be the 501st task, or, without being confirmed, worsen an existing method's status or drop a bug. So an unconfirmed edit never worsens one, and never takes an unfixed bug's block off a task. No edit changes another task's clocks, and a refused one changes nothing. Each of a task's methods has a main route.

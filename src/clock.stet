@@ -110,6 +110,16 @@ pub fn RepairClock.deadline(self) -> Moment? {
   min(held, outage.end_of_allowance())
 }
 
+// Whether it's due sooner than its task's saved allowances would make it. In older data, those may
+// not be the clock's own.
+pub fn RepairClock.is_held(self, saved: Allowance) -> Bool {
+  claim result
+    == (@deadline() is some(due) and @deadline_under(saved) is some(allowed) and due < allowed)
+
+  outage = @outage else return false
+  @deadline() is some(due) and due < Outage { ..outage, allowance: saved }.end_of_allowance()
+}
+
 pub fn RepairClock.is_overdue(self, now: Moment) -> Bool {
   // A task is overdue once its outage has used up either allowance, or passed a deadline that's
   // held.

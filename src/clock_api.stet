@@ -26,6 +26,7 @@ pub data ClockView {
   status: Status,
   started_at: Moment?,
   deadline: Moment?,
+  deadline_held: Bool,
   overdue: Bool,
   days_blocked: Int,
   best_fix: Fix?,
@@ -45,6 +46,7 @@ pub fn view(state: State, id: Name, method: Name, now: Moment) -> ClockView {
     status: clock.status(),
     started_at: clock.started_at(),
     deadline: clock.deadline(),
+    deadline_held: clock.is_held(task.allowance),
     overdue: clock.is_overdue(now),
     days_blocked: clock.days_blocked(now),
     best_fix: state.best_fix(id, task, method),

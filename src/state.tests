@@ -1,6 +1,7 @@
 import runtime
 import tasks
 import server/members
+import ./clock_api
 import ./essential { Allowance, Route }
 import ./history { Span }
 import ./samples { on_day, wifi }
@@ -484,6 +485,14 @@ test "an allowance that an older build saved applies once the task is saved agai
   state.describe_task("wifi", state.known_task("wifi"), on_day(2))
   expect state.reader_standing(2) == (on_day(0), on_day(3), 2)
   expect state.reader_outages(2) == [(on_day(0), none, 2)]
+}
+
+test "a deadline is held if an older build raised the allowances, and not if it cut them" {
+  var state = with_unapplied_allowance()
+  expect not clock_api.view(state, "wifi", "reader", on_day(2)).deadline_held
+  state.tasks.put("wifi", Task { ..wifi(), allowance: Allowance { blocked_days: 14 } })
+  shown = clock_api.view(state, "wifi", "reader", on_day(2))
+  expect shown.deadline == on_day(7) and shown.deadline_held
 }
 
 test "only a lead saves a task again" {
