@@ -263,8 +263,8 @@ pub fn RepairClock.recounted(self, replayed: RepairClock, now: Moment) -> Repair
   }
 
   claim result.outage?.allowance == replayed.outage?.allowance
-  claim if replayed.deadline() is some(due) and not replayed.started_after(self) {
-    result.deadline() == min(due, @deadline() else due)
+  claim if replayed.deadline() is some(due) and replayed.takes_in(self, now) {
+    result.has_same_past(replayed) and result.deadline() == min(due, @deadline() else due)
   }
 
   var sooner = replayed
@@ -276,12 +276,13 @@ pub fn RepairClock.is_due_after(self, other: RepairClock) -> Bool {
   @deadline() is some(own) and other.deadline() is some(due) and own > due
 }
 
-spec fn RepairClock.started_after(self, other: RepairClock) -> Bool {
-  @started_at() is some(own) and other.started_at() is some(start) and own > start
+// This is so of a replay and the clock that it replaces, unless the machine's clock was set back.
+// The next two functions make up for that.
+spec fn RepairClock.takes_in(self, other: RepairClock, now: Moment) -> Bool {
+  @time_blocked(now) >= other.time_blocked(now)
+    and if other.started_at() is some(start) { @started_at() is some(own) and own <= start }
 }
 
-// A replay only starts later, or has less time blocked, if the machine's clock was set back. This
-// and the next function make up for that.
 fn RepairClock.started_by(self, other: RepairClock) -> RepairClock {
   var outage = @outage else return self
   outage.started_at = min(outage.started_at, other.started_at() else return self)
