@@ -110,8 +110,9 @@ pub fn Replay.follow(edit self, description: Description, history: History, edit
     }
 
     // In a replay an edit can improve a status, but only a release ends a hold.
-    still_held = if at == 0 { @clock.held_deadline() } else { none }
-    @clock = @clock.with_status(status, description.task.allowance, now).held_at(still_held)
+    held = @clock.held_deadline()
+    @clock = @clock.with_status(status, description.task.allowance, now)
+    if at == 0 { @clock = @clock.held_at(held) }
   }
 
   @apply_holds_before(description.span.until)
