@@ -46,6 +46,7 @@
 - Saving a task, even unchanged, gives its allowances to its running clocks, as if their outages had begun with them. That needs no confirmation, even if it makes a clock overdue.
 - If that would move a deadline later, the deadline is *held*: the clock takes the new allowances, but is due no later than it was until a release improves its status.
 - In older data, a running clock keeps the allowances that it had until its task is saved or it's recounted. An ordinary report or a release doesn't apply the task's.
+- A deadline that an older build's rule made too soon counts as held, and a recount keeps it while the clock has it. Once a release has eased that clock, a recount goes by today's rules, and doesn't bring it back.
 - Allowances are 1 to 3,650 days, and the short one has to be shorter. A null doesn't count as left out, and gets 400.
 - Each of a task's methods needs a main route. A method can't be dropped while its clock runs, and a task is never removed.
 - A bug's deadline is the earliest among the clocks that it keeps running: any that's blocked with the bug on a route, or on a detour with the bug on a main route. Other bugs have none.
@@ -58,5 +59,5 @@
 - A new account's name is 1 to 64 ASCII letters, digits, dots, hyphens and underscores, and doesn't begin with a dot. Older accounts keep working, whatever their names.
 - Ids and names of things are up to 64 lower-case letters, digits, dots, hyphens and underscores, and don't begin with a dot. Titles are up to 400 bytes.
 - There can be 500 tasks, each with 16 methods, 16 routes of 32 steps, and 64 different steps. A bug can have 200 blocks, and 100 unfixed bugs can block one step for one method.
-- There's no limit on edits, and the history is never trimmed. Having many doesn't get a failed fix or a list of outages refused.
+- There's no limit on edits, and the history is never trimmed.
 - A request records up to 100 fixes. For more, send another for the same release.

@@ -111,7 +111,7 @@ A "shipped fix" is a report that a lead listed in a release, with whatever was m
 - *A bug's deadline* is the earliest among the clocks that it keeps running, and is none if there are none.
 - *Reports.* An ordinary one is accepted exactly when its id is new, and each of its blocks is in some task and has fewer than 100 unfixed bugs. It then blocks just what it listed.
 - *Closing and merging* change no clock and unblock no step. Any unfixed report can be closed or reopened, which changes just its stage. A merge's survivor has both reports' blocks and the earlier date. An engineer or a tester can merge two different unfixed reports exactly when the survivor already has all of the other's blocks.
-- *Failed fixes.* Reporting one never moves a deadline later or reduces the time blocked, and a refusal changes nothing. It's accepted exactly when an ordinary report would be, the named bug shipped at most 90 days ago with each of the blocks, and the history has that fix with none of them marked as failed. Keeping that history is only tested, and so is that the recount gives back the hidden days.
+- *Failed fixes.* Reporting one never moves a deadline later or reduces the time blocked, and a refusal changes nothing. A recounted clock gets the sooner of its own deadline and its replay's, if the replay starts no later and has no less time blocked. The report is accepted exactly when an ordinary report would be, the named bug shipped at most 90 days ago with each of the blocks, and the history has that fix with none of them marked as failed. Keeping that history and replaying it are only tested, and so is that the recount gives back the hidden days.
 - *Outages.* Those in a clock's list never overlap, and one is running exactly when the clock is. That they're the right outages, with the right dates, is only tested.
 
 **What the proofs rely on:**
@@ -129,8 +129,9 @@ A "shipped fix" is a report that a lead listed in a release, with whatever was m
 **Only tested:**
 - That a recount gives the start, deadline and days that the blocks would have given had they never been lifted, or a sooner deadline that the clock had, and that it leaves other clocks alone. src/unlifted.tests compares it with a second State, in which the fix never shipped. Which outages are listed, with their dates, days, releases and pages, and that an edit of the allowances leaves that list alone. src/model.tests compares these with a slow model that lives through everything again.
 - What `/clocks`, `/overdue` and a task's clocks show, with their order and pages, and the order of the fixes after the first. src/model.tests compares these, and every status, deadline and count of days, with a slow model that counts in steps of six hours.
-- That each handler passes on what it was sent, including `confirm`. The JSON and messages, which descriptions and allowances are well formed, when a lead's merge is refused, and which refusal comes first.
+- That each handler passes on what it was sent, including `confirm`. The JSON and messages, including which bugs a warning names, which descriptions and allowances are well formed, when a lead's merge is refused, and which refusal comes first.
 - Which names are accepted, logging in, and changing a password, which ends every earlier token.
 - Who may read, and that no reply to a stranger or a newcomer depends on the tasks and bugs.
 - That a request isn't slowed by bugs that are fixed, merged or in other tasks, and doesn't go through the tasks once for each block. A change still reads every unfixed bug in the tasks that it touches. A recount and a list of outages are exceptions: they replay the whole history, which is never trimmed, and a recount reads every task's unfixed bugs. With 500 tasks of the largest size, and a thousand reports and releases that each changed every clock, a recount was measured at 2 s, during which other writes wait, and a list at 10 ms. A recount may take up to 30 s.
+- That many edits get no recount or list of outages refused. A replay holds one description at a time, and 8 bytes for each change. Its time grows with its own task's edits: after 6,800 saves of the largest task, a recount of it and a list were each measured at about 1 s, and another task's recount at 5 ms. test/many_edits.stet makes 1,800 such saves, and slow/many_route_edits.stet, which `stet test` doesn't run, makes 5,000.
 - Races, crashes and a bad disk. test/largest.stet runs the built server with 500 tasks of the largest size, and test/long_history.stet recounts 500 small ones after a thousand reports.
