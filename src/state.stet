@@ -322,6 +322,7 @@ pub fn State.deadline_of(self, bug: Bug) -> Moment? {
         or every method: Name { is_no_later(earliest, @deadline_for(bug, done, method)) }
     }
 
+    // It is also a real clock's deadline, and not just an early one.
     invariant earliest is none or any other: Name {
       any method: Name { earliest == @deadline_for(bug, other, method) }
     }
