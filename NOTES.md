@@ -1,26 +1,17 @@
 # Notes
 
-## Open questions
-- What should an edit do to a deadline if a recount finds that it opened a detour? A running clock would have refused that edit, so the ticket's rule doesn't cover it. It moves the clock to the long deadline, unless a raise or a recount has held one, since only a release ends a hold. So a task that's blocked on day 0 is due on day 30 after such an edit, but on day 7 if its allowances were raised too.
-
 ## Rules that must always hold
 1. My task counts as blocked exactly when no complete route remains for my way of using the computer, however many bugs it takes together.
-2. If I have no route, the repair gets the short deadline, less the time that I've already been blocked. If I have only a detour, it gets the longer one.
-3. My clock stops, or my deadline moves later, only when a fix ships in a release and reopens one of my routes.
-4. The days that I've been blocked never go down, whoever closes or merges a report. This relies on the machine's clock, as below.
-5. If engineers ship a fix that they were shown, my route reopens, and it needed every bug that was listed.
-6. Only leads describe tasks and record releases, only testers and leads report bugs, and strangers see nothing.
-7. No merge by an engineer or a tester adds a block to any report.
-8. No edit worsens the status of a method that the task already has, unless it was confirmed. That goes by what had been reported when it was saved.
-9. Changing roles never leaves the service without an admin, even when two admins lower each other at once.
-10. A fix that didn't work buys no time: once that's reported, I have the days blocked that I'd have had if those blocks had never been lifted, and a deadline no later.
-11. Reporting a failed fix never stops a clock, improves a status, moves a deadline later or reduces the time blocked.
-12. A clock's outages never overlap, and one is running exactly when the clock is.
-13. Once a lead has saved my task, its repair is due no later than the saved allowances would make it. A save from before allowances applied at once has to be repeated.
-14. An edit of the allowances alone changes no status, start, days blocked or list of outages, and no other task's clocks.
-15. No edit takes an unfixed bug off my task unless it was confirmed.
-16. An edit that leaves out an allowance never changes it.
-17. After a recount, my deadline is the one that I'd have had if those blocks had never been lifted, or the one that I had, whichever is sooner.
+2. If I have no route, the repair gets the short deadline, less the time that I've already been blocked. If I have only a detour, it gets the longer one. Once a lead has saved my task, it's due no later than the saved allowances would make it.
+3. My clock stops, my status improves or my deadline moves later only when a fix ships in a release and reopens one of my routes. So only a release ends a hold, even in a recount.
+4. The time that I've been blocked never goes down, whoever closes or merges a report, or reports a failed fix. This relies on the machine's clock.
+5. A fix that didn't work buys no time. Once that's reported, I have the days blocked and the deadline that I'd have had if those blocks had never been lifted, or the deadline that I had, if that's sooner.
+6. If engineers ship a fix that they were shown, my route reopens, and it needed every bug that was listed.
+7. Unless it was confirmed, no edit worsens the status of a method that my task already has, or takes an unfixed bug off my task. That goes by what had been reported when it was saved.
+8. An edit never changes an allowance that it leaves out, or another task's clocks. An edit of the allowances alone changes no status, start, days blocked or list of outages.
+9. A clock's outages never overlap, and one is running exactly when the clock is.
+10. Only leads describe tasks, record releases or add a block to a report by a merge. Only testers and leads report bugs, and strangers see nothing. An admin counts as a lead.
+11. Changing roles never leaves the service without an admin, even when two admins lower each other at once.
 
 ## Other rules
 - A step's name means the same step in every task, so one bug can block many tasks. The same goes for a method's name.
@@ -31,6 +22,7 @@
 - A *recount* takes those blocks to have lasted from the request that shipped the fix. Other reports and releases count from when they were recorded, and earlier recounts stand, with any deadlines that they held. Each moment goes by the task's description then, so an outage can end at an edit. It covers just the clocks that have had one of those blocks on a route since that release.
 - Outages that a recount leaves with no open stretch between them become one.
 - A recounted clock has the task's saved allowances. Each edit counts as it does for a running clock, even one that an older build saved: a cut applies at once, even if it was undone, and a raise holds the deadline. If the clock was due sooner before the recount, it's held at that.
+- If a recount finds that an edit opened a detour, the clock gets the long deadline, unless a raise or a recount had held one. So a task that's blocked on day 0 is due on day 30 after such an edit, but on day 7 if its allowances were raised first, even if they were put back.
 - Changes count in the order that they were saved, even at the same instant. So a release and then an ordinary report make two outages, however close together.
 - Only a release eases a clock, even after a mistaken report or an overlooked route. So a lead has to list an invalid report in a release, and an edit that would improve a status is refused, even if it's confirmed or puts back a dropped route.
 - A new task or a newly listed method needs no confirmation, even a method that an earlier edit dropped. A `confirm` that can't be read as true or false gets 400.
