@@ -1,8 +1,8 @@
-import ./samples { wifi }
+import ./samples { wifi_with_voice_command }
 
 // Returns the code that the sample task is refused with after this edit.
 fn refusal(change: fn(edit Task)) -> Text? {
-  var task = wifi()
+  var task = wifi_with_voice_command()
   change(edit task)
   task.validate() catch e { return e.code }
   none
@@ -29,7 +29,9 @@ test "a task has at most 64 different steps" {
   expect code == if last_step == "a0" { none } else { "too_many_steps" }
 }
 
-fn status_without(method: Name, steps: [Name]) -> Status { wifi().status(method, Set.of(steps)) }
+fn status_without(method: Name, steps: [Name]) -> Status {
+  wifi_with_voice_command().status(method, Set.of(steps))
+}
 
 test "two minor bugs together block a task" {
   expect status_without("reader", []) == :open
@@ -44,7 +46,7 @@ test "a route for another method is no help" {
 }
 
 test "the working halves of two routes don't make a whole one" {
-  var task = wifi()
+  var task = wifi_with_voice_command()
   task.routes[1].steps = ["settings", "scan-code"]
   expect task.status("reader", Set.of<Name>(["password", "settings"])) == :blocked
 }

@@ -1,9 +1,9 @@
-import ./samples { wifi }
+import ./samples { wifi_with_voice_command }
 
 // Takes pairs of a bug and a step, and describes each fix for a screen reader.
 fn fixes_with(blocks: [(Name, Name)]) -> List<Text> {
   blockers = blocks.map(((bug, step)) => Blocker { step, bug })
-  fixes_for(wifi(), "reader", blockers)
+  fixes_for(wifi_with_voice_command(), "reader", blockers)
     .map(fix => "{fix.bugs.join("+")}: {fix.route}, {fix.status_after.name}")
 }
 
@@ -31,5 +31,6 @@ test "a fix that only adds a second detour is last" {
     Blocker { step: "menu", bug: "c" },
   ]
 
-  expect fixes_for(wifi(), "voice", blockers).map(fix => fix.route) == ["by-menu", "by-settings"]
+  expect fixes_for(wifi_with_voice_command(), "voice", blockers).map(fix => fix.route)
+    == ["by-menu", "by-settings"]
 }

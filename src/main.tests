@@ -11,7 +11,7 @@ import server/two_worlds
 import ./bugs { Block }
 import ./essential { Allowance, Route, Task }
 import ./names { Name }
-import ./samples { wifi }
+import ./samples { allowing, one_step_task, wifi, wifi_with_voice_command, wifi_without_detour }
 
 fn with_server(scenario: fn()) {
   scenarios.run(main, settings: ["ADMIN_NAME=ada", "ADMIN_PASSWORD=ada password"], scenario)
@@ -37,7 +37,7 @@ fn hire(name: Str, role: Role) -> TestClient {
 // Returns a lead, who has described the sample task as "wifi".
 fn lead_with_wifi() -> TestClient {
   lead = hire("lena", :lead)
-  expect lead.put("/tasks/wifi", json.encode(wifi())).status() == 201
+  expect lead.put("/tasks/wifi", json.encode(wifi_with_voice_command())).status() == 201
   lead
 }
 
@@ -138,7 +138,7 @@ test "a stranger or a newcomer can't tell that a task or a bug exists" with scen
   two_worlds.run(with_server, worlds => {
     (lead, nick) = (hire("lena", :lead), sign_up("nick"))
     _ = worlds.secretly(owner: lead, outsiders: [nick, anonymous()], () => {
-      expect lead.put("/tasks/wifi", json.encode(wifi())).status() == 201
+      expect lead.put("/tasks/wifi", json.encode(wifi_with_voice_command())).status() == 201
       report(lead, "no-label", "password")
     })
 
@@ -283,12 +283,12 @@ test "a task is checked, saved, and survives a crash" with scenarios {
     expect lead.put("/tasks/wifi", `{"title":"Wi-Fi","methods":["reader"],"routes":[]}`).status()
       == 400
     expect lead.get("/tasks/wifi").status() == 404
-    expect lead.put("/tasks/wifi", json.encode(wifi())).status() == 201
-    expect lead.put("/tasks/wifi", json.encode(wifi())).status() == 200
+    expect lead.put("/tasks/wifi", json.encode(wifi_with_voice_command())).status() == 201
+    expect lead.put("/tasks/wifi", json.encode(wifi_with_voice_command())).status() == 200
 
     kill()
     start([])
-    expect lead.get("/tasks/wifi").body == json.encode(wifi())
+    expect lead.get("/tasks/wifi").body == json.encode(wifi_with_voice_command())
     expect lead.get("/tasks").json_at("items")
       == `[{"id":"wifi","title":"Join a wireless network"}]`
   })
@@ -302,18 +302,10 @@ fn lead_with_detour(task: Task) -> TestClient {
   lead
 }
 
-fn with_first_routes(count: Size) -> Task {
-  Task { ..wifi(), routes: wifi().routes.first_items(count) }
-}
-
-fn with_one_step(step: Name, methods: List<Name>) -> Task {
-  Task { title: "A task", methods, routes: [Route { name: "only", steps: [step] }] }
-}
-
 test "a lead has to confirm dropping a working route, and then can't put it back" with scenarios {
   with_server(() => {
-    lead = lead_with_detour(with_first_routes(2))
-    (whole, cut) = (json.encode(with_first_routes(2)), json.encode(with_first_routes(1)))
+    lead = lead_with_detour(wifi())
+    (whole, cut) = (json.encode(wifi()), json.encode(wifi_without_detour()))
     for query in ["", "?confirm=false"] {
       warning = lead.put("/tasks/wifi{query}", cut)
       expect refusal(warning) == (409, "would_worsen")
@@ -332,7 +324,7 @@ test "a lead has to confirm dropping a working route, and then can't put it back
 
 test "an edit that eases one method and worsens another can't be confirmed" with scenarios {
   with_server(() => {
-    var task = with_first_routes(2)
+    var task = wifi()
     lead = lead_with_detour(task)
     expect report(lead, "b", "settings", "voice").status() == 201
     for edit route in task.routes { route.detour = not route.detour }
@@ -344,12 +336,12 @@ test "an edit that eases one method and worsens another can't be confirmed" with
 
 test "a new task or a newly listed method needs no confirmation" with scenarios {
   with_server(() => {
-    lead = lead_with_detour(with_first_routes(2))
-    expect lead.put("/tasks/vpn", json.encode(with_one_step("menu", ["voice"]))).status() == 201
-    expect lead.put("/tasks/vpn", json.encode(with_one_step("menu", ["voice", "reader"]))).status()
+    lead = lead_with_detour(wifi())
+    expect lead.put("/tasks/vpn", json.encode(one_step_task("menu", ["voice"]))).status() == 201
+    expect lead.put("/tasks/vpn", json.encode(one_step_task("menu", ["voice", "reader"]))).status()
       == 200
     expect lead.get("/tasks/vpn/clocks").text_at("items.1.status") == "blocked"
-    expect lead.put("/tasks/print", json.encode(with_one_step("menu", ["reader"]))).status() == 201
+    expect lead.put("/tasks/print", json.encode(one_step_task("menu", ["reader"]))).status() == 201
     expect lead.get("/tasks/print/clocks").text_at("items.0.status") == "blocked"
   })
 }
@@ -358,7 +350,7 @@ test "the warning names every worsened method, however many and long they are" w
   with_server(() => {
     (lead, methods) = (hire("lena", :lead), List.filled_by(16, i => Name("{i}".pad_start(64, 'm'))))
     (by_menu, by_key) =
-      (json.encode(with_one_step("menu", methods)), json.encode(with_one_step("key", methods)))
+      (json.encode(one_step_task("menu", methods)), json.encode(one_step_task("key", methods)))
     expect lead.put("/tasks/vpn", by_menu).status() == 201
     expect lead.put("/tasks/print", by_key).status() == 201
     expect report_blocks(lead, "a", methods.map(method => Block { step: "menu", method })).status()
@@ -638,10 +630,10 @@ fn set_up_team(name: Str) -> Customer {
   newcomer = joined.with_login(change_password(joined, password, password))
 
   // No bug is on this task, so made-up edits of it drop none.
-  printing = with_one_step("print", ["reader"])
+  printing = one_step_task("print", ["reader"])
   expect lead.put("/tasks/print-{name}", json.encode(printing)).status() == 201
 
-  var task = wifi()
+  var task = wifi_with_voice_command()
   task.routes[0].only_for = ["reader", "voice"]
   expect lead.put("/tasks/wifi-{name}", json.encode(task)).status() == 201
   for bug in ["a", "b", "c", "d", "e"] {
@@ -685,13 +677,13 @@ test "no sequence of requests breaks a rule" (seed: request_search.Seed) with sc
 
 // ## Failed fixes
 
-// A lead describes the sample task on day 0, without its route for voice alone. Each request logs
-// in afresh, since a story can outlast a session.
+// A lead describes the usual task on day 0. Each request logs in afresh, since a story can outlast
+// a session.
 type Story { began: Moment }
 
 fn Story.new() -> Story {
   (lead, _, _) = (hire("lena", :lead), hire("tess", :tester), hire("eli", :engineer))
-  expect lead.put("/tasks/wifi", json.encode(with_first_routes(2))).status() == 201
+  expect lead.put("/tasks/wifi", json.encode(wifi())).status() == 201
   Story { began: Clock.now() }
 }
 
@@ -876,7 +868,7 @@ test "in outages that become one, a cut applies and a raise holds the deadline" 
     story.go_to(1)
     ships("r1", "a")
     story.go_to(2)
-    describes("wifi", Task { ..with_first_routes(2), allowance })
+    describes("wifi", Task { ..wifi(), allowance })
     story.go_to(3)
     reports("x", "menu/reader")
     expect story.clock() == ("detour", 3, due, 0)
@@ -895,9 +887,9 @@ test "a recount goes by each task's description at the time" with scenarios {
     story.go_to(2)
     ships("r1", "a")
     story.go_to(3)
-    describes("vpn", with_one_step("password", ["reader"]))
+    describes("vpn", one_step_task("password", ["reader"]))
     story.go_to(5)
-    var task = with_first_routes(2)
+    var task = wifi()
     task.routes.push(Route { name: "by-code", steps: ["qr-code"] })
     describes("wifi", task)
 
@@ -953,13 +945,9 @@ test "whatever fails while two testers report one failed fix, it's recounted onc
 
 // ## New allowances
 
-fn allowing(blocked_days: Int, detour_days: Int, task: Task = with_first_routes(2)) -> Task {
-  Task { ..task, allowance: Allowance { blocked_days, detour_days } }
-}
-
 fn sets(blocked_days: Int, detour_days: Int) {
   expect log_in("lena")
-      .put("/tasks/wifi", json.encode(allowing(blocked_days, detour_days)))
+      .put("/tasks/wifi", json.encode(allowing(wifi(), blocked_days, detour_days)))
       .status()
     == 200
 }
@@ -1045,7 +1033,7 @@ test "a new allowance goes on applying as the detour comes and goes" with scenar
 test "a new allowance reorders the clocks, and leaves another task's alone" with scenarios {
   with_server(() => {
     story = Story()
-    describes("vpn", allowing(5, 20, with_one_step("password", ["reader"])))
+    describes("vpn", allowing(one_step_task("password", ["reader"]), 5, 20))
     reports("a", "password/reader")
     expect story.listed("/clocks") == [("vpn/reader", 5), ("wifi/reader", 7)]
     expect story.deadline_of("a") == 5
@@ -1061,7 +1049,7 @@ test "an edit's allowances don't apply until it's accepted" with scenarios {
     story = Story()
     reports("a", "menu/reader")
     story.go_to(4)
-    cut = json.encode(allowing(2, 10, with_first_routes(1)))
+    cut = json.encode(allowing(wifi_without_detour(), 2, 10))
     expect log_in("tess").put("/tasks/wifi", cut).status() == 403
     expect refusal(log_in("lena").put("/tasks/wifi", cut)) == (409, "would_worsen")
     expect story.clock() == ("detour", 0, 30, 0)
@@ -1072,7 +1060,7 @@ test "an edit's allowances don't apply until it's accepted" with scenarios {
 
 // The story's task with a new title, and with this JSON as its `allowance`, or without one.
 fn retitled(allowance: Str?) -> Text {
-  json.encode(Task { ..with_first_routes(2), title: "Get online" }).replace(
+  json.encode(Task { ..wifi(), title: "Get online" }).replace(
     `,"allowance":{"blocked_days":7,"detour_days":30}`,
     if allowance is some(given) { ",\"allowance\":{given}" } else { "" },
   )
@@ -1169,7 +1157,8 @@ test "whatever fails while two leads cut and raise an allowance at once, a saved
   with_server(() => {
     story = Story()
     reports("a", "password/reader")
-    (leads, edits) = ([log_in("lena"), log_in("ada")], [allowing(3, 14), allowing(14, 60)])
+    (leads, edits) =
+      ([log_in("lena"), log_in("ada")], [allowing(wifi(), 3, 14), allowing(wifi(), 14, 60)])
     replies =
       simulate(() => tasks.map_index(2, i => leads[i].put("/tasks/wifi", json.encode(edits[i]))))
 
@@ -1183,7 +1172,7 @@ test "whatever fails while two leads cut and raise an allowance at once, a saved
 // ## Edits that drop bugs
 
 fn with_detour_by(step: Name) -> Task {
-  var task = with_first_routes(2)
+  var task = wifi()
   task.routes[1].steps = [step, "password"]
   task
 }
@@ -1198,16 +1187,16 @@ test "an unconfirmed edit is refused for a dropped bug, which goes on counting" 
     reports("s", "settings/reader")
     expect log_in("eli").post("/bugs/s/close", `{"reason":"wont_fix"}`).status() == 200
     story.go_to(1)
-    var for_voice = with_first_routes(2)
+    var for_voice = wifi()
     for_voice.routes[1].only_for = ["voice"]
-    without_reader = Task { ..with_first_routes(2), methods: ["speech", "voice"] }
+    without_reader = Task { ..wifi(), methods: ["speech", "voice"] }
     for task in [with_detour_by("preferences"), without_reader, for_voice] {
       warning = save(task)
       expect refusal(warning) == (409, "would_drop_bugs")
       expect warning.text_at("message").contains("1 unfixed bug from the task: s.")
     }
 
-    expect look_up("/tasks/wifi").body == json.encode(with_first_routes(2))
+    expect look_up("/tasks/wifi").body == json.encode(wifi())
     story.go_to(2)
     reports("a", "menu/reader")
     story.go_to(20)
@@ -1221,7 +1210,7 @@ test "one warning tells of a worse status and a dropped bug, and a lead can conf
     story = Story()
     reports("s", "settings/reader")
     reports("v", "menu/voice")
-    warning = save(with_first_routes(1))
+    warning = save(wifi_without_detour())
     expect refusal(warning) == (409, "would_worsen")
     expect warning.text_at("message").contains("the status for voice.")
     expect warning.text_at("message").contains("1 unfixed bug from the task: s.")
@@ -1255,7 +1244,7 @@ test "the warning counts each dropped bug once, and names the first ten by id" w
 
 // The lead saves the story's task with a second detour, and these allowances.
 fn sets_with_spare(blocked_days: Int, detour_days: Int) {
-  var task = allowing(blocked_days, detour_days)
+  var task = allowing(wifi(), blocked_days, detour_days)
   task.routes.push(Route { name: "by-spare", steps: ["spare"], detour: true })
   describes("wifi", task)
 }

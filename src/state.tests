@@ -4,13 +4,16 @@ import server/members
 import ./clock_api
 import ./essential { Allowance, Route }
 import ./history { Span }
-import ./samples { on_day, wifi }
+import ./samples { on_day, wifi, wifi_with_voice_command }
 
-fn with_wifi() -> State {
+// This is described as "wifi" on day 0.
+fn with_task(task: Task) -> State {
   var state = State {}
-  state.describe_task("wifi", wifi(), on_day(0))
+  state.describe_task("wifi", task, on_day(0))
   state
 }
+
+fn with_wifi() -> State { with_task(wifi()) }
 
 // Reports a bug that blocks these steps for a screen reader.
 fn State.report(edit self, id: Name, steps: [Name], day: Int = 0) {
@@ -79,7 +82,7 @@ test "only a tester or a lead reports a bug" {
 }
 
 test "a report needs a new id, and steps that its method really takes" {
-  var state = with_wifi()
+  var state = with_task(wifi_with_voice_command())
   state.report("a", ["menu", "menu"])
   expect state.bugs.get("a")?.blocks.size == 1
   expect state.report("a", ["settings"]) fails error.Error { code: "taken", .. }
@@ -312,7 +315,7 @@ test "a bug has a deadline only while it helps to keep a clock running" {
 }
 
 test "a bug on a spare detour doesn't get the main route's deadline" {
-  var state = with_wifi()
+  var state = with_task(wifi_with_voice_command())
   for step in ["menu", "settings"] {
     state.report_bug(step, "A bug", [Block { step, method: "voice" }], on_day(0))
   }
@@ -570,6 +573,14 @@ test "a recount reaches a task that has dropped the method or the step since" {
   expect state.reader_standing(8) == (none, none, 5)
   state.describe_task("wifi", wifi(), on_day(9), is_confirmed: true)
   expect state.reader_outages(10) == [(on_day(9), none, 1), (on_day(0), on_day(5), 5)]
+}
+
+test "a recount finds no help in a route for another method" {
+  var state = with_task(wifi_with_voice_command())
+  state.report("a", ["password"])
+  state.ship("r1", ["a"], on_day(2))
+  state.report_failure("b", "a", ["password"], day: 4)
+  expect state.reader_standing(4) == (on_day(0), on_day(7), 4)
 }
 
 test "a recount while the machine's clock is set back neither loses days nor counts them twice" {
