@@ -4,34 +4,15 @@ import tasks
 import server/access_test { Customer }
 import server/request_search
 import server/scenarios {
-  Reply, TestClient, anonymous, as_user, count_writes_containing, day, kill, move_clock, power_loss,
-  start, stored_rows, wait,
+  Reply, TestClient, anonymous, day, kill, move_clock, start, stored_rows, wait,
 }
 import server/two_worlds
 import ./bugs { Block }
 import ./essential { Allowance, Route, Task }
 import ./names { Name }
 import ./samples { allowing, one_step_task, wifi, wifi_with_voice_command, wifi_without_detour }
-
-fn with_server(scenario: fn()) {
-  scenarios.run(main, settings: ["ADMIN_NAME=ada", "ADMIN_PASSWORD=ada password"], scenario)
-}
-
-fn sign_up(name: Str) -> TestClient {
-  as_user(name).with_login(anonymous().post("/join", "name={name}&password={name}+password", :form))
-}
-
-fn log_in(name: Str) -> TestClient {
-  as_user(name)
-    .with_login(anonymous().post("/login", "name={name}&password={name}+password", :form))
-}
-
-fn role_body(role: Role) -> Text { json.object().put("role", role.name).finish() }
-
-fn hire(name: Str, role: Role) -> TestClient {
-  person = sign_up(name)
-  expect log_in("ada").put("/people/{name}/role", role_body(role)).status() == 200
-  person
+import ./scenes/helpers {
+  admin, change_password, hire, log_in, refusal, restart_after_power_loss, sign_up, with_server,
 }
 
 // Returns a lead, who has described the sample task as "wifi".
@@ -60,77 +41,10 @@ fn ship(client: TestClient, bugs: List<Text>) -> Reply {
   client.post("/releases/27.1/fixes", json.object().put("bugs", bugs).finish())
 }
 
-// The status and the error's code, or none if the request worked.
-fn refusal(reply: Reply) -> (Int, Text)? {
-  if reply.status() < 400 { none } else { (reply.status(), reply.text_at("error")) }
-}
-
 // The sample task's status for a screen reader, and its days blocked.
 fn standing(client: TestClient) -> (Text, Int) {
   clocks = client.get("/tasks/wifi/clocks")
   (clocks.text_at("items.0.status"), clocks.int_at("items.0.days_blocked"))
-}
-
-test "someone sees nothing until an admin gives them a role, or once it's taken away"
-    with scenarios {
-  with_server(() => {
-    (admin, lead, nick) = (log_in("ada"), lead_with_wifi(), sign_up("nick"))
-    expect anonymous().get("/tasks/wifi").status() == 401
-    expect nick.get("/tasks/wifi").status() == 403
-    expect lead.put("/people/nick/role", role_body(:engineer)).status() == 403
-
-    expect admin.put("/people/nick/role", role_body(:engineer)).status() == 200
-    expect admin.get("/people").json_at("items.2") == `{"name":"nick","role":"engineer"}`
-    expect nick.get("/tasks/wifi").status() == 200
-
-    expect admin.put("/people/nick/role", role_body(:newcomer)).status() == 200
-    expect nick.get("/tasks/wifi").status() == 403
-  })
-}
-
-test "an admin lowers another for good, but can't set their own role" with scenarios {
-  with_server(() => {
-    (ada, bob) = (log_in("ada"), hire("bob", :admin))
-    for role in Role.all {
-      for name in ["bob", "Bob"] {
-        expect refusal(bob.put("/people/{name}/role", role_body(role))) == (403, "outranked")
-      }
-    }
-
-    expect bob.put("/people/ada/role", role_body(:newcomer)).status() == 200
-    expect ada.get("/people").status() == 403 and ada.get("/clocks").status() == 403
-
-    kill()
-    start([])
-    expect bob.get("/people").json_at("items.0") == `{"name":"ada","role":"newcomer"}`
-    expect log_in("ada").get("/people").status() == 403
-  })
-}
-
-// Ada and Bob each make the other a newcomer, at the same time.
-fn lower_each_other(admins: [TestClient; 2]) -> List<Reply> {
-  tasks.map_index(2, i => admins[i].put("/people/{["bob", "ada"][i]}/role", role_body(:newcomer)))
-}
-
-test "when two admins lower each other at once, just one succeeds" with scenarios {
-  with_server(() => {
-    admins = [log_in("ada"), hire("bob", :admin)]
-    statuses = simulate(only: [], () => lower_each_other(admins)).map(reply => reply.status())
-    expect statuses.sorted() == [200, 403]
-    expect admins.map(admin => admin.get("/people").status()) == statuses
-  })
-}
-
-test "whatever fails while two admins lower each other, an admin is left" with scenarios {
-  with_server(() => {
-    admins = [log_in("ada"), hire("bob", :admin)]
-    replies = simulate(() => lower_each_other(admins))
-    statuses = admins.map(admin => admin.get("/people").status())
-    expect statuses.has(200)
-    for i, reply in replies {
-      if reply.end is :status(200) { expect statuses[1 - i] == 403 }
-    }
-  })
 }
 
 test "a stranger or a newcomer can't tell that a task or a bug exists" with scenarios {
@@ -146,134 +60,6 @@ test "a stranger or a newcomer can't tell that a task or a bug exists" with scen
     expect change_password(nick, "a wrong one", "no-label").status() == 403
     expect change_password(anonymous(), "a wrong one", "no-label").status() == 401
     worlds.also_get(["/tasks/wifi/fixes/reader", "/tasks/wifi/outages/reader"])
-  })
-}
-
-fn change_password(client: TestClient, from: Str, to: Str) -> Reply {
-  client.post("/password", json.object().put("old_password", from).put("new_password", to).finish())
-}
-
-fn send_login(path: Str, name: Str, password: Str) -> Reply {
-  anonymous().post(path, json.object().put("name", name).put("password", password).finish())
-}
-
-test "a new password ends every earlier token, and a refused one ends none" with scenarios {
-  with_server(() => {
-    (sessions, admin) = ([hire("eli", :engineer), log_in("eli")], log_in("ada"))
-    (current, fresh) = ("eli password", "another long password")
-    expect refusal(change_password(sessions[0], "a wrong one", fresh)) == (403, "bad_password")
-    expect change_password(sessions[0], current, "short").status() == 400
-    expect change_password(anonymous(), current, fresh).status() == 401
-    for session in sessions { expect session.get("/clocks").status() == 200 }
-
-    changed = change_password(sessions[0], current, fresh)
-    expect changed.status() == 200
-    if each(false, true) {
-      power_loss()
-      start([])
-    }
-
-    for session in sessions { expect session.get("/clocks").status() == 401 }
-    expect as_user("eli").with_login(changed).get("/clocks").status() == 200
-    expect admin.get("/clocks").status() == 200
-    expect send_login("/login", "eli", current).status() == 401
-    expect send_login("/login", "eli", fresh).status() == 200
-    expect count_writes_containing(fresh) == 0
-  })
-}
-
-test "a newcomer may change to just the passwords that they could have joined with" with scenarios {
-  with_server(() => {
-    (name, longest) = ("Nicholas.Ng", "x".repeat(4_096))
-    weak: List<Text> = ["", "7 chars", "iloveyou", "{longest}x", name, "nicholas.NG"]
-    for password in weak { expect send_login("/join", name, password).status() == 400 }
-
-    nick = sign_up(name)
-    for password in weak {
-      expect refusal(change_password(nick, "{name} password", password)) == (400, "bad_password")
-    }
-
-    password: Text = each("8 chars!", "with a \0 in it", "{name} ", longest)
-    expect send_login("/join", "other", password).status() == 200
-    expect change_password(nick, "{name} password", password).status() == 200
-  })
-}
-
-test "a thief who logs in as the password is changed keeps no token" with scenarios {
-  with_server(() => {
-    owner = hire("eli", :engineer)
-    (changed, stolen) = simulate(
-      only: [],
-      () => tasks.all(
-        () => change_password(owner, "eli password", "another long password"),
-        () => send_login("/login", "eli", "eli password"),
-      ),
-    )
-
-    expect changed.status() == 200
-    last = if stolen.status() == 200 {
-      as_user("thief").with_login(stolen).get("/clocks")
-    } else {
-      stolen
-    }
-
-    expect last.status() == 401
-  })
-}
-
-test "an email address can't be a name, since nothing here could confirm it" with scenarios {
-  with_server(() => {
-    expect anonymous().post("/join", "name=nick@example.com&password=a+long+one", :form).status()
-      == 400
-  })
-}
-
-test "nor can an address with a full-width at sign" with scenarios {
-  with_server(() => {
-    expect anonymous()
-        .post("/join", `{"name":"nick＠example.com","password":"a long one"}`)
-        .status()
-      == 400
-  })
-}
-
-test "a new name is plain ASCII, and differs from the others by more than its case" with scenarios {
-  with_server(() => {
-    bad: List<Text> = [
-      "\u{430}da",
-      "\u{212a}im",
-      "Zoë",
-      "a da",
-      ".ada",
-      "ada\0",
-      "",
-      "a".repeat(65),
-    ]
-    for name in bad {
-      expect refusal(send_login("/join", name, "a long password")) == (400, "bad_name")
-    }
-
-    expect refusal(anonymous().post("/join", `{"password":"a long password"}`))
-      == (400, "bad_request")
-    expect refusal(send_login("/join", "Ada", "a long password")) == (409, "taken")
-    expect log_in("ada").get("/people").int_at("items.size") == 1
-
-    good: List<Text> = ["Eli.Ng-2", "_", "-", "7", "a..", "Z".repeat(64)]
-    for name in good {
-      expect send_login("/join", name, "a long password").text_at("name") == name
-    }
-  })
-}
-
-test "an account with a name that /join now refuses keeps working" with scenarios {
-  with_server(() => {
-    kill()
-    start(["ADMIN_NAME=Zoë", "ADMIN_PASSWORD=a long password"])  // This saves one as /join used to.
-    login = send_login("/login", "Zoë", "a long password")
-    zoe = as_user("zoe").with_login(login)
-    expect log_in("ada").put("/people/Zo%C3%AB/role", role_body(:engineer)).status() == 200
-    expect zoe.get("/clocks").status() == 200 and zoe.get("/people").status() == 403
-    expect change_password(zoe, "a long password", "another long password").status() == 200
   })
 }
 
@@ -623,7 +409,6 @@ test "outages are listed newest first, and a new one doesn't shift the pages" wi
 // One person in each role. The next two tests find each route by themselves. If they can't make a
 // request work, send that route one here.
 fn set_up_team(name: Str) -> Customer {
-  admin = log_in("ada")
   (lead, tester) = (hire("{name}-lead", :lead), hire("{name}-tester", :tester))
   (engineer, joined) = (hire("{name}-engineer", :engineer), sign_up("{name}-newcomer"))
   password = "{name}-newcomer password"  // It stays the same, so that this request can be replayed.
@@ -651,7 +436,7 @@ fn set_up_team(name: Str) -> Customer {
 
   Customer {
     people: [lead, tester, engineer, newcomer],
-    staff: [admin],
+    staff: [admin()],
     staff_only: ["/people/*"],
     refused: [
       (newcomer, "/* except /join /login /logout /password /healthz"),
@@ -907,8 +692,7 @@ test "a recount outlasts a merge, a close and a restart" with scenarios {
     expect merge(log_in("eli"), "b", into: "x").status() == 200
     expect log_in("eli").post("/bugs/x/close", `{"reason":"invalid"}`).status() == 200
 
-    power_loss()
-    start([])
+    restart_after_power_loss()
     expect story.clock() == ("blocked", 0, 7, 9) and story.outages() == [(0, none, 9, none)]
     expect look_up("/bugs/x").json_at("failed_fix_of") == "null"
     expect look_up("/bugs/b").text_at("failed_fix_of") == "a"
@@ -1000,10 +784,7 @@ test "a cut allowance can make a task overdue at once, and outlasts a restart" w
     reports("v", "password/voice")
     story.go_to(12)
     sets(2, 10)
-    if each(false, true) {
-      power_loss()
-      start([])
-    }
+    if each(false, true) { restart_after_power_loss() }
 
     expect story.clock() == ("detour", 0, 10, 0) and story.outages() == [(0, none, 0, none)]
     expect story.clock(method: "voice") == ("blocked", 11, 13, 1)
@@ -1095,7 +876,7 @@ type SomeDays = Int where 1 <= it <= 40
 test "each save changes just the allowances that it gives" (saves: [(SomeDays?, SomeDays?)?; 5])
     with scenarios {
   with_server(() => {
-    lead = log_in("ada")
+    lead = admin()
     var saved: (Int, Int)? = none
     for given in saves {
       var wanted = saved else (7, 30), allowance = json.object()
@@ -1126,8 +907,7 @@ test "each save changes just the allowances that it gives" (saves: [(SomeDays?, 
 
 test "when two leads each set one allowance at once, both are kept" with scenarios {
   with_server(() => {
-    (leads, given) =
-      ([lead_with_wifi(), log_in("ada")], [`{"blocked_days":3}`, `{"detour_days":9}`])
+    (leads, given) = ([lead_with_wifi(), admin()], [`{"blocked_days":3}`, `{"detour_days":9}`])
     _ = simulate(
       only: [],
       () => tasks.map_index(2, i => leads[i].put("/tasks/wifi", retitled(given[i]))),
@@ -1143,8 +923,7 @@ test "a raised allowance is saved, and an overdue task stays so until a release"
     reports("s", "settings/reader")
     story.go_to(8)
     sets(14, 60)
-    power_loss()
-    start([])
+    restart_after_power_loss()
     expect look_up("/tasks/wifi").int_at("allowance.blocked_days") == 14
     expect story.listed("/overdue") == [("wifi/reader", 7)]
     ships("r1", "s")
@@ -1158,7 +937,7 @@ test "whatever fails while two leads cut and raise an allowance at once, a saved
     story = Story()
     reports("a", "password/reader")
     (leads, edits) =
-      ([log_in("lena"), log_in("ada")], [allowing(wifi(), 3, 14), allowing(wifi(), 14, 60)])
+      ([log_in("lena"), admin()], [allowing(wifi(), 3, 14), allowing(wifi(), 14, 60)])
     replies =
       simulate(() => tasks.map_index(2, i => leads[i].put("/tasks/wifi", json.encode(edits[i]))))
 
@@ -1314,8 +1093,7 @@ test "after a raise, a recount keeps a sooner deadline, and so does the next one
 
     // Had this fix never shipped, the deadline would still be day 30.
     ships("r3", "a")
-    power_loss()
-    start([])
+    restart_after_power_loss()
     expect report_failure("g", "a", "menu/reader").status() == 201
     expect story.clock() == ("detour", 0, 30, 2)
     reports("t", "settings/reader")
@@ -1343,10 +1121,7 @@ test "a clock says when its deadline is held" with scenarios {
     expect story.clock() == ("blocked", 0, 7, 1) and held_in("/tasks/wifi/clocks") == [true, false]
 
     story.go_to(8)
-    if each(false, true) {
-      power_loss()
-      start([])
-    }
+    if each(false, true) { restart_after_power_loss() }
 
     expect story.listed("/overdue") == [("wifi/reader", 7)] and held_in("/overdue") == [true]
     sets(7, 30)
