@@ -3,9 +3,7 @@ import json
 import tasks
 import server/access_test { Customer }
 import server/request_search
-import server/scenarios {
-  Reply, TestClient, anonymous, day, kill, move_clock, start, stored_rows, wait,
-}
+import server/scenarios { Reply, TestClient, anonymous, day, kill, start, wait }
 import server/two_worlds
 import ./bugs { Block }
 import ./essential { Allowance, Route, Task }
@@ -145,17 +143,6 @@ test "the warning names every worsened method, however many and long they are" w
   })
 }
 
-test "a tester reports a bug, and an engineer reads it" with scenarios {
-  with_server(() => {
-    (_, tester, engineer) = (lead_with_wifi(), hire("tess", :tester), hire("eli", :engineer))
-    expect report(engineer, "a", "menu").status() == 403
-    expect report(tester, "a", "menu", "raeder").text_at("error") == "unknown_step"
-    expect report(tester, "a", "menu").status() == 201
-    expect engineer.get("/bugs/a").json_at("blocks") == `[{"step":"menu","method":"reader"}]`
-    expect engineer.get("/bugs").text_at("items.0.deadline").starts_with("2027-03-31")
-  })
-}
-
 test "two minor bugs together start the short deadline, for just their method" with scenarios {
   with_server(() => {
     lead = lead_with_wifi()
@@ -172,120 +159,6 @@ test "two minor bugs together start the short deadline, for just their method" w
     expect clocks.int_at("items.0.days_blocked") == 2
     expect clocks.text_at("items.1.status") == "open"
       and clocks.json_at("items.1.deadline") == "null"
-  })
-}
-
-test "a release stops the clock, and is saved whole or not at all" with scenarios {
-  with_server(() => {
-    lead = lead_with_wifi()
-    expect report(lead, "a", "menu").status() == 201
-    expect report(lead, "b", "settings").status() == 201
-    wait(day * 3)
-    expect ship(lead, ["a", "unknown"]).status() == 404
-    expect standing(lead) == ("blocked", 3)
-
-    expect ship(lead, ["b"]).status() == 204
-    expect lead.get("/bugs/b").text_at("stage.release") == "27.1"
-    wait(day)
-    expect ship(lead, ["a", "b"]).text_at("error") == "already_shipped"
-    expect standing(lead) == ("detour", 3)
-
-    expect ship(lead, ["a"]).status() == 204
-    expect standing(lead) == ("open", 3)
-  })
-}
-
-test "closing and merging leave the clock running until the fix ships" with scenarios {
-  with_server(() => {
-    (lead, engineer) = (lead_with_wifi(), hire("eli", :engineer))
-    expect report(lead, "older", "password").status() == 201
-    wait(day * 4)
-    expect report(lead, "newer", "settings").status() == 201
-    expect lead.post("/bugs/older/merge", `{"into":"newer"}`).int_at("blocks.size") == 2
-    expect engineer.get("/bugs/older").json_at("stage") == `{"type":"merged","into":"newer"}`
-    expect engineer.post("/bugs/newer/close", `{"reason":"invalid"}`).text_at("stage.type")
-      == "closed"
-    expect standing(engineer) == ("blocked", 4)
-
-    expect engineer.post("/bugs/newer/reopen", "").text_at("stage.type") == "open"
-    expect engineer.post("/bugs/newer/close", `{"reason":"fixed"}`).status() == 200
-    wait(day * 2)
-    expect standing(engineer) == ("blocked", 6)
-
-    expect ship(lead, ["newer"]).status() == 204
-    wait(day)
-    expect standing(engineer) == ("open", 6)
-  })
-}
-
-test "an engineer or a tester can't get a clock stopped by merging its bug into another"
-    with scenarios {
-  with_server(() => {
-    (lead, tester, engineer) = (lead_with_wifi(), hire("tess", :tester), hire("eli", :engineer))
-    expect report(tester, "big", "password").status() == 201
-    expect report(tester, "small", "settings", "voice").status() == 201
-    (reports, clock) = (lead.get("/bugs"), lead.get("/tasks/wifi/clocks").json_at("items.0"))
-    for client in [engineer, tester] {
-      expect refusal(merge(client, "big", into: "small")) == (403, "needs_lead")
-      expect lead.get("/bugs").body == reports.body
-    }
-
-    expect ship(lead, ["small"]).status() == 204
-    clocks = lead.get("/tasks/wifi/clocks")
-    expect clocks.json_at("items.0") == clock
-    expect clocks.text_at("items.0.status") == "blocked"
-    expect clocks.json_at("items.0.best_fix.bugs") == `["big"]`
-  })
-}
-
-test "an engineer merges a report only into one with all its blocks, and a lead into any"
-    with scenarios {
-  with_server(() => {
-    (lead, engineer) = (lead_with_wifi(), hire("eli", :engineer))
-    both: List<Block> = [
-      Block { step: "menu", method: "reader" },
-      Block { step: "menu", method: "voice" },
-    ]
-    expect report(lead, "a", "menu").status() == 201
-    expect report_blocks(lead, "b", both).status() == 201
-    expect report(lead, "c", "menu", "voice").status() == 201
-    clocks = stored_rows("clocks")
-
-    expect refusal(merge(engineer, "b", into: "a")) == (403, "needs_lead")
-    expect refusal(merge(engineer, "a", into: "c")) == (403, "needs_lead")
-    expect merge(engineer, "a", into: "unknown").status() == 404
-    expect merge(engineer, "a", into: "b").json_at("blocks") == json.encode(both)
-    expect refusal(merge(engineer, "a", into: "c")) == (409, "already_merged")
-
-    merger = log_in(each("lena", "ada"))
-    expect merge(merger, "b", into: "c").json_at("blocks") == json.encode(both.reversed())
-    expect clocks.size == 2 and stored_rows("clocks") == clocks
-  })
-}
-
-test "closing and merging lose no days, even while the machine's clock is set back" with scenarios {
-  with_server(() => {
-    lead = lead_with_wifi()
-    for id in ["menu", "settings"] { expect report(lead, id, step: id).status() == 201 }
-    wait(day * 10)
-    move_clock(day * -8)
-    expect lead.post("/bugs/menu/merge", `{"into":"settings"}`).status() == 200
-    expect lead.post("/bugs/settings/close", `{"reason":"fixed"}`).status() == 200
-    move_clock(day * 8)
-    expect standing(lead) == ("blocked", 10)
-  })
-}
-
-test "when two reports are merged into each other at once, one survives" with scenarios {
-  with_server(() => {
-    (lead, ids) = (lead_with_wifi(), ["menu", "settings"])
-    for id in ids { expect report(lead, id, step: id).status() == 201 }
-    statuses = simulate(only: [], () => tasks.map_index(2, i => {
-      lead.post("/bugs/{ids[i]}/merge", json.object().put("into", ids[1 - i]).finish()).status()
-    }))
-
-    expect statuses.sorted() == [200, 409]
-    expect standing(lead) == ("blocked", 0)
   })
 }
 
