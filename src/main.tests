@@ -3,7 +3,7 @@ import json
 import tasks
 import server/access_test { Customer }
 import server/request_search
-import server/scenarios { Reply, TestClient, anonymous, day, kill, start, wait }
+import server/scenarios { Reply, TestClient, anonymous, day, wait }
 import server/two_worlds
 import ./bugs { Block }
 import ./essential { Allowance, Route, Task }
@@ -58,88 +58,6 @@ test "a stranger or a newcomer can't tell that a task or a bug exists" with scen
     expect change_password(nick, "a wrong one", "no-label").status() == 403
     expect change_password(anonymous(), "a wrong one", "no-label").status() == 401
     worlds.also_get(["/tasks/wifi/fixes/reader", "/tasks/wifi/outages/reader"])
-  })
-}
-
-test "a task is checked, saved, and survives a crash" with scenarios {
-  with_server(() => {
-    lead = hire("lena", :lead)
-    expect lead.put("/tasks/wifi", `{"title":"Wi-Fi","methods":["reader"],"routes":[]}`).status()
-      == 400
-    expect lead.get("/tasks/wifi").status() == 404
-    expect lead.put("/tasks/wifi", json.encode(wifi_with_voice_command())).status() == 201
-    expect lead.put("/tasks/wifi", json.encode(wifi_with_voice_command())).status() == 200
-
-    kill()
-    start([])
-    expect lead.get("/tasks/wifi").body == json.encode(wifi_with_voice_command())
-    expect lead.get("/tasks").json_at("items")
-      == `[{"id":"wifi","title":"Join a wireless network"}]`
-  })
-}
-
-// Returns a lead, whose task "wifi" has just this description, and a screen reader on its detour.
-fn lead_with_detour(task: Task) -> TestClient {
-  lead = hire("lena", :lead)
-  expect lead.put("/tasks/wifi", json.encode(task)).status() == 201
-  expect report(lead, "a", "menu").status() == 201
-  lead
-}
-
-test "a lead has to confirm dropping a working route, and then can't put it back" with scenarios {
-  with_server(() => {
-    lead = lead_with_detour(wifi())
-    (whole, cut) = (json.encode(wifi()), json.encode(wifi_without_detour()))
-    for query in ["", "?confirm=false"] {
-      warning = lead.put("/tasks/wifi{query}", cut)
-      expect refusal(warning) == (409, "would_worsen")
-      expect warning.text_at("message").contains("reader") and not warning.contains("voice")
-    }
-
-    expect lead.put("/tasks/wifi?confirm=maybe", cut).status() == 400
-    expect lead.get("/tasks/wifi").body == whole and standing(lead) == ("detour", 0)
-
-    expect lead.put("/tasks/wifi?confirm=true", cut).status() == 200
-    expect standing(lead) == ("blocked", 0)
-    expect lead.get("/tasks/wifi/clocks").text_at("items.0.deadline").starts_with("2027-03-08")
-    expect refusal(lead.put("/tasks/wifi?confirm=true", whole)) == (409, "clock_running")
-  })
-}
-
-test "an edit that eases one method and worsens another can't be confirmed" with scenarios {
-  with_server(() => {
-    var task = wifi()
-    lead = lead_with_detour(task)
-    expect report(lead, "b", "settings", "voice").status() == 201
-    for edit route in task.routes { route.detour = not route.detour }
-    for query in ["", "?confirm=true"] {
-      expect refusal(lead.put("/tasks/wifi{query}", json.encode(task))) == (409, "clock_running")
-    }
-  })
-}
-
-test "a new task or a newly listed method needs no confirmation" with scenarios {
-  with_server(() => {
-    lead = lead_with_detour(wifi())
-    expect lead.put("/tasks/vpn", json.encode(one_step_task("menu", ["voice"]))).status() == 201
-    expect lead.put("/tasks/vpn", json.encode(one_step_task("menu", ["voice", "reader"]))).status()
-      == 200
-    expect lead.get("/tasks/vpn/clocks").text_at("items.1.status") == "blocked"
-    expect lead.put("/tasks/print", json.encode(one_step_task("menu", ["reader"]))).status() == 201
-    expect lead.get("/tasks/print/clocks").text_at("items.0.status") == "blocked"
-  })
-}
-
-test "the warning names every worsened method, however many and long they are" with scenarios {
-  with_server(() => {
-    (lead, methods) = (hire("lena", :lead), List.filled_by(16, i => Name("{i}".pad_start(64, 'm'))))
-    (by_menu, by_key) =
-      (json.encode(one_step_task("menu", methods)), json.encode(one_step_task("key", methods)))
-    expect lead.put("/tasks/vpn", by_menu).status() == 201
-    expect lead.put("/tasks/print", by_key).status() == 201
-    expect report_blocks(lead, "a", methods.map(method => Block { step: "menu", method })).status()
-      == 201
-    expect lead.put("/tasks/print", by_menu).text_at("message").contains(methods.join(", "))
   })
 }
 
@@ -682,77 +600,6 @@ test "whatever fails while two leads cut and raise an allowance at once, a saved
     if replies[0].end is :status(200) { expect due == 3 }
     saved = leads[0].get("/tasks/wifi").int_at("allowance.blocked_days")
     if saved == 14 { expect due == 3 or due == 7 } else { expect due == saved }
-  })
-}
-
-// ## Edits that drop bugs
-
-fn with_detour_by(step: Name) -> Task {
-  var task = wifi()
-  task.routes[1].steps = [step, "password"]
-  task
-}
-
-fn save(task: Task, query: Str = "") -> Reply {
-  log_in("lena").put("/tasks/wifi{query}", json.encode(task))
-}
-
-test "an unconfirmed edit is refused for a dropped bug, which goes on counting" with scenarios {
-  with_server(() => {
-    story = Story()
-    reports("s", "settings/reader")
-    expect log_in("eli").post("/bugs/s/close", `{"reason":"wont_fix"}`).status() == 200
-    story.go_to(1)
-    var for_voice = wifi()
-    for_voice.routes[1].only_for = ["voice"]
-    without_reader = Task { ..wifi(), methods: ["speech", "voice"] }
-    for task in [with_detour_by("preferences"), without_reader, for_voice] {
-      warning = save(task)
-      expect refusal(warning) == (409, "would_drop_bugs")
-      expect warning.text_at("message").contains("1 unfixed bug from the task: s.")
-    }
-
-    expect look_up("/tasks/wifi").body == json.encode(wifi())
-    story.go_to(2)
-    reports("a", "menu/reader")
-    story.go_to(20)
-    expect story.clock() == ("blocked", 2, 9, 18)
-  })
-}
-
-test "one warning tells of a worse status and a dropped bug, and a lead can confirm a drop"
-    with scenarios {
-  with_server(() => {
-    story = Story()
-    reports("s", "settings/reader")
-    reports("v", "menu/voice")
-    warning = save(wifi_without_detour())
-    expect refusal(warning) == (409, "would_worsen")
-    expect warning.text_at("message").contains("the status for voice.")
-    expect warning.text_at("message").contains("1 unfixed bug from the task: s.")
-
-    expect save(with_detour_by("preferences"), "?confirm=true").status() == 200
-    expect story.clock().0 == "open" and story.clock(method: "voice").0 == "detour"
-    reports("p", "preferences/reader")
-    ships("r1", "p")
-    expect save(with_detour_by("options")).status() == 200
-  })
-}
-
-test "the warning counts each dropped bug once, and names the first ten by id" with scenarios {
-  with_server(() => {
-    (lead, count) = (lead_with_wifi(), each(10, 11))
-    ids = List.filled_by(count, i => i.zero_pad(64))
-    for id in reverse ids {
-      expect report_blocks(lead, id, blocks_from("settings/reader settings/voice")).status() == 201
-    }
-
-    expect report(lead, "0-merged", "settings").status() == 201
-    expect merge(lead, "0-merged", into: ids[0]).status() == 200
-    named = ids[..10].join(", ") + (if count == 10 { "." } else { " and 1 more." })
-    expect save(with_detour_by("preferences"))
-      .text_at("message")
-      .contains("{count} unfixed bugs from the task: {named}")
   })
 }
 

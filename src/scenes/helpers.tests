@@ -136,3 +136,12 @@ pub fn Story.clock(self, task: Str = "wifi", method: Str = "reader") -> ShownClo
     days_blocked: reply.int_at("{item}.days_blocked"),
   }
 }
+
+// Each clock in /clocks or /overdue, as in "wifi/reader", and the day that it's due.
+pub fn Story.listed(self, path: Str) -> List<(Text, Int?)> {
+  reply = engineer().get(path)
+  List.filled_by(reply.int_at("items.size"), i => {
+    (task, method) = (reply.text_at("items.{i}.task"), reply.text_at("items.{i}.method"))
+    ("{task}/{method}", @day_at(reply, "items.{i}.deadline"))
+  })
+}
