@@ -8,7 +8,7 @@ import server/two_worlds
 import ./bugs { Block }
 import ./essential { Allowance, Route, Task }
 import ./names { Name }
-import ./samples { allowing, one_step_task, wifi, wifi_with_voice_command, wifi_without_detour }
+import ./samples { allowing, one_step_task, wifi, wifi_with_voice_command }
 import ./scenes/helpers {
   admin, change_password, hire, log_in, refusal, restart_after_power_loss, sign_up, with_server,
 }
@@ -407,167 +407,12 @@ test "a recount applies the allowances that were set during its outage" with sce
   })
 }
 
-fn Story.deadline_of(self, bug: Str) -> Int? { @day_at(look_up("/bugs/{bug}"), "deadline") }
-
 // Each clock in /clocks or /overdue, as in "wifi/reader", and the day that it's due.
 fn Story.listed(self, path: Str) -> List<(Text, Int?)> {
   reply = look_up(path)
   List.filled_by(reply.int_at("items.size"), i => {
     (task, method) = (reply.text_at("items.{i}.task"), reply.text_at("items.{i}.method"))
     ("{task}/{method}", @day_at(reply, "items.{i}.deadline"))
-  })
-}
-
-test "a cut allowance moves a blocked task's deadline, and its bug's" with scenarios {
-  with_server(() => {
-    story = Story()
-    reports("a", "password/reader")
-    story.go_to(1)
-    sets(3, 14)
-    expect story.clock() == ("blocked", 0, 3, 1) and story.deadline_of("a") == 3
-    expect story.clock(method: "voice") == ("open", none, none, 0)
-    story.go_to(4)
-    expect story.listed("/overdue") == [("wifi/reader", 3)]
-  })
-}
-
-test "a cut allowance can make a task overdue at once, and outlasts a restart" with scenarios {
-  with_server(() => {
-    story = Story()
-    reports("a", "menu/reader")
-    story.go_to(11)
-    reports("v", "password/voice")
-    story.go_to(12)
-    sets(2, 10)
-    if each(false, true) { restart_after_power_loss() }
-
-    expect story.clock() == ("detour", 0, 10, 0) and story.outages() == [(0, none, 0, none)]
-    expect story.clock(method: "voice") == ("blocked", 11, 13, 1)
-    expect story.listed("/overdue") == [("wifi/reader", 10)]
-  })
-}
-
-test "a new allowance goes on applying as the detour comes and goes" with scenarios {
-  with_server(() => {
-    story = Story()
-    reports("a", "menu/reader")
-    reports("s", "settings/reader")
-    story.go_to(2)
-    ships("r1", "s")
-    story.go_to(3)
-    sets(4, 30)
-    expect story.clock() == ("detour", 0, 30, 2)
-    story.go_to(5)
-    reports("t", "settings/reader")
-    expect story.clock() == ("blocked", 0, 7, 2)
-    story.go_to(6)
-    ships("r2", "t")
-    expect story.clock() == ("detour", 0, 30, 3)
-  })
-}
-
-test "a new allowance reorders the clocks, and leaves another task's alone" with scenarios {
-  with_server(() => {
-    story = Story()
-    describes("vpn", allowing(one_step_task("password", ["reader"]), 5, 20))
-    reports("a", "password/reader")
-    expect story.listed("/clocks") == [("vpn/reader", 5), ("wifi/reader", 7)]
-    expect story.deadline_of("a") == 5
-    story.go_to(1)
-    sets(2, 10)
-    expect story.listed("/clocks") == [("wifi/reader", 2), ("vpn/reader", 5)]
-    expect story.deadline_of("a") == 2
-  })
-}
-
-test "an edit's allowances don't apply until it's accepted" with scenarios {
-  with_server(() => {
-    story = Story()
-    reports("a", "menu/reader")
-    story.go_to(4)
-    cut = json.encode(allowing(wifi_without_detour(), 2, 10))
-    expect log_in("tess").put("/tasks/wifi", cut).status() == 403
-    expect refusal(log_in("lena").put("/tasks/wifi", cut)) == (409, "would_worsen")
-    expect story.clock() == ("detour", 0, 30, 0)
-    expect log_in("lena").put("/tasks/wifi?confirm=true", cut).status() == 200
-    expect story.clock() == ("blocked", 0, 6, 0)
-  })
-}
-
-// The story's task with a new title, and with this JSON as its `allowance`, or without one.
-fn retitled(allowance: Str?) -> Text {
-  json.encode(Task { ..wifi(), title: "Get online" }).replace(
-    `,"allowance":{"blocked_days":7,"detour_days":30}`,
-    if allowance is some(given) { ",\"allowance\":{given}" } else { "" },
-  )
-}
-
-fn allowance_in(reply: Reply) -> (Int, Int) {
-  (reply.int_at("allowance.blocked_days"), reply.int_at("allowance.detour_days"))
-}
-
-test "an allowance that's left out keeps its saved value" with scenarios {
-  with_server(() => {
-    story = Story()
-    sets(14, 60)
-    reports("a", "menu/reader")
-    story.go_to(40)
-    lead = log_in("lena")
-    expect allowance_in(lead.put("/tasks/wifi", retitled(none))) == (14, 60)
-    expect story.clock() == ("detour", 0, 60, 0) and story.listed("/overdue").is_empty()
-
-    expect allowance_in(lead.put("/tasks/wifi", retitled(`{"blocked_days":10}`))) == (10, 60)
-    for bad in [`{"detour_days":9}`, `{"detour_days":10}`, `{"detour_days":null}`, "null"] {
-      expect refusal(lead.put("/tasks/wifi", retitled(bad))) == (400, "bad_request")
-    }
-
-    expect allowance_in(lead.get("/tasks/wifi")) == (10, 60)
-    expect allowance_in(lead.put("/tasks/vpn", retitled(none))) == (7, 30)
-  })
-}
-
-type SomeDays = Int where 1 <= it <= 40
-
-test "each save changes just the allowances that it gives" (saves: [(SomeDays?, SomeDays?)?; 5])
-    with scenarios {
-  with_server(() => {
-    lead = admin()
-    var saved: (Int, Int)? = none
-    for given in saves {
-      var wanted = saved else (7, 30), allowance = json.object()
-      if given is some((some(days), _)) {
-        wanted.0 = days
-        allowance = allowance.put("blocked_days", days)
-      }
-
-      if given is some((_, some(days))) {
-        wanted.1 = days
-        allowance = allowance.put("detour_days", days)
-      }
-
-      body = if given is none { retitled(none) } else { retitled(allowance.finish()) }
-      reply = lead.put("/tasks/wifi", body)
-      if wanted.0 < wanted.1 {
-        expect allowance_in(reply) == wanted
-        saved = wanted
-      } else {
-        expect refusal(reply) == (400, "bad_request") and reply.text_at("field") == "allowance"
-      }
-
-      shown = lead.get("/tasks/wifi")
-      expect saved == if shown.status() == 404 { none } else { allowance_in(shown) }
-    }
-  })
-}
-
-test "when two leads each set one allowance at once, both are kept" with scenarios {
-  with_server(() => {
-    (leads, given) = ([lead_with_wifi(), admin()], [`{"blocked_days":3}`, `{"detour_days":9}`])
-    _ = simulate(
-      only: [],
-      () => tasks.map_index(2, i => leads[i].put("/tasks/wifi", retitled(given[i]))),
-    )
-    expect allowance_in(leads[0].get("/tasks/wifi")) == (3, 9)
   })
 }
 

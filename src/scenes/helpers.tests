@@ -145,3 +145,18 @@ pub fn Story.listed(self, path: Str) -> List<(Text, Int?)> {
     ("{task}/{method}", @day_at(reply, "items.{i}.deadline"))
   })
 }
+
+// Each of the screen reader's outages in "wifi": the days of its start and end, its days blocked
+// and its release.
+pub fn Story.outages(self, query: Str = "") -> List<(Int?, Int?, Int, Text?)> {
+  reply = engineer().get("/tasks/wifi/outages/reader{query}")
+  List.filled_by(
+    reply.int_at("items.size"),
+    i => (
+      @day_at(reply, "items.{i}.started_at"),
+      @day_at(reply, "items.{i}.ended_at"),
+      reply.int_at("items.{i}.days_blocked"),
+      json.decode<Text?>(reply.json_at("items.{i}.release")),
+    ),
+  )
+}
