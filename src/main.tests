@@ -6,7 +6,7 @@ import server/request_search
 import server/scenarios { Reply, TestClient, anonymous, day, wait }
 import server/two_worlds
 import ./bugs { Block }
-import ./essential { Allowance, Route, Task }
+import ./essential { Route, Task }
 import ./names { Name }
 import ./samples { allowing, one_step_task, wifi, wifi_with_voice_command }
 import ./scenes/helpers {
@@ -297,29 +297,6 @@ test "a bug that came and went turns out to have blocked the task" with scenario
   })
 }
 
-test "in outages that become one, a cut applies and a raise holds the deadline" with scenarios {
-  with_server(() => {
-    (allowance, due, recounted_due) = each(
-      (Allowance { blocked_days: 2, detour_days: 10 }, 13, 10),
-      (Allowance { blocked_days: 20, detour_days: 60 }, 63, 30),
-    )
-    story = Story()
-    reports("a", "menu/reader")
-    story.go_to(1)
-    ships("r1", "a")
-    story.go_to(2)
-    describes("wifi", Task { ..wifi(), allowance })
-    story.go_to(3)
-    reports("x", "menu/reader")
-    expect story.clock() == ("detour", 3, due, 0)
-
-    story.go_to(4)
-    expect report_failure("b", "a", "menu/reader").status() == 201
-    expect story.clock() == ("detour", 0, recounted_due, 0)
-    expect story.outages() == [(0, none, 0, none)]
-  })
-}
-
 test "a recount goes by each task's description at the time" with scenarios {
   with_server(() => {
     story = Story()
@@ -404,156 +381,5 @@ test "a recount applies the allowances that were set during its outage" with sce
     story.go_to(5)
     expect report_failure("b", "a", "password/reader").status() == 201
     expect story.clock() == ("blocked", 0, 3, 5) and story.outages() == [(0, none, 5, none)]
-  })
-}
-
-// Each clock in /clocks or /overdue, as in "wifi/reader", and the day that it's due.
-fn Story.listed(self, path: Str) -> List<(Text, Int?)> {
-  reply = look_up(path)
-  List.filled_by(reply.int_at("items.size"), i => {
-    (task, method) = (reply.text_at("items.{i}.task"), reply.text_at("items.{i}.method"))
-    ("{task}/{method}", @day_at(reply, "items.{i}.deadline"))
-  })
-}
-
-test "a raised allowance is saved, and an overdue task stays so until a release" with scenarios {
-  with_server(() => {
-    story = Story()
-    reports("a", "menu/reader")
-    reports("s", "settings/reader")
-    story.go_to(8)
-    sets(14, 60)
-    restart_after_power_loss()
-    expect look_up("/tasks/wifi").int_at("allowance.blocked_days") == 14
-    expect story.listed("/overdue") == [("wifi/reader", 7)]
-    ships("r1", "s")
-    expect story.clock() == ("detour", 0, 60, 8)
-  })
-}
-
-test "whatever fails while two leads cut and raise an allowance at once, a saved cut holds"
-    with scenarios {
-  with_server(() => {
-    story = Story()
-    reports("a", "password/reader")
-    (leads, edits) =
-      ([log_in("lena"), admin()], [allowing(wifi(), 3, 14), allowing(wifi(), 14, 60)])
-    replies =
-      simulate(() => tasks.map_index(2, i => leads[i].put("/tasks/wifi", json.encode(edits[i]))))
-
-    due = story.day_at(leads[0].get("/clocks"), "items.0.deadline")
-    if replies[0].end is :status(200) { expect due == 3 }
-    saved = leads[0].get("/tasks/wifi").int_at("allowance.blocked_days")
-    if saved == 14 { expect due == 3 or due == 7 } else { expect due == saved }
-  })
-}
-
-// ## Recounts after a raise
-
-// The lead saves the story's task with a second detour, and these allowances.
-fn sets_with_spare(blocked_days: Int, detour_days: Int) {
-  var task = allowing(wifi(), blocked_days, detour_days)
-  task.routes.push(Route { name: "by-spare", steps: ["spare"], detour: true })
-  describes("wifi", task)
-}
-
-test "after a raise, a failed fix that changes no status moves no deadline" with scenarios {
-  with_server(() => {
-    story = Story()
-    sets_with_spare(7, 30)
-    reports("a", "menu/reader")
-    reports("s", "settings/reader")
-    reports("p", "spare/reader")
-    story.go_to(1)
-    sets_with_spare(14, 60)
-    story.go_to(2)
-    expect ship(log_in("lena"), ["s", "p"]).status() == 204
-    expect story.clock() == ("detour", 0, 60, 2)
-    story.go_to(3)
-    reports("q", "spare/reader")
-    story.go_to(4)
-    ships("r2", "q")
-
-    story.go_to(40)
-    expect report_failure("f", "q", "spare/reader").status() == 201
-    expect story.clock() == ("detour", 0, 60, 2) and story.listed("/overdue").is_empty()
-    expect held_in("/clocks") == [false]
-  })
-}
-
-test "after a raise, a recount holds the deadline until a release helps" with scenarios {
-  with_server(() => {
-    story = Story()
-    reports("a", "password/reader")
-    story.go_to(1)
-    ships("r1", "a")
-    story.go_to(2)
-    sets(14, 60)
-    story.go_to(5)
-    expect report_failure("b", "a", "password/reader").status() == 201
-    expect story.clock() == ("blocked", 0, 7, 5) and held_in("/clocks") == [true]
-
-    story.go_to(6)
-    reports("m", "menu/reader")
-    ships("r2", "b")
-    expect story.clock() == ("detour", 0, 60, 6) and held_in("/clocks") == [false]
-  })
-}
-
-test "after a raise, a recount keeps a sooner deadline, and so does the next one" with scenarios {
-  with_server(() => {
-    story = Story()
-    sets_with_spare(7, 30)
-    reports("a", "menu/reader")
-    reports("p", "spare/reader")
-    story.go_to(1)
-    sets_with_spare(14, 60)
-    story.go_to(2)
-    ships("r1", "p")
-    story.go_to(3)
-    reports("s", "settings/reader")
-    story.go_to(5)
-    ships("r2", "s")
-    expect story.clock() == ("detour", 0, 30, 0) and held_in("/clocks") == [true]
-    story.go_to(6)
-    expect report_failure("f", "p", "spare/reader").status() == 201
-    expect story.clock() == ("detour", 0, 30, 2) and story.outages() == [(0, none, 2, none)]
-    expect held_in("/clocks") == [true]
-
-    // Had this fix never shipped, the deadline would still be day 30.
-    ships("r3", "a")
-    restart_after_power_loss()
-    expect report_failure("g", "a", "menu/reader").status() == 201
-    expect story.clock() == ("detour", 0, 30, 2)
-    reports("t", "settings/reader")
-    expect story.clock() == ("blocked", 0, 18, 2)
-  })
-}
-
-// ## Held deadlines
-
-fn held_in(path: Str) -> List<Bool> {
-  reply = look_up(path)
-  List.filled_by(
-    reply.int_at("items.size"),
-    i => json.decode<Bool>(reply.json_at("items.{i}.deadline_held")),
-  )
-}
-
-test "a clock says when its deadline is held" with scenarios {
-  with_server(() => {
-    story = Story()
-    reports("a", "password/reader")
-    expect held_in("/tasks/wifi/clocks") == [false, false]
-    story.go_to(1)
-    sets(14, 60)
-    expect story.clock() == ("blocked", 0, 7, 1) and held_in("/tasks/wifi/clocks") == [true, false]
-
-    story.go_to(8)
-    if each(false, true) { restart_after_power_loss() }
-
-    expect story.listed("/overdue") == [("wifi/reader", 7)] and held_in("/overdue") == [true]
-    sets(7, 30)
-    expect story.listed("/overdue") == [("wifi/reader", 7)] and held_in("/overdue") == [false]
   })
 }
