@@ -49,22 +49,6 @@ pub spec fn Block.is_on(self, task: Task) -> Bool {
     and any route in task.routes { route.serves(@method) and route.steps.has(@step) }
 }
 
-// Returns each step and method that `saved` has a route through, and `edited` doesn't.
-pub fn dropped_blocks(saved: Task, edited: Task) -> List<Block> {
-  claim every block: Block {
-    result.has(block) == (block.is_on(saved) and not block.is_on(edited))
-  }
-
-  var blocks = List<Block>()
-  for method in saved.methods {
-    var steps = saved.steps_for(method)
-    if edited.methods.has(method) { edited.remove_steps_from(edit steps, method) }
-    for step in steps { blocks.push(Block { step, method }) }
-  }
-
-  blocks
-}
-
 // Some bugs' blocks, arranged for asking what they do to a task.
 pub type BlockedSteps { by_method: Map<Name, Set<Name>> = Map() }
 

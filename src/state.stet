@@ -1,14 +1,13 @@
 // The stored data, and what can be asked of it. Rows are kept in memory, and each change is
 // synced to a log on disk before its response is sent.
-part changes, recount, guards, validity, lemmas
+part edits, changes, recount, guards, validity, lemmas
 
 import error
 import server/saved_state { Tx }
 import server/store
 import ./access { Role }
 import ./bugs {
-  Block, BlockedSteps, Blocks, Bug, Closure, distinct_blocks, dropped_blocks, Merger, Reason,
-  Shipment, Stage,
+  Block, BlockedSteps, Blocks, Bug, Closure, distinct_blocks, Merger, Reason, Shipment, Stage,
 }
 import ./clock { RepairClock }
 import ./essential { Allowance, Route, Status, Task, TaskDraft }
@@ -65,7 +64,8 @@ ClockIndexes is store.Indexes<(Name, Name), RepairClock> {
   }
 }
 
-// Other modules can only read the tables, so every edit goes through one of the methods below.
+// Other modules can only read the tables. All the methods that change them are in edits.stet,
+// changes.stet and recount.stet.
 pub type State {
   pub readonly tasks: store.Table<Name, Task, store.InMemory, TaskIndexes> = store.Table(),
   pub readonly bugs: store.Table<Name, Bug, store.InMemory, BugIndexes> = store.Table(),
