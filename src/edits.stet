@@ -3,7 +3,6 @@
 part of state
 
 const max_tasks = 500
-const max_bugs_in_warning = 10
 
 // Describes a task by what a lead sent, and returns what was saved.
 pub fn State.save_draft(
@@ -114,7 +113,12 @@ pub fn State.describe_task(
   }
 
   if not is_confirmed {
-    check_no_warning(@worsened_methods(id, task, blocked), @dropped_bugs(id, task))
+    warning = Warning {
+      worsened_methods: @worsened_methods(id, task, blocked),
+      dropped_bugs: @dropped_bugs(id, task),
+    }
+
+    if not warning.is_empty() { fail warning.to_error() }
   }
 
   replaced = @tasks.get(id)
@@ -192,43 +196,4 @@ fn dropped_blocks(saved: Task, edited: Task) -> List<Block> {
   }
 
   blocks
-}
-
-// Fails if an edit would worsen any methods or drop any bugs, and tells the lead which.
-fn check_no_warning(worsened: [Name], dropped: Set<Name>) {
-  claim succeeds == (worsened.is_empty() and dropped.is_empty())
-
-  if worsened.is_empty() and dropped.is_empty() { return }
-  refusal = if worsened.is_empty() {
-    error.conflict(code: "would_drop_bugs")
-  } else {
-    error.conflict(code: "would_worsen")
-  }
-
-  fail error.with_sentence(refusal, `{warning} To save it anyway, add ?confirm=true.`, [
-    ("warning", warning_of(worsened, dropped)),
-  ])
-}
-
-fn warning_of(worsened: [Name], dropped: Set<Name>) -> Text {
-  var sentences = List<Text>()
-  if not worsened.is_empty() {
-    sentences.push("That would worsen the status for {worsened.join(", ")}.")
-    sentences.push("Only a release could undo it.")
-  }
-
-  if not dropped.is_empty() {
-    var ids = dropped.keys().sorted().first_items(max_bugs_in_warning).join(", ")
-    if dropped.size > max_bugs_in_warning {
-      ids += " and {dropped.size - max_bugs_in_warning} more"
-    }
-
-    noun = if dropped.size == 1 { "bug" } else { "bugs" }
-    sentences.push("That would drop {dropped.size} unfixed {noun} from the task: {ids}.")
-    sentences.push(
-      "If a step or a method is only renamed, report its bugs again under the new name."
-    )
-  }
-
-  sentences.join(" ")
 }

@@ -16,6 +16,7 @@ import ./history { History, ShippedFix }
 import ./names { Name, Title }
 import ./outages { list_outages, ListedOutage }
 import ./replay { BlockedSpans, Description, Lookups, Replay }
+import ./warning { Warning }
 
 data TaskIndexes { step: store.Index<Name> }
 

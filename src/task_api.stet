@@ -1,13 +1,14 @@
 // The HTTP routes for essential tasks.
 import error
 import json { Json }
-import server/http { Request, Response, SignedIn }
+import server/http { Request, Response }
 import server/verbs { Verbs }
 import ./access { Engineer, Lead }
 import ./essential { Task, TaskDraft }
 import ./names { Name, Title }
 import ./pages { Page, PageQuery }
 import ./state { database }
+import ./warning
 
 pub fn add_routes(edit router: http.Router<Text>) {
   router.with_errors(show_warning, group => group.write("PUT /tasks/:id", describe))
@@ -31,14 +32,9 @@ fn describe(
   })
 }
 
-// An error's own message is logged, and so can't hold names that a caller chose. They're in its
-// sentence, which the server's usual reply leaves out.
+// The server's usual reply would leave out a warning's message.
 fn show_warning(_: Request, failure: error.Error) -> Response {
-  if failure.client_code() is not ("would_worsen" | "would_drop_bugs") { fail failure }
-
-  (sentence, values) = failure.sentence() else panic("a warning has no sentence")
-  var message = sentence
-  for (name, value) in values { message = message.replace("\{{name}}", value) }
+  message = warning.message_in(failure) else fail failure
   http.json(
     failure.status,
     json.object().put("error", failure.client_code()).put("message", message).finish(),

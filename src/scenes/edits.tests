@@ -171,8 +171,13 @@ test "one warning tells of a worse status and a dropped bug, and a lead can conf
     expect report(tester(), "v", "menu/voice").status() == 201
     warning = save(lead(), "wifi", wifi_without_detour())
     expect refusal(warning) == (409, "would_worsen")
-    expect warning.text_at("message").contains("the status for voice.")
-    expect warning.text_at("message").contains("1 unfixed bug from the task: s.")
+    expect warning.text_at("message")
+      == [
+        "That would worsen the status for voice. Only a release could undo it.",
+        "That would drop 1 unfixed bug from the task: s.",
+        "If a step or a method is only renamed, report its bugs again under the new name.",
+        "To save it anyway, add ?confirm=true.",
+      ].join(" ")
 
     expect save(lead(), "wifi", wifi_with_detour_by("preferences"), "?confirm=true").status() == 200
     expect story.clock().status == "open" and story.clock(method: "voice").status == "detour"
