@@ -13,7 +13,7 @@ data Outage {
   allowance: Allowance,
   blocked_since: Moment? = none,  // It's none while there's a detour.
   blocked_earlier: Elapsed = 0s,
-  held_deadline: Moment? = none,  // This is the one that a raise or a recount would have put off.
+  held_deadline: Moment? = none,  // See "Holds", below.
 }
 
 // It runs while there's an outage.
@@ -110,14 +110,15 @@ pub fn RepairClock.deadline(self) -> Moment? {
   min(held, outage.end_of_allowance())
 }
 
-// Whether it's due sooner than its task's saved allowances would make it. In older data, those may
-// not be the clock's own.
-pub fn RepairClock.is_held(self, saved: Allowance) -> Bool {
+// Whether it's due sooner than this allowance would make it. Given its task's, that's the API's
+// `deadline_held`. It isn't the same as having a hold, since a cut can overtake one, and in older
+// data a clock may have a shorter allowance than its task.
+pub fn RepairClock.is_due_sooner_than(self, allowance: Allowance) -> Bool {
   claim result
-    == (@deadline() is some(due) and @deadline_under(saved) is some(allowed) and due < allowed)
+    == (@deadline() is some(due) and @deadline_under(allowance) is some(allowed) and due < allowed)
 
   outage = @outage else return false
-  @deadline() is some(due) and due < Outage { ..outage, allowance: saved }.end_of_allowance()
+  @deadline() is some(due) and due < Outage { ..outage, allowance }.end_of_allowance()
 }
 
 pub fn RepairClock.is_overdue(self, now: Moment) -> Bool {
@@ -139,11 +140,13 @@ pub fn RepairClock.is_overdue(self, now: Moment) -> Bool {
 }
 
 // Returns the clock as it is once the task has `status`. `allowance` is used if that starts it.
+// `is_replayed_edit` says that a replay found an edit to have caused the change.
 pub fn RepairClock.with_status(
   self,
   status: Status,
   allowance: Allowance,
   now: Moment,
+  is_replayed_edit: Bool = false,
 ) -> RepairClock {
   claim result.status() == status
   claim if status == @status() { result == self }
@@ -176,16 +179,16 @@ pub fn RepairClock.with_status(
 
   claim if @outage is some(outage)
       and status is :detour
-      and (@status() is :blocked or outage.held_deadline is none) {
+      and ((@status() is :blocked and not is_replayed_edit) or outage.held_deadline is none) {
     result.deadline() == outage.started_at + 24h * outage.allowance.detour_days
   }
 
   // Going between a detour and being blocked starts nothing afresh.
   claim if @outage is some(earlier) and result.outage is some(later) {
+    is_released = status.severity < @status().severity and not is_replayed_edit
     later.started_at == earlier.started_at
       and later.allowance == earlier.allowance
-      and later.held_deadline
-        == (if status.severity < @status().severity { none } else { earlier.held_deadline })
+      and later.held_deadline == (if is_released { none } else { earlier.held_deadline })
       and later.time_blocked(now) == earlier.time_blocked(now)
   }
 
@@ -209,39 +212,50 @@ pub fn RepairClock.with_status(
   var outage = @outage else Outage { started_at: now, allowance }
   outage.blocked_earlier = outage.time_blocked(now)
   outage.blocked_since = if status is :blocked { now } else { none }
-  if status is :detour { outage.held_deadline = none }
+  if @ends_hold(status, is_replayed_edit) { outage.held_deadline = none }
   RepairClock { ..self, outage }
 }
 
-// Returns the clock as if its outage had begun with `allowance`. But only a release may put off a
-// repair, so if that would move the deadline later, it's held until the status improves.
+// Returns the clock as if its outage had begun with `allowance`, but due no later than it is.
 pub fn RepairClock.with_allowance(self, allowance: Allowance) -> RepairClock {
+  spec would_be_later =
+    @deadline() is some(own) and @deadline_under(allowance) is some(new) and own < new
   claim result.has_same_past(self)
   claim if @status() is :open { result == self } else { result.outage?.allowance == allowance }
   claim if @deadline() is some(was_due) {
     @deadline_under(allowance) is some(due) and result.deadline() == min(was_due, due)
   }
 
-  // Nothing else is held, so later changes of status go by the new allowance.
-  claim if result.outage?.held_deadline is some(held) {
-    @deadline() == held and @deadline_under(allowance) is some(due) and held < due
+  claim result.outage?.held_deadline
+    == if would_be_later { @deadline() } else { @outage?.held_deadline }
+
+  // Unless it holds the deadline, later changes of status go by the new allowance alone.
+  claim if not would_be_later {
+    every status: Status {
+      every now: Moment {
+        next = result.with_status(status, allowance, now)
+        next.deadline() == next.deadline_under(allowance)
+      }
+    }
   }
 
-  var outage = @outage else return self
-  outage.allowance = allowance
-  outage.held_deadline = if @deadline() is some(due) and due < outage.end_of_allowance() {
-    due
-  } else {
-    none
-  }
-
-  RepairClock { ..self, outage }
+  outage = @outage else return self
+  edited = RepairClock { ..self, outage: Outage { ..outage, allowance } }
+  edited.with_hold(@hold_needed_by(edited))
 }
 
-pub fn RepairClock.held_deadline(self) -> Moment? { @outage?.held_deadline }
+// ## Holds
+// Only a release may put off a repair. So when a raised allowance or a recount would, the clock is
+// held at the deadline that it had. These three functions are all that begins or ends a hold.
 
-// Returns the clock, due no later than `deadline` until its status improves.
-pub fn RepairClock.held_at(self, deadline: Moment?) -> RepairClock {
+// A hold begins when this clock is replaced by one that's due later. Returns the deadline to hold.
+fn RepairClock.hold_needed_by(self, replacement: RepairClock) -> Moment? {
+  (due, would_be_due) = (try @deadline(), try replacement.deadline())
+  if would_be_due > due { due } else { none }
+}
+
+// Returns the clock, held at `deadline` unless that's none or it's already held at a sooner one.
+pub fn RepairClock.with_hold(self, deadline: Moment?) -> RepairClock {
   claim result.has_same_past(self) and result.outage?.allowance == @outage?.allowance
   claim if @deadline() is some(due) { result.deadline() == min(due, deadline else due) }
 
@@ -251,28 +265,43 @@ pub fn RepairClock.held_at(self, deadline: Moment?) -> RepairClock {
   RepairClock { ..self, outage }
 }
 
-// Returns the clock that a recount saves in place of this one. That's `replayed`, held at this
-// one's deadline if that's sooner.
-pub fn RepairClock.recounted(self, replayed: RepairClock, now: Moment) -> RepairClock {
-  require replayed.status().severity >= @status().severity
-  claim result.status() == replayed.status()
-  claim not result.is_due_after(self) and not result.is_due_after(replayed)
-  claim result.time_blocked(now) == max(@time_blocked(now), replayed.time_blocked(now))
-  claim if not replayed.is_due_after(self) and replayed.time_blocked(now) >= @time_blocked(now) {
-    result == replayed
-  }
-
-  claim result.outage?.allowance == replayed.outage?.allowance
-  claim if replayed.deadline() is some(due) and replayed.takes_in(self, now) {
-    result.has_same_past(replayed) and result.deadline() == min(due, @deadline() else due)
-  }
-
-  var sooner = replayed
-  if replayed.is_due_after(self) { sooner = replayed.held_at(@deadline()).started_by(self) }
-  sooner.blocked_at_least(max(@time_blocked(now), replayed.time_blocked(now)), now)
+// A hold ends with its outage, or when a release improves the status. Nothing else improves a
+// running clock's, but a replay can find that an edit did, and the hold outlasts that.
+fn RepairClock.ends_hold(self, status: Status, is_replayed_edit: Bool) -> Bool {
+  status.severity < @status().severity and not is_replayed_edit
 }
 
-pub fn RepairClock.is_due_after(self, other: RepairClock) -> Bool {
+// ## Recounts
+
+// `hold` is the deadline that the recount held, if it did.
+pub data Recounted { clock: RepairClock, hold: Moment? }
+
+// Returns the clock that a recount saves in place of this one. That's `replayed`, held at this
+// one's deadline if that's sooner.
+pub fn RepairClock.recounted(self, replayed: RepairClock, now: Moment) -> Recounted {
+  require replayed.status().severity >= @status().severity
+  claim result.clock.status() == replayed.status()
+  claim not result.clock.is_due_after(self) and not result.clock.is_due_after(replayed)
+  claim result.clock.time_blocked(now) == max(@time_blocked(now), replayed.time_blocked(now))
+  claim if not replayed.is_due_after(self) and replayed.time_blocked(now) >= @time_blocked(now) {
+    result.clock == replayed
+  }
+
+  claim result.clock.outage?.allowance == replayed.outage?.allowance
+  claim if replayed.deadline() is some(due) and replayed.takes_in(self, now) {
+    result.clock.has_same_past(replayed)
+      and result.clock.deadline() == min(due, @deadline() else due)
+  }
+
+  claim result.hold == if replayed.is_due_after(self) { @deadline() } else { none }
+
+  hold = @hold_needed_by(replayed)
+  sooner = if hold is none { replayed } else { replayed.with_hold(hold).started_by(self) }
+  time_blocked = max(@time_blocked(now), replayed.time_blocked(now))
+  Recounted { clock: sooner.blocked_at_least(time_blocked, now), hold }
+}
+
+pub spec fn RepairClock.is_due_after(self, other: RepairClock) -> Bool {
   @deadline() is some(own) and other.deadline() is some(due) and own > due
 }
 

@@ -45,6 +45,8 @@ test "setting the machine's clock back takes away no days that were saved" {
   expect clock.days_blocked(on_day(2)) == 4
 }
 
+// ## Holds
+
 const raised = Allowance { blocked_days: 14, detour_days: 60 }
 
 test "a raised allowance puts off a deadline only once a route reopens" {
@@ -69,4 +71,11 @@ test "another edit can't undo a cut, and can cut further" {
   restored = cut.with_allowance(Allowance {})
   expect cut.deadline() == on_day(3) and restored.deadline() == on_day(3)
   expect restored.with_allowance(Allowance { blocked_days: 2 }).deadline() == on_day(2)
+}
+
+test "a hold outlasts a cut and a replayed edit, and ends at a release" {
+  restored = clock_after([(0, :blocked)]).with_allowance(raised).with_allowance(Allowance {})
+  (is_replayed_edit, due) = each((true, 7), (false, 30))
+  on_detour = restored.with_status(:detour, Allowance {}, on_day(2), is_replayed_edit)
+  expect on_detour.deadline() == on_day(due)
 }

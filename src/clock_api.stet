@@ -46,7 +46,7 @@ pub fn view(state: State, id: Name, method: Name, now: Moment) -> ClockView {
     status: clock.status(),
     started_at: clock.started_at(),
     deadline: clock.deadline(),
-    deadline_held: clock.is_held(task.allowance),
+    deadline_held: clock.is_due_sooner_than(task.allowance),
     overdue: clock.is_overdue(now),
     days_blocked: clock.days_blocked(now),
     best_fix: state.best_fix(id, task, method),

@@ -102,12 +102,10 @@ fn State.recount_clocks_of(edit self, id: Name, edit recount: Recount, now: Mome
     invariant @keeps_clocks_apart_from(old @clocks, id)
 
     (method, clock) = (replayed.method, @clock(id, replayed.method))
+    recounted = clock.recounted(replayed.clock, now)
     @history.record_clock(id, method, clock)
-    if clock.deadline() is some(deadline) and replayed.clock.is_due_after(clock) {
-      @history.record_hold(id, method, deadline)
-    }
-
-    @clocks.put((id, method), clock.recounted(replayed.clock, now))
+    if recounted.hold is some(deadline) { @history.record_hold(id, method, deadline) }
+    @clocks.put((id, method), recounted.clock)
   }
 }
 

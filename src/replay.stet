@@ -82,7 +82,7 @@ pub fn Replay.follow(edit self, description: Description, history: History, edit
   is_listed = description.task.methods.has(@method)
 
   // The first change is the edit, and as for a running clock, its allowances come first.
-  @clock = @clock.with_allowance(description.task.allowance).held_at(@clock.held_deadline())
+  @clock = @clock.with_allowance(description.task.allowance)
 
   var steps: u64 = 0
   for at, flipped in description.flips(@method, lookups) {
@@ -109,10 +109,7 @@ pub fn Replay.follow(edit self, description: Description, history: History, edit
       }
     }
 
-    // In a replay an edit can improve a status, but only a release ends a hold.
-    held = @clock.held_deadline()
-    @clock = @clock.with_status(status, description.task.allowance, now)
-    if at == 0 { @clock = @clock.held_at(held) }
+    @clock = @clock.with_status(status, description.task.allowance, now, is_replayed_edit: at == 0)
   }
 
   @apply_holds_before(description.span.until)
@@ -120,7 +117,7 @@ pub fn Replay.follow(edit self, description: Description, history: History, edit
 
 fn Replay.apply_holds_before(edit self, change: Int) {
   while @holds.last() is some(hold) and hold.change < change {
-    @clock = @clock.held_at(hold.deadline)
+    @clock = @clock.with_hold(hold.deadline)
     _ = @holds.pop()
   }
 }
