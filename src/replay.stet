@@ -11,8 +11,8 @@ pub type BlockedSpans = Map<Name, List<Span>>
 // What has been read from the history, so that the clocks of one request can share it. It has only
 // steps that were blocked, and the times of changes of status, so other edits add nothing to it.
 pub data Lookups {
-  methods: List<Name>,  // Only these methods' clocks can be replayed.
-  blocked: Map<Name, BlockedSpans> = Map(),
+  methods: List<Name>,                       // Only these methods' clocks can be replayed.
+  blocked: Map<Name, BlockedSpans> = Map(),  // The key is a step.
   times: Map<Int, Moment> = Map(),
 }
 
@@ -39,7 +39,7 @@ pub fn Description.new(task: Task, span: Span, take steps: List<Name>) -> Descri
 
 fn bit(at: Int) -> u64 { u64(1) << at }
 
-fn Description.routes_for(self, method: Name, detour: Bool) -> List<u64> {
+fn Description.route_bits_for(self, method: Name, detour: Bool) -> List<u64> {
   var routes = List<u64>()
   for at, route in @task.routes {
     if route.detour == detour and route.serves(method) { routes.push(@route_bits[at]) }
@@ -50,11 +50,11 @@ fn Description.routes_for(self, method: Name, detour: Bool) -> List<u64> {
 
 // Returns, for each change in the span, the steps that it blocked or unblocked. The first has all
 // that were blocked by then.
-fn Description.flips(self, method: Name, lookups: Lookups) -> List<u64> {
+fn Description.flips(self, method: Name, blocked: Map<Name, BlockedSpans>) -> List<u64> {
   Span { from, until } = @span
   var flips = List.filled(until - from, u64(0))
   for at, step in @steps {
-    spans = lookups.blocked[step].get(method) else continue
+    spans = blocked[step].get(method) else continue
     for span in spans[spans.partition_point(earlier => earlier.until <= from)..] {
       if span.from >= until { break }
       flips[max(span.from, from) - from] ^= bit(at)
@@ -63,6 +63,34 @@ fn Description.flips(self, method: Name, lookups: Lookups) -> List<u64> {
   }
 
   flips
+}
+
+// Visits the number of each change that could have altered the method's status, with the status
+// after it. The first is the edit that saved this description.
+fn Description.visit_statuses(
+  self,
+  method: Name,
+  blocked: Map<Name, BlockedSpans>,
+  visit: fn(Int, Status),
+) {
+  main_routes = @route_bits_for(method, detour: false)
+  detours = @route_bits_for(method, detour: true)
+  is_listed = @task.methods.has(method)
+
+  var steps: u64 = 0
+  for at, flipped in @flips(method, blocked) {
+    if at > 0 and flipped == 0 { continue }
+    steps ^= flipped
+    status: Status = if not is_listed or main_routes.any(route => (route & steps) == 0) {
+      :open
+    } else if detours.any(route => (route & steps) == 0) {
+      :detour
+    } else {
+      :blocked
+    }
+
+    visit(@span.from + at, status)
+  }
 }
 
 pub data EndedOutage { span: Span, started_at: Moment, days_blocked: Int }
@@ -75,44 +103,31 @@ pub data Replay {
   started_by: Int = 0,  // This is the change that began the latest outage.
 }
 
-// Takes the clock through each change that was made while the task had this description.
+// Takes the clock through each change that was made while the task had this description. The first
+// is the edit, and as for a running clock, its allowances apply before its status does.
 pub fn Replay.follow(edit self, description: Description, history: History, edit lookups: Lookups) {
-  main_routes = description.routes_for(@method, detour: false)
-  detours = description.routes_for(@method, detour: true)
-  is_listed = description.task.methods.has(@method)
+  (allowance, span) = (description.task.allowance, description.span)
+  @clock = @clock.with_allowance(allowance)
+  description.visit_statuses(copy @method, lookups.blocked, (change, status) => {
+    if status == @clock.status() { return }
+    now = lookups.times.get_or_insert_by(change, () => history.change(change).at)
+    @apply_holds_before(change)
+    @track_outage(change, status, now)
+    @clock = @clock.with_status(status, allowance, now, is_replayed_edit: change == span.from)
+  })
 
-  // The first change is the edit, and as for a running clock, its allowances come first.
-  @clock = @clock.with_allowance(description.task.allowance)
+  @apply_holds_before(span.until)
+}
 
-  var steps: u64 = 0
-  for at, flipped in description.flips(@method, lookups) {
-    if at > 0 and flipped == 0 { continue }
-    steps ^= flipped
-    status: Status = if not is_listed or main_routes.any(route => (route & steps) == 0) {
-      :open
-    } else if detours.any(route => (route & steps) == 0) {
-      :detour
-    } else {
-      :blocked
+// Call this just before the clock gets a new status, which may begin or end an outage.
+fn Replay.track_outage(edit self, change: Int, status: Status, now: Moment) {
+  match @clock.started_at() {
+    none => @started_by = change
+    some(started_at) => if status is :open {
+      span = Span { from: @started_by, until: change }
+      @ended.push(EndedOutage { span, started_at, days_blocked: @clock.days_in_outage(now) })
     }
-
-    if status == @clock.status() { continue }
-
-    number = description.span.from + at
-    now = lookups.times.get_or_insert_by(number, () => history.change(number).at)
-    @apply_holds_before(number)
-    match @clock.started_at() {
-      none => @started_by = number
-      some(started_at) => if status is :open {
-        span = Span { from: @started_by, until: number }
-        @ended.push(EndedOutage { span, started_at, days_blocked: @clock.days_in_outage(now) })
-      }
-    }
-
-    @clock = @clock.with_status(status, description.task.allowance, now, is_replayed_edit: at == 0)
   }
-
-  @apply_holds_before(description.span.until)
 }
 
 fn Replay.apply_holds_before(edit self, change: Int) {
