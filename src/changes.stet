@@ -3,7 +3,6 @@
 part of state
 
 const max_bugs_on_step = 100
-const max_days_to_recount = 90
 
 pub fn State.report_bug(edit self, id: Name, title: Title, blocks: Blocks, now: Moment) {
   claim succeeds == (old self).can_report(id, blocks)
@@ -22,41 +21,6 @@ pub fn State.report_bug(edit self, id: Name, title: Title, blocks: Blocks, now: 
   proof other_tasks_stay_right(old self, self, blocks)
   @update_clocks(blocks, now)
   proof more_blocks_never_help(old self, self)
-}
-
-// Reports that the fix for the bug `shipped` never lifted these blocks.
-pub fn State.report_failed_fix(
-  edit self,
-  id: Name,
-  title: Title,
-  blocks: Blocks,
-  shipped: Name,
-  now: Moment,
-) {
-  claim succeeds
-    == ((old self).can_report(id, blocks) and (old self).can_have_failed(shipped, blocks, now))
-  claim if fails { identical(self, old self) }
-  claim if succeeds {
-    @bugs.differs_only_at(old @bugs, id)
-      and @bugs.row(id)?.failed_fix_of == shipped
-      and every block: Block { bug_blocks(@bugs, id, block) == blocks.has(block) }
-  }
-
-  claim if succeeds and (old self).clocks_are_right() { @clocks_are_right() }
-
-  // Whatever the history holds, nobody loses anything by the report.
-  claim if succeeds {
-    @eases_none(old @clocks) and @keeps_all_time(old @clocks, now)
-  }
-
-  @check_report(id, blocks)
-  fix = @recountable_fix(shipped, blocks, now)
-
-  bug = Bug { title, blocks: distinct_blocks(blocks), reported_at: now, failed_fix_of: shipped }
-  @history.record_report(@unblocked_among(bug.blocks), now)
-  @history.record_failed_fix(shipped, bug.blocks)
-  @bugs.insert(id, bug)
-  @recount_clocks(blocks, fix.change, now)
 }
 
 fn State.check_report(self, id: Name, blocks: [Block]) {
@@ -82,34 +46,6 @@ fn State.check_report(self, id: Name, blocks: [Block]) {
       )
     }
   }
-}
-
-// Fails unless this bug's fix can still be reported to have failed for these blocks.
-fn State.recountable_fix(self, shipped: Name, blocks: [Block], now: Moment) -> ShippedFix {
-  claim succeeds == @can_have_failed(shipped, blocks, now)
-
-  bug = @unmerged_bug(shipped)
-  :shipped(shipment) =
-    bug.stage else fail error.conflict("That bug's fix hasn't shipped.", code: "not_shipped")
-  fix = @history.fixes.get(shipped)
-    else fail error.conflict("That fix shipped before the service could recount.", code: "too_old")
-  if now - shipment.at > 24h * max_days_to_recount {
-    fail error.conflict("That fix shipped over {max_days_to_recount} days ago.", code: "too_old")
-  }
-
-  error.check(
-    has_blocks(bug, blocks),
-    "That bug didn't have all of these blocks.",
-    code: "not_in_fix",
-  )
-  if blocks.any(block => fix.failed.has(block)) {
-    fail error.conflict(
-      "That fix was already reported to have failed for one of these blocks.",
-      code: "already_failed",
-    )
-  }
-
-  fix
 }
 
 pub fn State.close_bug(edit self, id: Name, reason: Reason) {

@@ -1,72 +1,87 @@
-// What the history says of the clocks: their outages, and their recount after a failed fix.
+// Reporting a fix that didn't work, and the recount of the clocks that follows.
 part of state
 
-// Returns a clock's outages, newest first.
-pub fn State.outages(self, id: Name, method: Name, now: Moment) -> List<ListedOutage> {
-  var lookups = Lookups { methods: [method] }
-  replays = @replay(id, [method], edit lookups)
-  list_outages(@clock(id, method), replays[0], @history, now)
-}
+const max_days_to_recount = 90
 
-// Runs the task's clocks for these methods together, so that each description is read only once.
-fn State.replay(self, id: Name, methods: [Name], edit lookups: Lookups) -> List<Replay> {
-  if methods.is_empty() { return [] }
-
-  var replays = methods.map(method => Replay {
-    method,
-    clock: @history.first_clock(id, method) else @clock(id, method),
-    holds: @history.holds_of(id, method),
-  })
-
-  @history.visit_descriptions(id, @known_task(id), (task, span) => {
-    description = Description(task, span, @look_up_steps(task, edit lookups))
-    for edit replayed in replays { replayed.follow(description, @history, edit lookups) }
-  })
-
-  replays
-}
-
-// Returns those of the task's steps that have ever been blocked, and adds them to `lookups`.
-fn State.look_up_steps(self, task: Task, edit lookups: Lookups) -> List<Name> {
-  var steps = List<Name>()
-  for step in task.steps() {
-    if not lookups.blocked.has(step) {
-      if @bugs.count_by(it => it.step, step) == 0 and not @history.has_lifted(step) { continue }
-      lookups.blocked[step] = @blocked_spans(step, lookups.methods)
-    }
-
-    steps.push(step)
+// Reports that the fix for the bug `shipped` never lifted these blocks.
+pub fn State.report_failed_fix(
+  edit self,
+  id: Name,
+  title: Title,
+  blocks: Blocks,
+  shipped: Name,
+  now: Moment,
+) {
+  claim succeeds
+    == ((old self).can_report(id, blocks) and (old self).can_have_failed(shipped, blocks, now))
+  claim if fails { identical(self, old self) }
+  claim if succeeds {
+    @bugs.differs_only_at(old @bugs, id)
+      and @bugs.row(id)?.failed_fix_of == shipped
+      and every block: Block { bug_blocks(@bugs, id, block) == blocks.has(block) }
   }
 
-  steps
-}
+  claim if succeeds and (old self).clocks_are_right() { @clocks_are_right() }
 
-fn State.blocked_spans(self, step: Name, methods: [Name]) -> BlockedSpans {
-  var blocked = BlockedSpans()
-  for method in methods {
-    spans = @history.spans_of(Block { step, method }, @is_blocked(step, method))
-    if not spans.is_empty() { blocked[method] = spans }
+  // Whatever the history holds, nobody loses anything by the report.
+  claim if succeeds {
+    @eases_none(old @clocks) and @keeps_all_time(old @clocks, now)
   }
 
-  blocked
+  @check_report(id, blocks)
+  fix = @recountable_fix(shipped, blocks, now)
+
+  bug = Bug { title, blocks: distinct_blocks(blocks), reported_at: now, failed_fix_of: shipped }
+  @history.record_report(@unblocked_among(bug.blocks), now)
+  @history.record_failed_fix(shipped, bug.blocks)
+  @bugs.insert(id, bug)
+  @recount_clocks(blocks, fix.change, now)
+}
+
+// Fails unless this bug's fix can still be reported to have failed for these blocks.
+fn State.recountable_fix(self, shipped: Name, blocks: [Block], now: Moment) -> ShippedFix {
+  claim succeeds == @can_have_failed(shipped, blocks, now)
+
+  bug = @unmerged_bug(shipped)
+  :shipped(shipment) =
+    bug.stage else fail error.conflict("That bug's fix hasn't shipped.", code: "not_shipped")
+  fix = @history.fixes.get(shipped)
+    else fail error.conflict("That fix shipped before the service could recount.", code: "too_old")
+  if now - shipment.at > 24h * max_days_to_recount {
+    fail error.conflict("That fix shipped over {max_days_to_recount} days ago.", code: "too_old")
+  }
+
+  error.check(
+    has_blocks(bug, blocks),
+    "That bug didn't have all of these blocks.",
+    code: "not_in_fix",
+  )
+  if blocks.any(block => fix.failed.has(block)) {
+    fail error.conflict(
+      "That fix was already reported to have failed for one of these blocks.",
+      code: "already_failed",
+    )
+  }
+
+  fix
 }
 
 // What the clocks of one recount share.
 type Recount {
   failed: BlockedSteps,
-  release: Int,  // This is the change that shipped the fix.
+  fix_change: Int,  // This is the number of the change that shipped the fix.
   lookups: Lookups,
 }
 
-// Call this once the history has these blocks as lasting from the change `release` until now.
-fn State.recount_clocks(edit self, blocks: [Block], release: Int, now: Moment) {
+// Call this once the history has these blocks as lasting from `fix_change` until now.
+fn State.recount_clocks(edit self, blocks: [Block], fix_change: Int, now: Moment) {
   claim if (old self).has_clocks_only_for_tasks() { @clocks_are_right() }
   claim @eases_none(old @clocks) and @keeps_all_time(old @clocks, now)
 
   var failed = BlockedSteps()
   failed.add(blocks)
   methods = Set.of(blocks.map(block => block.method)).keys()
-  var recount = Recount { failed, release, lookups: Lookups { methods } }
+  var recount = Recount { failed, fix_change, lookups: Lookups { methods } }
 
   // The index by step would miss a task that has dropped the step since.
   ids = Set.of(@tasks.all().keys())
@@ -113,7 +128,7 @@ fn State.recount_clocks_of(edit self, id: Name, edit recount: Recount, now: Mome
 fn State.affected_methods(self, id: Name, recount: Recount) -> List<Name> {
   var affected = Set<Name>()
   @history.visit_descriptions(id, @known_task(id), (task, span) => {
-    if span.until <= recount.release { return }
+    if span.until <= recount.fix_change { return }
     for method in recount.lookups.methods {
       if not affected.has(method)
           and recount.failed.close_a_route(task, method, with_detours: true) {

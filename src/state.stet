@@ -1,6 +1,6 @@
 // The stored data, and what can be asked of it. Rows are kept in memory, and each change is
 // synced to a log on disk before its response is sent.
-part edits, changes, recount, guards, validity, lemmas
+part edits, changes, recount, past, guards, validity, lemmas
 
 import error
 import server/saved_state { Tx }
