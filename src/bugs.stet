@@ -32,6 +32,11 @@ pub data Bug {
 // blocks belong to the one that it was merged into.
 pub fn Bug.is_blocking(self) -> Bool { @stage is :open | :closed(_) }
 
+pub fn Bug.has_blocks(self, blocks: [Block]) -> Bool {
+  own = Set.of(@blocks)
+  blocks.all(block => own.has(block))
+}
+
 // Returns each of the blocks once, and fails if that's too many for one report.
 pub fn distinct_blocks(blocks: [Block]) -> Blocks {
   require not blocks.is_empty()

@@ -105,7 +105,7 @@ pub fn State.merge_bug(edit self, id: Name, into: Name, role: Role) {
 
   error.check(id != into, "A bug can't be merged into itself.", code: "same_bug")
   (duplicate, survivor) = (@unfixed_bug(id), @unfixed_bug(into))
-  blocks = if has_blocks(survivor, duplicate.blocks) {
+  blocks = if survivor.has_blocks(duplicate.blocks) {
     survivor.blocks
   } else if role.rank >= Role.lead.rank {
     distinct_blocks(survivor.blocks + duplicate.blocks)

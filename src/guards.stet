@@ -64,7 +64,7 @@ pub State is saved_state.Stored {
     // A release lifts all of a report's blocks, so whoever adds one decides what counts as fixed.
     none_gained = bugs.all_changes(before.bugs, (_, earlier, later) => {
       if earlier is some(bug) and later is some(edited) {
-        has_blocks(bug, edited.blocks)
+        bug.has_blocks(edited.blocks)
       } else {
         true
       }
@@ -119,15 +119,10 @@ fn State.keeps_blocks_of(self, earlier: Bug?) -> Bool {
 fn State.carries_blocks(self, earlier: Bug?, later: Bug?) -> Bool {
   bug = earlier else return true
   edited = later else return false
-  :merged(merger) = edited.stage else return has_blocks(edited, bug.blocks)
+  :merged(merger) = edited.stage else return edited.has_blocks(bug.blocks)
   @bugs.get(merger.into) is some(survivor)
     and survivor.is_blocking()
-    and has_blocks(survivor, bug.blocks)
-}
-
-fn has_blocks(bug: Bug, blocks: [Block]) -> Bool {
-  own = Set.of(bug.blocks)
-  blocks.all(block => own.has(block))
+    and survivor.has_blocks(bug.blocks)
 }
 
 // It goes by each task as it was described before, so that only a lifted block can reopen a route.

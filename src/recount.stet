@@ -52,7 +52,7 @@ fn State.recountable_fix(self, shipped: Name, blocks: [Block], now: Moment) -> S
   }
 
   error.check(
-    has_blocks(bug, blocks),
+    bug.has_blocks(blocks),
     "That bug didn't have all of these blocks.",
     code: "not_in_fix",
   )
@@ -99,9 +99,7 @@ fn State.recount_clocks(edit self, blocks: [Block], fix_change: Int, now: Moment
     }
 
     @recount_clocks_of(id, edit recount, now)
-    task = @known_task(id)
-    if @would_ease_a_clock(id, task, blocked)
-        or not @worsened_methods(id, task, blocked).is_empty() {
+    if not @statuses_agree(id, blocked) {
       panic("a recount disagrees with the unfixed bugs about a status")
     }
   }
@@ -138,4 +136,16 @@ fn State.affected_methods(self, id: Name, recount: Recount) -> List<Name> {
   })
 
   affected.keys()
+}
+
+// Whether each of the task's clocks has the status that the unfixed bugs give it.
+fn State.statuses_agree(self, id: Name, blocked: BlockedSteps) -> Bool {
+  proved require @tasks.row(id) is some(saved) and has_blocks_of(blocked, @bugs, saved)
+  claim result == every method: Name {
+    clock_in(@clocks, id, method).status() == @true_status(id, method)
+  }
+
+  // They agree just when saving the task as it is would neither improve nor worsen any of them.
+  task = @known_task(id)
+  not @would_ease_a_clock(id, task, blocked) and @worsened_methods(id, task, blocked).is_empty()
 }
