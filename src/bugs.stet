@@ -54,22 +54,22 @@ pub spec fn Block.is_on(self, task: Task) -> Bool {
     and any route in task.routes { route.serves(@method) and route.steps.has(@step) }
 }
 
-// Some bugs' blocks, arranged for asking what they do to a task.
-pub type BlockedSteps { by_method: Map<Name, Set<Name>> = Map() }
+// A set of blocks, arranged by method, for comparing them with a task's routes.
+pub type BlockSet { by_method: Map<Name, Set<Name>> = Map() }
 
-pub fn BlockedSteps.new() -> BlockedSteps { BlockedSteps {} }
+pub fn BlockSet.new() -> BlockSet { BlockSet {} }
 
-pub fn BlockedSteps.has(self, block: Block) -> Bool {
+pub fn BlockSet.has(self, block: Block) -> Bool {
   @by_method.get(block.method) is some(steps) and steps.has(block.step)
 }
 
-pub fn BlockedSteps.is_empty(self) -> Bool { @by_method.all((_, steps) => steps.is_empty()) }
+pub fn BlockSet.is_empty(self) -> Bool { @by_method.all((_, steps) => steps.is_empty()) }
 
-pub spec fn BlockedSteps.leave_complete(self, route: Route, method: Name) -> Bool {
+pub spec fn BlockSet.leaves_complete(self, route: Route, method: Name) -> Bool {
   route.serves(method) and every step in route.steps { not @has(Block { step, method }) }
 }
 
-pub fn BlockedSteps.add(edit self, blocks: [Block]) {
+pub fn BlockSet.add(edit self, blocks: [Block]) {
   claim every block: Block { @has(block) == ((old self).has(block) or blocks.has(block)) }
 
   for block in blocks {
@@ -78,7 +78,7 @@ pub fn BlockedSteps.add(edit self, blocks: [Block]) {
 }
 
 // Removes each block that's on one of the task's routes for its method.
-pub fn BlockedSteps.remove_steps_of(edit self, task: Task) {
+pub fn BlockSet.remove_those_on(edit self, task: Task) {
   claim every block: Block {
     @has(block)
       == ((old self).has(block)
@@ -93,16 +93,17 @@ pub fn BlockedSteps.remove_steps_of(edit self, task: Task) {
   }
 }
 
-pub fn BlockedSteps.status_of(self, task: Task, method: Name) -> Status {
-  claim (result is :blocked) == every route in task.routes { not @leave_complete(route, method) }
+// Returns the task's status for this method, if these are all that's blocked.
+pub fn BlockSet.status_of(self, task: Task, method: Name) -> Status {
+  claim (result is :blocked) == every route in task.routes { not @leaves_complete(route, method) }
   claim (result is :open)
-    == any route in task.routes { not route.detour and @leave_complete(route, method) }
+    == any route in task.routes { not route.detour and @leaves_complete(route, method) }
 
   steps = @by_method.get(method) else return task.status(method, Set())
   task.status(method, steps)
 }
 
-pub fn BlockedSteps.close_a_route(self, task: Task, method: Name, with_detours: Bool) -> Bool {
+pub fn BlockSet.has_any_on(self, task: Task, method: Name, with_detours: Bool) -> Bool {
   claim result
     == (task.methods.has(method) and any route in task.routes {
       route.serves(method)

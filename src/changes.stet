@@ -30,7 +30,7 @@ fn State.check_report(self, id: Name, blocks: [Block]) {
     fail error.conflict("A bug already has that id.", code: "taken")
   }
 
-  unknown = @unknown_among(blocks)
+  unknown = @blocks_on_no_task(blocks)
   for block in blocks {
     // A misspelled step or method would otherwise start no clock, and nobody would notice.
     error.check(
@@ -193,7 +193,7 @@ fn State.set_stage(edit self, id: Name, stage: Stage) {
   if not @bugs.update(id, bug => { bug.stage = stage }) { panic("a bug was removed") }
 }
 
-fn State.update_clocks_of(edit self, id: Name, blocked: BlockedSteps, now: Moment) {
+fn State.update_clocks_of(edit self, id: Name, blocked: BlockSet, now: Moment) {
   proved require @tasks.row(id) is some(saved) and has_blocks_of(blocked, @bugs, saved)
   claim every other: Name {
     every method: Name {

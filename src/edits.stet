@@ -145,7 +145,7 @@ fn State.apply_allowance(edit self, id: Name, task: Task) {
 
 // ## What an edit would do
 
-fn State.would_ease_a_clock(self, id: Name, task: Task, blocked: BlockedSteps) -> Bool {
+fn State.would_ease_a_clock(self, id: Name, task: Task, blocked: BlockSet) -> Bool {
   proved require has_blocks_of(blocked, @bugs, task)
   claim result == any method: Name { @is_milder_with(id, task, method) }
 
@@ -163,7 +163,7 @@ fn State.would_ease_a_clock(self, id: Name, task: Task, blocked: BlockedSteps) -
   false
 }
 
-fn State.worsened_methods(self, id: Name, task: Task, blocked: BlockedSteps) -> List<Name> {
+fn State.worsened_methods(self, id: Name, task: Task, blocked: BlockSet) -> List<Name> {
   proved require has_blocks_of(blocked, @bugs, task)
   claim every method: Name { result.has(method) == @is_worse_with(id, task, method) }
 

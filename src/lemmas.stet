@@ -1,7 +1,7 @@
 // The terms and lemmas that only the proofs need. validity.stet says what's being proved.
 part of state
 
-spec fn has_blocks_of(blocked: BlockedSteps, bugs: BugTable, task: Task) -> Bool {
+spec fn has_blocks_of(blocked: BlockSet, bugs: BugTable, task: Task) -> Bool {
   every route in task.routes {
     every block: Block {
       if route.steps.has(block.step) { blocked.has(block) == some_bug_blocks(bugs, block) }
@@ -9,7 +9,7 @@ spec fn has_blocks_of(blocked: BlockedSteps, bugs: BugTable, task: Task) -> Bool
   }
 }
 
-proof fn status_of_is_true(blocked: BlockedSteps, bugs: BugTable, task: Task, method: Name) {
+proof fn status_of_is_true(blocked: BlockSet, bugs: BugTable, task: Task, method: Name) {
   require has_blocks_of(blocked, bugs, task)
 
   claim blocked.status_of(task, method) == status_given(bugs, task, method)

@@ -68,7 +68,7 @@ fn State.recountable_fix(self, shipped: Name, blocks: [Block], now: Moment) -> S
 
 // What the clocks of one recount share.
 type Recount {
-  failed: BlockedSteps,
+  failed: BlockSet,
   fix_change: Int,  // This is the number of the change that shipped the fix.
   lookups: Lookups,
 }
@@ -78,7 +78,7 @@ fn State.recount_clocks(edit self, blocks: [Block], fix_change: Int, now: Moment
   claim if (old self).has_clocks_only_for_tasks() { @clocks_are_right() }
   claim @eases_none(old @clocks) and @keeps_all_time(old @clocks, now)
 
-  var failed = BlockedSteps()
+  var failed = BlockSet()
   failed.add(blocks)
   methods = Set.of(blocks.map(block => block.method)).keys()
   var recount = Recount { failed, fix_change, lookups: Lookups { methods } }
@@ -128,8 +128,7 @@ fn State.affected_methods(self, id: Name, recount: Recount) -> List<Name> {
   @history.visit_descriptions(id, @known_task(id), (task, span) => {
     if span.until <= recount.fix_change { return }
     for method in recount.lookups.methods {
-      if not affected.has(method)
-          and recount.failed.close_a_route(task, method, with_detours: true) {
+      if not affected.has(method) and recount.failed.has_any_on(task, method, with_detours: true) {
         _ = affected.add(method)
       }
     }
@@ -139,7 +138,7 @@ fn State.affected_methods(self, id: Name, recount: Recount) -> List<Name> {
 }
 
 // Whether each of the task's clocks has the status that the unfixed bugs give it.
-fn State.statuses_agree(self, id: Name, blocked: BlockedSteps) -> Bool {
+fn State.statuses_agree(self, id: Name, blocked: BlockSet) -> Bool {
   proved require @tasks.row(id) is some(saved) and has_blocks_of(blocked, @bugs, saved)
   claim result == every method: Name {
     clock_in(@clocks, id, method).status() == @true_status(id, method)

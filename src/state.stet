@@ -7,7 +7,7 @@ import server/saved_state { Tx }
 import server/store
 import ./access { Role }
 import ./bugs {
-  Block, BlockedSteps, Blocks, Bug, Closure, distinct_blocks, Merger, Reason, Shipment, Stage,
+  Block, Blocks, BlockSet, Bug, Closure, distinct_blocks, Merger, Reason, Shipment, Stage,
 }
 import ./clock { RepairClock }
 import ./essential { Allowance, Route, Status, Task, TaskDraft }
@@ -105,12 +105,12 @@ fn State.unblocked_among(self, blocks: [Block]) -> List<Block> {
 
 // It reads just the unfixed bugs on these steps, once each. For many clocks, that's far quicker
 // than asking `is_blocked` about each step and method.
-fn State.blocked_among(self, steps: Set<Name>) -> BlockedSteps {
+fn State.blocked_among(self, steps: Set<Name>) -> BlockSet {
   claim every block: Block {
     if steps.has(block.step) { result.has(block) == some_bug_blocks(@bugs, block) }
   }
 
-  var blocked = BlockedSteps()
+  var blocked = BlockSet()
   ids = @bugs_on(steps)
   for id in ids {
     invariant every block: Block {
@@ -206,12 +206,12 @@ fn State.tasks_with_steps_of(self, blocks: [Block]) -> Set<Name> {
 }
 
 // Returns those of the blocks that no task has a route through.
-fn State.unknown_among(self, blocks: [Block]) -> BlockedSteps {
+fn State.blocks_on_no_task(self, blocks: [Block]) -> BlockSet {
   claim every block in blocks {
     result.has(block) == every id: Name { not @has_route_through(id, block) }
   }
 
-  var unknown = BlockedSteps()
+  var unknown = BlockSet()
   unknown.add(blocks)
   ids = @tasks_with_steps_of(blocks)
   for id in ids {
@@ -221,7 +221,7 @@ fn State.unknown_among(self, blocks: [Block]) -> BlockedSteps {
     }
 
     if unknown.is_empty() { break }
-    unknown.remove_steps_of(@known_task(id))
+    unknown.remove_those_on(@known_task(id))
   }
 
   unknown
@@ -312,7 +312,7 @@ pub fn State.deadline_of(self, bug: Bug) -> Moment? {
 
   if not bug.is_blocking() { return none }
 
-  var own_blocks = BlockedSteps()
+  var own_blocks = BlockSet()
   own_blocks.add(bug.blocks)
 
   var earliest: Moment? = none
@@ -345,7 +345,7 @@ pub fn State.deadline_of(self, bug: Bug) -> Moment? {
 
       // While one detour works, reopening another wouldn't help.
       with_detours = clock.status() is :blocked
-      is_in_the_way = @tasks.read(id, task => own_blocks.close_a_route(task, method, with_detours))
+      is_in_the_way = @tasks.read(id, task => own_blocks.has_any_on(task, method, with_detours))
         else panic("a task was removed")
       if is_in_the_way { earliest = deadline }
     }
