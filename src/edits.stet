@@ -178,22 +178,7 @@ fn State.worsened_methods(self, id: Name, task: Task, blocked: BlockSet) -> List
 fn State.dropped_bugs(self, id: Name, task: Task) -> Set<Name> {
   claim every bug: Name { result.has(bug) == @is_dropped_with(id, task, bug) }
 
-  saved = @tasks.get(id) else return Set()
-  @bugs_with_any(dropped_blocks(saved, task))
-}
-
-// Returns each step and method that `saved` has a route through, and `edited` doesn't.
-fn dropped_blocks(saved: Task, edited: Task) -> List<Block> {
-  claim every block: Block {
-    result.has(block) == (block.is_on(saved) and not block.is_on(edited))
-  }
-
-  var blocks = List<Block>()
-  for method in saved.methods {
-    var steps = saved.steps_for(method)
-    if edited.methods.has(method) { edited.remove_steps_from(edit steps, method) }
-    for step in steps { blocks.push(Block { step, method }) }
-  }
-
-  blocks
+  var dropped = @tasks.read(id, saved => BlockSet.all_on(saved)) else return Set()
+  dropped.remove_those_on(task)
+  @bugs_with_any(dropped.list())
 }

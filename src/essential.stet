@@ -120,47 +120,19 @@ pub fn Task.steps(self) -> Set<Name> {
   steps
 }
 
-pub fn Task.steps_for(self, method: Name) -> Set<Name> {
-  claim every step: Name {
-    result.has(step) == any route in @routes { route.serves(method) and route.steps.has(step) }
+// A method that the task doesn't list has none.
+pub fn Task.routes_for(self, method: Name) -> List<read Route> {
+  claim every route: Route {
+    result.has(route) == (@methods.has(method) and @routes.has(route) and route.serves(method))
   }
 
-  var steps = Set<Name>()
+  var routes = List<read Route>()
+  if not @methods.has(method) { return routes }
   for route in @routes {
-    if route.serves(method) { steps.extend(route.steps) }
+    if route.serves(method) { routes.push(route) }
   }
 
-  steps
-}
-
-// Whether this method has a route through one of these steps.
-pub fn Task.uses_any(self, steps: Set<Name>, method: Name, with_detours: Bool) -> Bool {
-  claim result
-    == (@methods.has(method) and any route in @routes {
-      (with_detours or not route.detour)
-        and route.serves(method)
-        and any step in route.steps { steps.has(step) }
-    })
-
-  @methods.has(method) and @routes.any(route => {
-    (with_detours or not route.detour)
-      and route.serves(method)
-      and route.steps.any(step => steps.has(step))
-  })
-}
-
-// Takes out of `steps` those that this method has a route through.
-pub fn Task.remove_steps_from(self, edit steps: Set<Name>, method: Name) {
-  claim every step: Name {
-    steps.has(step)
-      == ((old steps).has(step)
-        and not any route in @routes { route.serves(method) and route.steps.has(step) })
-  }
-
-  for route in @routes {
-    if steps.is_empty() or not route.serves(method) { continue }
-    for step in route.steps { _ = steps.swap_remove(step) }
-  }
+  routes
 }
 
 // Fails with 400 if the task's parts don't fit together.
