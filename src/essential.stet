@@ -103,13 +103,6 @@ fn Route.is_usable(self, method: Name, blocked_steps: Set<Name>) -> Bool {
   @serves(method) and not @steps.any(step => blocked_steps.has(step))
 }
 
-// Reporting a bug can't make a task look better than it did.
-pub proof fn more_bugs_never_help(task: Task, method: Name, fewer: Set<Name>, more: Set<Name>) {
-  require every step in fewer { more.has(step) }
-
-  claim task.status(method, more).severity >= task.status(method, fewer).severity
-}
-
 pub fn Task.steps(self) -> Set<Name> {
   claim every step: Name {
     result.has(step) == any route in @routes { route.steps.has(step) }

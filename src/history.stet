@@ -46,7 +46,8 @@ pub History is store.Tables { may edit }
 
 data Replaced { task: Task? }
 
-// `first` is the clock as it was when the history began.
+// `first` is the clock as it was when the history began. Saved rows have this record around it,
+// which once had a second field, so a bare RepairClock couldn't read them.
 data ClockPast { first: RepairClock }
 ClockPast is store.Row { removed = ["began_under"] }
 

@@ -80,6 +80,7 @@ spec fn State.has_applied(
   }
 }
 
+// Reporting a bug can't make a task look better than it did.
 proof fn more_blocks_never_help(before: State, after: State) {
   require identical(after.tasks, before.tasks)
   require every block: Block {
