@@ -34,3 +34,10 @@ test "taking away the last route starts the short deadline, once that's confirme
   state.describe_task("wifi", task, on_day(2), is_confirmed: true)
   expect state.reader_clock().deadline() == on_day(9)
 }
+
+test "a raised allowance doesn't move a running clock's deadline" {
+  var state = blocked_by_two_bugs()
+  allowance = Allowance { blocked_days: 90, detour_days: 365 }
+  state.describe_task("wifi", Task { ..wifi(), allowance }, on_day(1))
+  expect state.reader_clock().deadline() == on_day(7)
+}

@@ -1,9 +1,10 @@
+// The tests of the State as a whole, and the helpers that its parts' tests share.
 import runtime
 import tasks
 import ./clock_api
-import ./essential { Allowance, Route }
-import ./history { Span }
 import ./samples { on_day, wifi, wifi_with_voice_command }
+
+// ## Helpers
 
 // This is described as "wifi" on day 0.
 fn with_task(task: Task) -> State {
@@ -14,12 +15,7 @@ fn with_task(task: Task) -> State {
 
 fn with_wifi() -> State { with_task(wifi()) }
 
-// Reports a bug that blocks these steps for a screen reader.
-fn State.report(edit self, id: Name, steps: [Name], day: Int = 0) {
-  @report_bug(id, "A bug", steps.map(step => Block { step, method: "reader" }), on_day(day))
-}
-
-// The sample task, which a screen reader has had no route through since day 0.
+// The usual task, which a screen reader has had no route through since day 0.
 fn blocked_by_two_bugs() -> State {
   var state = with_wifi()
   state.report("a", ["menu"])
@@ -27,14 +23,49 @@ fn blocked_by_two_bugs() -> State {
   state
 }
 
+// The usual task, with a bug "a" that blocked these steps from day 0 until day 2.
+fn after_fix_of(steps: [Name]) -> State {
+  var state = with_wifi()
+  state.report("a", steps)
+  state.ship("r1", ["a"], on_day(2))
+  state
+}
+
+// Reports a bug that blocks these steps for a screen reader.
+fn State.report(edit self, id: Name, steps: [Name], day: Int = 0) {
+  @report_bug(id, "A bug", steps.map(step => Block { step, method: "reader" }), on_day(day))
+}
+
+// Reports that a fix left these steps blocked for a screen reader.
+fn State.report_failure(edit self, id: Name, of: Name, steps: [Name], day: Int) {
+  @report_failed_fix(
+    id,
+    "A bug",
+    steps.map(step => Block { step, method: "reader" }),
+    of,
+    on_day(day),
+  )
+}
+
+fn State.set_allowance(edit self, allowance: Allowance, day: Int) {
+  @describe_task("wifi", Task { ..wifi(), allowance }, on_day(day))
+}
+
 fn State.reader_clock(self) -> RepairClock { @clock("wifi", "reader") }
 
-test "a raised allowance doesn't move a running clock's deadline" {
-  var state = blocked_by_two_bugs()
-  allowance = Allowance { blocked_days: 90, detour_days: 365 }
-  state.describe_task("wifi", Task { ..wifi(), allowance }, on_day(1))
-  expect state.reader_clock().deadline() == on_day(7)
+// The clock's start, deadline and days blocked.
+fn State.reader_standing(self, day: Int) -> (Moment?, Moment?, Int) {
+  clock = @reader_clock()
+  (clock.started_at(), clock.deadline(), clock.days_blocked(on_day(day)))
 }
+
+// Each outage's start, end and days blocked.
+fn State.reader_outages(self, day: Int) -> List<(Moment, Moment?, Int)> {
+  @outages("wifi", "reader", on_day(day))
+    .map(outage => (outage.view.started_at, outage.view.ended_at, outage.view.days_blocked))
+}
+
+// ## Bugs' deadlines
 
 test "a bug has a deadline only while it helps to keep a clock running" {
   var state = with_wifi()
@@ -62,31 +93,7 @@ test "a bug on a spare detour doesn't get the main route's deadline" {
   expect state.deadline_of(state.unfixed_bug("settings")) is none
 }
 
-test "the history has a step as blocked from its first bug until its last fix" {
-  var state = with_wifi()
-  for id in ["a", "b"] { state.report(id, ["menu", "menu"]) }
-  for id in ["a", "b"] { state.ship("1.0", [id], on_day(0)) }
-  state.report("c", ["menu"])
-  expect state.history.spans_of(Block { step: "menu", method: "reader" }, is_blocked: true)
-    == [Span { from: 2, until: 5 }, Span { from: 6, until: 7 }]
-}
-
-test "the history has each description, and ignores an edit that changes nothing" {
-  var state = with_wifi()
-  edited = Task { ..wifi(), title: "Get online" }
-  state.report("a", ["menu"])
-  for _ in 0..2 { state.describe_task("wifi", edited, on_day(0)) }
-  var descriptions = List<(Task, Span)>()
-  state.history.visit_descriptions("wifi", edited, (task, span) => descriptions.push((task, span)))
-  expect descriptions
-    == [(wifi(), Span { from: 1, until: 3 }), (edited, Span { from: 3, until: 4 })]
-}
-
-// Each outage's start, end and days blocked.
-fn State.reader_outages(self, day: Int) -> List<(Moment, Moment?, Int)> {
-  @outages("wifi", "reader", on_day(day))
-    .map(outage => (outage.view.started_at, outage.view.ended_at, outage.view.days_blocked))
-}
+// ## Data that an older build saved
 
 // An outage has ended and another is running, as saved before there was a history.
 fn from_before_the_history() -> State {
@@ -104,70 +111,6 @@ test "older data lists the outage that was running, and none that had ended" {
   expect state.reader_outages(7) == [(on_day(4), on_day(6), 2)]
 }
 
-test "outages don't overlap, even if the machine's clock was set back" {
-  var state = with_wifi()
-  state.report("a", ["password"], day: 1)
-  state.ship("r1", ["a"], on_day(9))
-  state.report("b", ["password"], day: 6)
-  state.ship("r2", ["b"], on_day(4))
-  expect state.reader_outages(9) == [(on_day(4), on_day(4), 0), (on_day(1), on_day(4), 8)]
-}
-
-// Reports that a fix left these steps blocked for a screen reader.
-fn State.report_failure(edit self, id: Name, of: Name, steps: [Name], day: Int) {
-  @report_failed_fix(
-    id,
-    "A bug",
-    steps.map(step => Block { step, method: "reader" }),
-    of,
-    on_day(day),
-  )
-}
-
-// The sample task, with a bug "a" that blocked these steps from day 0 until day 2.
-fn after_fix_of(steps: [Name]) -> State {
-  var state = with_wifi()
-  state.report("a", steps)
-  state.ship("r1", ["a"], on_day(2))
-  state
-}
-
-test "a fix can be reported to have failed for exactly 90 days" {
-  var state = after_fix_of(["menu"])
-  blocks: Blocks = [Block { step: "menu", method: "reader" }]
-  expect state.report_failed_fix("b", "A bug", blocks, "a", on_day(92) + 1us) fails error.Error {
-    code: "too_old",
-    ..,
-  }
-
-  state.report_failed_fix("b", "A bug", blocks, "a", on_day(92))
-}
-
-test "a block that a failure's report gains by a merge can still be reported to have failed" {
-  var state = after_fix_of(["menu", "settings"])
-  state.report_failure("b", "a", ["menu"], day: 3)
-  state.report("x", ["settings"], day: 3)
-  state.merge_bug("x", "b", :lead)
-  expect state.unfixed_bug("b").failed_fix_of == "a"
-  expect state.report_failure("c", "a", ["menu", "password"], day: 4) fails error.Error {
-    code: "not_in_fix",
-    ..,
-  }
-
-  expect state.report_failure("c", "a", ["settings", "menu"], day: 4) fails error.Error {
-    code: "already_failed",
-    ..,
-  }
-
-  state.report_failure("c", "a", ["settings"], day: 4)
-}
-
-// The clock's start, deadline and days blocked.
-fn State.reader_standing(self, day: Int) -> (Moment?, Moment?, Int) {
-  clock = @reader_clock()
-  (clock.started_at(), clock.deadline(), clock.days_blocked(on_day(day)))
-}
-
 test "older data keeps its days, and only a fix that ships afterward can be recounted" {
   var state = from_before_the_history()
   expect state.reader_standing(5) == (on_day(4), on_day(11), 4)
@@ -180,28 +123,6 @@ test "older data keeps its days, and only a fix that ships afterward can be reco
   state.report_failure("b", "a", ["password"], day: 8)
   expect state.reader_standing(8) == (on_day(4), on_day(11), 7)
   expect state.reader_outages(8) == [(on_day(4), none, 4)]
-}
-
-fn State.set_allowance(edit self, allowance: Allowance, day: Int) {
-  @describe_task("wifi", Task { ..wifi(), allowance }, on_day(day))
-}
-
-test "a recount takes an allowance that was saved while the task seemed open" {
-  var state = after_fix_of(["password"])
-  state.set_allowance(Allowance { blocked_days: 1, detour_days: 2 }, day: 3)
-  if each(false, true) { state.set_allowance(Allowance {}, day: 3) }
-  state.report_failure("b", "a", ["password"], day: 4)
-  expect state.reader_clock().deadline() == on_day(1)
-}
-
-test "a recount takes no allowance that was replaced before its outage began" {
-  var state = with_wifi()
-  state.set_allowance(Allowance { blocked_days: 1, detour_days: 2 }, day: 0)
-  state.set_allowance(Allowance {}, day: 0)
-  state.report("a", ["password"])
-  state.ship("r1", ["a"], on_day(2))
-  state.report_failure("b", "a", ["password"], day: 4)
-  expect state.reader_clock().deadline() == on_day(7)
 }
 
 // "a" blocks the password on day 0. On day 1, an older build saves allowances of 3 and 14, and
@@ -236,29 +157,6 @@ test "a deadline is held if an older build raised the allowances, and not if it 
   expect shown.deadline == on_day(7) and shown.deadline_held
 }
 
-test "a failed fix doesn't free a deadline that was held" {
-  var state = blocked_by_two_bugs()
-  state.set_allowance(Allowance { blocked_days: 14, detour_days: 60 }, day: 1)
-  state.ship("r1", ["b"], on_day(2))
-  expect state.reader_clock().deadline() == on_day(60)
-  state.report_failure("c", "b", ["settings"], day: 4)
-  expect state.reader_standing(4) == (on_day(0), on_day(7), 4)
-}
-
-test "an edit that a recount finds to have opened a detour ends no hold" {
-  var state = after_fix_of(["password"]), task = wifi()
-  is_raised = each(false, true)
-  if is_raised {
-    task.allowance = Allowance { blocked_days: 14, detour_days: 60 }
-  }
-
-  if each(false, true) { state.describe_task("wifi", task, on_day(3)) }
-  task.routes.push(Route { name: "by-code", steps: ["qr-code"], detour: true })
-  state.describe_task("wifi", task, on_day(4))
-  state.report_failure("b", "a", ["password"], day: 5)
-  expect state.reader_standing(5) == (on_day(0), on_day(if is_raised { 7 } else { 30 }), 4)
-}
-
 test "a recount takes an allowance that an older build saved" {
   var state = with_unapplied_allowance()
   state.ship("r1", ["a"], on_day(2))
@@ -266,68 +164,7 @@ test "a recount takes an allowance that an older build saved" {
   expect state.reader_standing(4) == (on_day(0), on_day(3), 4)
 }
 
-test "a recounted clock has the saved allowances, and not an absorbed outage's" {
-  var state = after_fix_of(["menu"])
-  state.set_allowance(Allowance { blocked_days: 2, detour_days: 60 }, day: 3)
-  state.report("x", ["menu"], day: 3)
-  state.ship("r2", ["x"], on_day(4))
-  state.set_allowance(Allowance {}, day: 4)
-  state.report_failure("b", "a", ["menu"], day: 5)
-  state.ship("r3", ["b"], on_day(6))
-  state.report_failure("c", "b", ["menu"], day: 7)
-  expect state.reader_clock().deadline() == on_day(30)
-  state.report("s", ["settings"], day: 8)
-  expect state.reader_clock().deadline() == on_day(15)
-}
-
-test "an outage that one recount found gives its allowance to the next that absorbs it" {
-  var state = after_fix_of(["menu", "settings"])
-  routes: List<Route> = [Route { name: "by-both", steps: ["menu", "settings"] }]
-  allowance = Allowance { blocked_days: 1, detour_days: 2 }
-  state.describe_task("wifi", Task { ..wifi(), routes, allowance }, on_day(3))
-  state.report_failure("b", "a", ["settings"], day: 4)
-  expect state.reader_standing(4) == (on_day(3), on_day(4), 3)
-  state.report_failure("c", "a", ["menu"], day: 4)
-  expect state.reader_standing(4) == (on_day(0), on_day(1), 4)
-}
-
-test "a recount reaches a task that has dropped the method or the step since" {
-  var state = after_fix_of(["password"]), task = wifi()
-  state.describe_task("vpn", wifi(), on_day(3))
-  if each(false, true) {
-    task.methods = ["voice"]
-  } else {
-    task.routes = [Route { name: "by-code", steps: ["qr-code"] }]
-  }
-
-  state.describe_task("wifi", task, on_day(5))
-  state.report_failure("b", "a", ["password"], day: 8)
-  expect state.reader_standing(8) == (none, none, 5)
-  state.describe_task("wifi", wifi(), on_day(9), is_confirmed: true)
-  expect state.reader_outages(10) == [(on_day(9), none, 1), (on_day(0), on_day(5), 5)]
-}
-
-test "a recount finds no help in a route for another method" {
-  var state = with_task(wifi_with_voice_command())
-  state.report("a", ["password"])
-  state.ship("r1", ["a"], on_day(2))
-  state.report_failure("b", "a", ["password"], day: 4)
-  expect state.reader_standing(4) == (on_day(0), on_day(7), 4)
-}
-
-test "a recount while the machine's clock is set back neither loses days nor counts them twice" {
-  var state = after_fix_of(["password"])
-  state.report_failure("b", "a", ["password"], day: 1)
-  expect state.reader_standing(1) == (on_day(0), on_day(7), 2)
-  expect state.reader_standing(5) == (on_day(0), on_day(7), 5)
-}
-
-test "a recount keeps a deadline that the recorded times would make later" {
-  var state = after_fix_of(["password"])
-  state.report("x", ["password"], day: -5)
-  state.report_failure("b", "a", ["password"], day: -4)
-  expect state.reader_standing(-4) == (on_day(-5), on_day(2), 3)
-}
+// ## Costs
 
 // The steps that a change takes, which are the same on every machine. It counts just the costliest
 // rule, since outside a store the others look at every bug that the test has added.
@@ -358,7 +195,7 @@ test "a task is as quick to edit after years of fixed bugs" {
 
 type Request = describe | report | close | reopen | merge | ship | best_fix | deadline
 
-// Makes a request about the sample task, which bugs "a" and "b" block.
+// Makes a request about the usual task, which bugs "a" and "b" block.
 fn State.serve(edit self, request: Request) {
   match request {
     :describe => @describe_task("vpn", wifi(), on_day(3))
@@ -441,7 +278,7 @@ test "no request goes through the tasks once for each of a bug's blocks" {
 
 type Edited = title | allowance | steps | methods
 
-// The sample task, with this part different for each number.
+// The usual task, with this part different for each number.
 fn version_of_wifi(edited: Edited, number: Int) -> Task {
   var task = wifi()
   match edited {
