@@ -1,24 +1,18 @@
 // Checks that a much-edited task gets no recount or list of outages refused.
-import exec
-import json
 import web
-import ./largest_task { long_name, method_count, names }
-import ./running { call, expect_items, log_in, start }
+import ./largest_task { method_count, names }
+import ./requests { Block, report, Report, ship }
+import ./running { call, expect_items, log_in, start, stop }
 
 const wifi = `{"title":"t","methods":["reader"],"routes":[{"name":"only","steps":["password"]}]}`
 
-data Block is json.Json { step: Text, method: Text }
-data Report is json.Json { id: Text, title: Text, blocks: List<Block>, failed_fix_of: Text? }
-
 // Reports a bug that leaves the task no route, ships it, and reports that the fix failed.
 fn fail_a_fix(api: web.Client, task: Text, blocks: List<Block>) {
-  report = Report { id: task, title: "t", blocks, failed_fix_of: none }
-  reported_at = call(api, "POST", "/bugs", json.encode(report)).at("reported_at").text()
-  bugs: List<Text> = [report.id]
-  _ = call(api, "POST", "/releases/r1/fixes", json.object().put("bugs", bugs).finish())
+  bug = Report { id: task, title: "t", blocks }
+  reported_at = report(api, bug).at("reported_at").text()
+  ship(api, "r1", [bug.id])
+  _ = report(api, Report { ..bug, id: "{task}-again", failed_fix_of: bug.id })
 
-  failure = Report { ..report, id: "{task}-again", failed_fix_of: report.id }
-  _ = call(api, "POST", "/bugs", json.encode(failure))
   clocks = call(api, "GET", "/tasks/{task}/clocks")
   for clock in clocks.at("items").items() {
     if clock.at("status").text() != "blocked" or clock.at("started_at").text() != reported_at {
@@ -41,5 +35,5 @@ pub fn check_after(saves: Int, description: fn(Int) -> Text) {
   steps = names("step", 2, i => i * 32)
   fail_a_fix(api, "big", steps.flat_map(step => methods.map(method => Block { step, method })))
   expect_items(api, "/tasks/big/outages/{methods[0]}", 1)
-  if exec.stop(server, :term, 30s) is not :exited(0) { panic("the server didn't stop cleanly") }
+  stop(server)
 }

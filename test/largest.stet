@@ -4,7 +4,8 @@ import exec
 import json
 import web
 import ./largest_task { long_name, method_count, names, route_count, step_count }
-import ./running { call, expect_items, log_in, start }
+import ./requests { Block, report, Report, ship }
+import ./running { call, expect_items, log_in, start, stop }
 
 const task_count = 500
 const bugs_on_each_step = 100
@@ -12,8 +13,6 @@ const blocks_in_bug = 200
 
 // It takes this many bugs to block every step once for every method.
 const bugs_in_layer = (step_count * method_count).ceil_div(blocks_in_bug)
-
-data Block is json.Json { step: Text, method: Text }
 
 fn describe_tasks(api: web.Client, count: Int, blocked_days: Int) {
   task = largest_task.description("t".repeat(400), blocked_days)
@@ -30,16 +29,8 @@ fn blocks_of(number: Int) -> List<Block> {
   })
 }
 
-fn report_bugs(api: web.Client) {
-  for number in 0..bugs_in_layer * bugs_on_each_step {
-    bug = json.object().put("id", long_name("bug", number)).put("title", "t".repeat(400))
-    _ = call(api, "POST", "/bugs", bug.put("blocks", blocks_of(number)).finish())
-  }
-}
-
-fn report_failed_fix(api: web.Client) {
-  bug = json.object().put("id", "again").put("title", "t").put("failed_fix_of", long_name("bug", 1))
-  _ = call(api, "POST", "/bugs", bug.put("blocks", blocks_of(1)).finish())
+fn largest_bug(number: Int) -> Report {
+  Report { id: long_name("bug", number), title: "t".repeat(400), blocks: blocks_of(number) }
 }
 
 // A page of items this large ends early, so it takes several to get 50.
@@ -60,7 +51,7 @@ fn main() {
   var server = start()
   api = log_in()
   describe_tasks(api, task_count, blocked_days: 7)
-  report_bugs(api)
+  for number in 0..bugs_in_layer * bugs_on_each_step { _ = report(api, largest_bug(number)) }
 
   _ = exec.stop(server, :kill, 0s)
   server = start()
@@ -89,11 +80,12 @@ fn main() {
   for batch in 0..bugs_in_layer {
     bugs = names("bug", bugs_on_each_step, i => batch * bugs_on_each_step + i)
       .filter(bug => bug != duplicate)
-    _ = call(api, "POST", "/releases/1.0/fixes", json.object().put("bugs", bugs).finish())
+    ship(api, "1.0", bugs)
   }
 
   expect_items(api, "/clocks", 0)
-  report_failed_fix(api)
+  shipped = largest_bug(1)
+  _ = report(api, Report { ..shipped, id: "again", failed_fix_of: shipped.id })
   expect_items(api, "/tasks/{task}/outages/{long_name("method", 0)}", 1)
-  if exec.stop(server, :term, 30s) is not :exited(0) { panic("the server didn't stop cleanly") }
+  stop(server)
 }

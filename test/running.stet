@@ -1,4 +1,4 @@
-// Starts the built server for a script, and calls it.
+// Starts the built server for a script, calls it and stops it.
 import exec
 import json
 import settings
@@ -18,6 +18,10 @@ pub fn start() -> exec.Child {
   :started(server) = exec.start(program, options) else panic("the server didn't start")
   if Exec.stream(server, :output)?.next() is none { panic("the server didn't start") }
   server
+}
+
+pub fn stop(take server: exec.Child) {
+  if exec.stop(server, :term, 30s) is not :exited(0) { panic("the server didn't stop cleanly") }
 }
 
 // Sends a request, which has to succeed, and says so if it was slow.
