@@ -20,9 +20,7 @@ type Days = Int where 1 <= it <= 3_650
 
 // How long a task may be left with no route, and how long with no main route.
 pub data Allowance { blocked_days: Days = 7, detour_days: Days = 30 }
-  where are_in_order(blocked_days, detour_days)
-
-fn are_in_order(blocked_days: Days, detour_days: Days) -> Bool { blocked_days < detour_days }
+  where blocked_days < detour_days
 
 // `methods` are the access methods, or ways of using the computer, that the task has to work with.
 pub data Task is Json {
@@ -30,22 +28,19 @@ pub data Task is Json {
   methods: List<Name>,
   routes: List<Route>,
   allowance: Allowance = Allowance {},
-} where methods_fit(methods), routes_fit(routes)
-
-fn methods_fit(methods: [Name]) -> Bool { 1 <= methods.size <= max_methods }
-fn routes_fit(routes: [Route]) -> Bool { 1 <= routes.size <= max_routes }
+} where 1 <= methods.size <= max_methods, 1 <= routes.size <= max_routes
 
 // A task as a lead sends it, which may leave out either allowance. No request is read as a Task or
-// an Allowance, so the messages for their limits are here and in `completed`. On a field's own
-// type, a limit would put that field's name in the reply.
+// an Allowance, so the messages for their limits are here and in `completed`. The conditions have
+// to be written out: sharing them by a function or a type changes which replies name a `field`.
 pub data TaskDraft is Json {
   title: Title,
   methods: List<Name>,
   routes: List<Route>,
   allowance: AllowanceDraft = AllowanceDraft {},
 }
-  where methods_fit(methods), "must have 1 to 16 methods",
-    routes_fit(routes), "must have 1 to 16 routes"
+  where 1 <= methods.size <= max_methods, "must have 1 to 16 methods",
+    1 <= routes.size <= max_routes, "must have 1 to 16 routes"
 
 pub data AllowanceDraft { blocked_days: Days? = none, detour_days: Days? = none }
 pub AllowanceDraft is Json { null_is_none = false }
@@ -54,10 +49,9 @@ pub AllowanceDraft is Json { null_is_none = false }
 pub fn TaskDraft.completed(self, current: Allowance) -> Task {
   blocked_days = @allowance.blocked_days else current.blocked_days
   detour_days = @allowance.detour_days else current.detour_days
-  is_valid = are_in_order(blocked_days, detour_days)
   allowance = error.check_field(
     "allowance",
-    if is_valid { Allowance { blocked_days, detour_days } } else { none },
+    if blocked_days < detour_days { Allowance { blocked_days, detour_days } } else { none },
     "must have fewer blocked_days than detour_days",
   )
 

@@ -53,6 +53,13 @@ test "a task has 1 to 16 methods, and 1 to 16 routes" {
   })
 }
 
+test "a list that's far too long is refused as it's read, so the reply names its field" {
+  with_story(_ => {
+    expect save_with_counts(method_count: 32).text_at("field") == "methods"
+    expect save_with_counts(route_count: 32).text_at("field") == "routes"
+  })
+}
+
 test "tasks are listed by id, in pages of 1 to 50" {
   with_story(_ => {
     for id in ["vpn", "print"] { expect save(lead(), id, wifi()).status() == 201 }
