@@ -1,7 +1,7 @@
 // Describing a task, and the warnings about an edit. allowances.tests has the rest of an edit.
 import json
 import server/scenarios { Reply, kill, start }
-import /src/essential { Route, Task }
+import /src/essential { Task }
 import /src/names { Name }
 import /src/samples { one_step_task, wifi, wifi_with_voice_command, wifi_without_detour }
 import ./helpers {
